@@ -1,0 +1,119 @@
+// Which way water goes from each cell. This depends only on the shape of the ground.
+import ./flood { Flood, Order, Terrain }
+import ./grid { Cell, Grid }
+
+pub type Drainage {
+  pub readonly grid: Grid,
+  pub readonly heights: List<Int>,
+  // The height of each cell's surface, which is its ground or the brim of its pond.
+  pub readonly levels: List<Int>,
+  // The cell that each one drains to, or none where water leaves the map.
+  pub readonly next: List<Cell?>,
+  // The cells from the lowest to the highest.
+  pub readonly order: Order,
+}
+  claim @heights.size == @grid.columns * @grid.rows
+  claim @levels.size == @heights.size and @next.size == @heights.size
+  claim @order.ranks.size == @heights.size
+  claim every cell, level in @levels { level >= @heights[cell] }
+  // Water goes to a neighbor, and never uphill.
+  claim every cell, below in @next {
+    if below is some(to) {
+      to < @next.size and @grid.touch(cell, to) and @levels[to] <= @levels[cell]
+    }
+  }
+  // Each step is to an earlier cell in the order, so no path comes back to where it has been.
+  claim every cell, below in @next {
+    if below is some(to) { @order.ranks[to] < @order.ranks[cell] }
+  }
+  // No neighbor is lower than where the water goes, or than a cell where it leaves the map.
+  claim every cell, below in @next {
+    every other in 0..@next.size {
+      if @grid.touch(cell, other) { @levels[below else cell] <= @levels[other] }
+    }
+  }
+  // Water leaves only at the edge of the map.
+  claim every cell, below in @next { below is not none or @grid.is_edge(cell) }
+
+pub fn Drainage.of(terrain: Terrain) -> Drainage {
+  claim result.grid == terrain.grid and result.heights == terrain.heights
+
+  flood = Flood.over(terrain)
+  next = List.filled_by(terrain.heights.size, cell => lowest_neighbor(terrain, flood, cell))
+  Drainage {
+    grid: terrain.grid,
+    heights: terrain.heights,
+    levels: flood.levels,
+    next,
+    order: flood.order,
+  }
+}
+
+// Of the neighbors that are level with each other, only those that the flood reached before this
+// cell are known to lead off the map. The deepest of them wins, which keeps water in its pond.
+fn lowest_neighbor(terrain: Terrain, flood: Flood, cell: Cell) -> Cell? {
+  ranks = flood.order.ranks
+  earlier = terrain.grid.neighbors(cell).filter(other => ranks[other] < ranks[cell])
+  earlier.min_by(other => (flood.levels[other], terrain.heights[other]))
+}
+
+pub fn Drainage.is_pond(self, cell: Cell) -> Bool { @levels[cell] > @heights[cell] }
+
+// Whether water from one cell comes to another. A cell counts as reaching itself.
+pub spec fn Drainage.reaches(self, from: Cell, to: Cell) -> Bool {
+  require from < @next.size
+  decreases @order.ranks[from]
+
+  from == to or (@next[from] is some(below) and @reaches(below, to))
+}
+
+// However far water goes, it's no higher than where it began, and it's never there again.
+pub proof fn never_uphill_or_in_a_circle(drainage: Drainage, from: Cell, to: Cell) {
+  require from < drainage.next.size and to < drainage.next.size
+  require drainage.next[from] is some(below) and drainage.reaches(below, to)
+  claim to != from and drainage.levels[to] <= drainage.levels[from]
+  claim drainage.order.ranks[to] < drainage.order.ranks[from]
+  decreases drainage.order.ranks[from]
+
+  if drainage.next[from] is some(below) and below != to {
+    never_uphill_or_in_a_circle(drainage, below, to)
+  }
+}
+
+// Marks the land that feeds a cell, including the cell itself.
+pub fn Drainage.catchment(self, outlet: Cell) -> List<Bool> {
+  claim result.size == @next.size
+  claim every cell, is_inside in result { is_inside == @reaches(cell, outlet) }
+
+  var is_inside = List.filled(@next.size, false)
+  for rank, cell in @order.cells {
+    invariant every done in 0..@next.size {
+      if @order.ranks[done] < rank { is_inside[done] == @reaches(done, outlet) }
+    }
+
+    is_inside[cell] = cell == outlet or (@next[cell] is some(below) and is_inside[below])
+  }
+
+  is_inside
+}
+
+// The cells that water passes through from `start` to the edge of the map.
+pub fn Drainage.path_from(self, start: Cell) -> List<Cell> {
+  var path: List<Cell> = [start], cell = start
+  while @next[cell] is some(below) {
+    path.push(below)
+    cell = below
+  }
+
+  path
+}
+
+// How many cells are in each cell's catchment.
+pub fn Drainage.catchment_sizes(self) -> List<Int> {
+  var sizes = List.filled(@next.size, 1)
+  for cell in reverse @order.cells {
+    if @next[cell] is some(below) { sizes[below] += sizes[cell] }
+  }
+
+  sizes
+}

@@ -1,0 +1,16 @@
+// Small landscapes that the rules' tests share.
+import random
+import ./drainage { Drainage }
+import ./flood { Terrain }
+import ./grid { Grid }
+
+pub fn drainage_of(columns: Size, heights: [Int]) -> Drainage {
+  Drainage.of(Terrain { grid: Grid { columns, rows: heights.size / columns }, heights })
+}
+
+// Ground of any shape from 1 by 1 to 8 by 8. It has few heights, so it's full of ties and hollows.
+pub fn rough_ground(seed: Int) -> Drainage {
+  var rng = random.new(seed)
+  (columns, rows, highest) = (rng.between(1, 8), rng.between(1, 8), rng.between(0, 9))
+  drainage_of(columns, List.filled_by(columns * rows, _ => 300 * rng.between(0, highest)))
+}
