@@ -1,0 +1,54 @@
+// What can cover the land, how each cover treats rain, and the storms that can fall on it.
+
+pub table Cover | label: Str {
+  forest        | "Forest"
+  field         | "Field"
+  pavement      | "Pavement"
+  wetland       | "Wetland"
+  strip         | "Grass strip"
+}
+
+pub type Percent = Int where 0 <= it <= 100, "Enter a whole number from 0 to 100."
+pub type Millimeters = Int where 0 <= it <= 2000, "Enter a whole number from 0 to 2,000."
+pub type GramsPerCubicMeter = Int where 0 <= it <= 50_000, "Enter a whole number from 0 to 50,000."
+
+pub table Storm | label: Str     | depth: Millimeters {
+  shower        | "Shower"       | 12
+  steady_rain   | "Steady rain"  | 25
+  thunderstorm  | "Thunderstorm" | 50
+  cloudburst    | "Cloudburst"   | 100
+}
+
+pub data CoverRates {
+  // The first rain soaks in, up to this depth, and then this share of the rest runs off.
+  soaks: Millimeters,
+  sheds: Percent,
+  // How much soil that runoff picks up on a usual slope.
+  erodes: GramsPerCubicMeter,
+  // The depth of passing water that it can hold, and the share of soil that it filters from more.
+  holds: Millimeters,
+  traps: Percent,
+}
+
+// The numbers here are plausible, but they weren't measured anywhere.
+pub data Rates {
+  forest: CoverRates = CoverRates { soaks: 20, sheds: 20, erodes: 50, holds: 2, traps: 10 },
+  field: CoverRates = CoverRates { soaks: 8, sheds: 50, erodes: 3000, holds: 0, traps: 0 },
+  pavement: CoverRates = CoverRates { soaks: 1, sheds: 95, erodes: 150, holds: 0, traps: 0 },
+  wetland: CoverRates = CoverRates { soaks: 5, sheds: 90, erodes: 0, holds: 400, traps: 70 },
+  strip: CoverRates = CoverRates { soaks: 15, sheds: 30, erodes: 100, holds: 25, traps: 60 },
+  // The share of each pond that's empty when the storm begins, and of soil that settles from its
+  // overflow.
+  pond_room: Percent = 20,
+  pond_traps: Percent = 50,
+}
+
+pub fn Rates.for_cover(self, cover: Cover) -> edit CoverRates {
+  match cover {
+    :forest => @forest
+    :field => @field
+    :pavement => @pavement
+    :wetland => @wetland
+    :strip => @strip
+  }
+}
