@@ -57,6 +57,8 @@ fn lowest_neighbor(terrain: Terrain, flood: Flood, cell: Cell) -> Cell? {
   earlier.min_by(other => (flood.levels[other], terrain.heights[other]))
 }
 
+pub fn Drainage.depth(self, cell: Cell) -> Int { @levels[cell] - @heights[cell] }
+
 pub fn Drainage.is_pond(self, cell: Cell) -> Bool { @levels[cell] > @heights[cell] }
 
 // Whether water from one cell comes to another. A cell counts as reaching itself.

@@ -8,6 +8,7 @@ pub data Terrain { grid: Grid, heights: List<Int> } where heights.size == grid.c
 
 // `cells` has every cell just once, and `ranks` has each cell's place in that list.
 pub type Order { pub readonly cells: List<Cell>, pub readonly ranks: List<Size> }
+  claim @cells.size == @ranks.size
   claim every rank, cell in @cells { cell < @ranks.size and @ranks[cell] == rank }
   claim every cell, rank in @ranks { rank < @cells.size and @cells[rank] == cell }
 
@@ -51,6 +52,7 @@ pub fn Flood.over(terrain: Terrain) -> Flood {
   var shores = Heap<Shore>(), sea = Int.min_value()
   add_shores(edit shores, grid.cells().filter(cell => grid.is_edge(cell)), heights, sea)
   while shores.pop(comes_first) is some(shore) {
+    invariant cells.size == is_reached.count(it => it)
     invariant every at, c in cells { c < count and is_reached[c] and ranks[c] == at }
     invariant every c in 0..count {
       if is_reached[c] {

@@ -16,6 +16,12 @@ pub type Amount = Int where it >= 0
 
 pub data Load { water: Amount = 0, soil: Amount = 0 }
 
+pub type Measure = soil | water
+
+pub fn Load.of(self, measure: Measure) -> Amount {
+  if measure == :soil { @soil } else { @water }
+}
+
 pub fn Load.plus(self, other: Load) -> Load {
   Load { water: @water + other.water, soil: @soil + other.soil }
 }
@@ -34,6 +40,10 @@ pub data Site { place: Place, slope: Amount }
 
 // What comes to a cell across the ground, and what comes down a stream or out of a pond.
 pub data Inflow { overland: Load = Load {}, stream: Load = Load {} }
+
+pub fn Inflow.add(edit self, load: Load, from: Place) {
+  if from == :hillside { @overland = @overland.plus(load) } else { @stream = @stream.plus(load) }
+}
 
 pub data Flow {
   inflow: Inflow = Inflow {},

@@ -1,5 +1,7 @@
 // Small landscapes that the rules' tests share.
 import random
+import ./land { Cover }
+import ./basin { Basin }
 import ./drainage { Drainage }
 import ./flood { Terrain }
 import ./grid { Grid }
@@ -13,4 +15,12 @@ pub fn rough_ground(seed: Int) -> Drainage {
   var rng = random.new(seed)
   (columns, rows, highest) = (rng.between(1, 8), rng.between(1, 8), rng.between(0, 9))
   drainage_of(columns, List.filled_by(columns * rows, _ => 300 * rng.between(0, highest)))
+}
+
+// One row of five cells that falls 5% to the east, where the last two have a stream.
+pub fn ramp() -> Basin { Basin.of(drainage_of(5, [4000, 3000, 2000, 1000, 0]), 4) }
+
+pub fn random_covers(seed: Int, count: Size) -> List<Cover> {
+  var rng = random.new(seed)
+  List.filled_by(count, _ => Cover.all[rng.below(Cover.all.size)])
 }

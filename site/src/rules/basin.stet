@@ -1,0 +1,44 @@
+// The ground under the paint: where it drains, how steep it is, and its streams and ponds.
+import ./drainage { Drainage }
+import ./grid { Cell }
+import ./runoff { Amount, Place, Site, cell_meters, cell_square_meters }
+
+// Erosion stops growing at this slope, in percent.
+pub const steepest_slope = 20
+
+pub data Basin { drainage: Drainage, sites: List<Site> } where sites.size == drainage.next.size
+
+// A stream begins where a cell drains `stream_size` cells, and wherever a pond spills.
+pub fn Basin.of(drainage: Drainage, stream_size: Int) -> Basin {
+  sizes = drainage.catchment_sizes()
+  var places = List.filled(sizes.size, Place.hillside)
+  var pond_liters = List.filled(sizes.size, 0)
+  for cell in reverse drainage.order.cells {
+    if sizes[cell] >= stream_size { places[cell] = :streamside }
+    below = drainage.next[cell] else continue
+    if drainage.is_pond(cell) {
+      liters = pond_liters[cell] + drainage.depth(cell) * cell_square_meters
+      places[cell] = if drainage.is_pond(below) { :pond } else { :pond_outlet(liters) }
+      pond_liters[below] += liters
+    }
+
+    if places[cell] != :hillside { places[below] = :streamside }
+  }
+
+  sites = List.filled_by(places.size, cell => Site {
+    place: places[cell],
+    slope: slope_at(drainage, cell),
+  })
+
+  Basin { drainage, sites }
+}
+
+fn slope_at(drainage: Drainage, cell: Cell) -> Amount {
+  below = drainage.next[cell] else return 0
+  grid = drainage.grid
+  is_straight =
+    grid.row_of(cell) == grid.row_of(below) or grid.column_of(cell) == grid.column_of(below)
+  run_millimeters = cell_meters * if is_straight { 1000 } else { 1414 }
+  drop = drainage.levels[cell] - drainage.levels[below]
+  min((drop * 100).ceil_div(run_millimeters), steepest_slope)
+}

@@ -1,0 +1,199 @@
+// Follows a storm over the whole basin, from the highest cell to the lowest.
+import ./basin { Basin }
+import ./drainage { Drainage }
+import ./grid { Cell }
+import ./land { Cover, Rates, Storm }
+import ./runoff { Amount, Flow, Inflow, Load, Measure, Site, cell_square_meters, flow_through }
+
+part routing_proof
+
+pub data Totals {
+  rain: Amount = 0,
+  soaked: Amount = 0,
+  shed: Load = Load {},
+  held: Load = Load {},
+  leaving: Load = Load {},
+}
+
+pub type Outcome { pub readonly flows: List<Flow>, pub readonly totals: Totals }
+  // To the liter, the rain equals what soaks in, what's held and what leaves the map.
+  claim @totals.rain == @totals.soaked + @totals.held.water + @totals.leaving.water
+  // To the gram, all the soil that's washed off is held or leaves the map.
+  claim @totals.shed.soil == @totals.held.soil + @totals.leaving.soil
+  claim adds_up(@flows, @totals)
+
+pub fn route(basin: Basin, covers: [Cover], rates: Rates, storm: Storm) -> Outcome {
+  require covers.size == basin.sites.size
+  claim result.totals.rain == covers.size * storm.depth * cell_square_meters
+  claim is_routed(basin, covers, rates, storm, result.flows)
+  claim leaves_the_map(basin, result.flows, result.totals.leaving)
+
+  var flows = List.filled(covers.size, Flow {}), inflows = List.filled(covers.size, Inflow {})
+  rain = storm.depth * cell_square_meters
+  var totals = Totals { rain: covers.size * rain }
+  spec ranks = basin.drainage.order.ranks
+  for rank, cell in reverse basin.drainage.order.cells {
+    invariant every c in 0..covers.size {
+      if ranks[c] < rank {
+        flows[c] == Flow {}
+      } else {
+        flows[c].inflow == inflows[c]
+          and is_treated(basin.sites[c], covers[c], rates, storm, flows[c])
+      }
+    }
+
+    invariant is_all_passed_on(basin, flows, inflows, totals.leaving) and adds_up(flows, totals)
+    invariant (covers.size - rank) * rain + taken_in(flows, :water)
+      == totals.soaked + totals.held.water + arrived(inflows, totals.leaving, :water)
+    invariant totals.shed.soil + taken_in(flows, :soil)
+      == totals.held.soil + arrived(inflows, totals.leaving, :soil)
+
+    flow = flow_through(basin.sites[cell], covers[cell], rates, storm, inflows[cell])
+    totals.soaked += flow.soaked
+    totals.shed = totals.shed.plus(flow.shed)
+    totals.held = totals.held.plus(flow.held)
+    pass_on(basin, cell, flow, edit flows, edit inflows, edit totals.leaving)
+  }
+
+  Outcome { flows, totals }
+}
+
+// Records a cell's flow, and sends what comes out of it to the cell below or off the map.
+fn pass_on(
+  basin: Basin,
+  cell: Cell,
+  flow: Flow,
+  edit flows: List<Flow>,
+  edit inflows: List<Inflow>,
+  edit leaving: Load,
+) {
+  proved require cell < flows.size and flows[cell] == Flow {}
+  proved require is_all_passed_on(basin, flows, inflows, leaving)
+  claim is_all_passed_on(basin, flows, inflows, leaving)
+  claim flows == (old flows).with_item_at(cell, flow)
+  claim every c, inflow in inflows { basin.drainage.next[cell] == c or inflow == (old inflows)[c] }
+  claim arrived(inflows, leaving, :water)
+    == arrived(old inflows, old leaving, :water) + flow.out.water
+  claim arrived(inflows, leaving, :soil) == arrived(old inflows, old leaving, :soil) + flow.out.soil
+
+  spec was = flows
+  flows[cell] = flow
+  match basin.drainage.next[cell] {
+    some(below) => inflows[below].add(flow.out, basin.sites[cell].place)
+    none => leaving = leaving.plus(flow.out)
+  }
+
+  proof passing_on(basin, was, cell, flow, none)
+  prove every c in 0..inflows.size { is_gathered(basin, flows, c, inflows[c]) } by {
+    passing_on(basin, was, cell, flow, c)
+  }
+}
+
+spec fn adds_up(flows: [Flow], totals: Totals) -> Bool {
+  totals.soaked == flows.sum(flow => flow.soaked)
+    and totals.shed.soil == flows.sum(flow => flow.shed.soil)
+    and totals.held.water == flows.sum(flow => flow.held.water)
+    and totals.held.soil == flows.sum(flow => flow.held.soil)
+}
+
+// Each cell takes in just what its neighbors pass to it, and treats that by its own cover.
+spec fn is_routed(
+  basin: Basin,
+  covers: [Cover],
+  rates: Rates,
+  storm: Storm,
+  flows: [Flow],
+) -> Bool {
+  flows.size == basin.sites.size
+    and covers.size == flows.size
+    and (every cell in 0..flows.size { is_gathered(basin, flows, cell, flows[cell].inflow) })
+    and every cell in 0..flows.size {
+      is_treated(basin.sites[cell], covers[cell], rates, storm, flows[cell])
+    }
+}
+
+spec fn is_treated(site: Site, cover: Cover, rates: Rates, storm: Storm, flow: Flow) -> Bool {
+  opaque
+
+  flow_through(site, cover, rates, storm, flow.inflow) returns _
+    and flow_through(site, cover, rates, storm, flow.inflow) == flow
+}
+
+spec fn is_gathered(basin: Basin, flows: [Flow], cell: Cell?, inflow: Inflow) -> Bool {
+  require flows.size == basin.sites.size
+
+  inflow.overland.water == passed_to(basin, flows, cell, false, :water)
+    and inflow.overland.soil == passed_to(basin, flows, cell, false, :soil)
+    and inflow.stream.water == passed_to(basin, flows, cell, true, :water)
+    and inflow.stream.soil == passed_to(basin, flows, cell, true, :soil)
+}
+
+spec fn leaves_the_map(basin: Basin, flows: [Flow], load: Load) -> Bool {
+  require flows.size == basin.sites.size
+
+  load.water
+      == passed_to(basin, flows, none, false, :water) + passed_to(basin, flows, none, true, :water)
+    and load.soil
+      == passed_to(basin, flows, none, false, :soil) + passed_to(basin, flows, none, true, :soil)
+}
+
+// All that's passed to a cell, or off the map for none, either by stream or across the ground.
+spec fn passed_to(
+  basin: Basin,
+  flows: [Flow],
+  cell: Cell?,
+  by_stream: Bool,
+  measure: Measure,
+) -> Int {
+  require flows.size == basin.sites.size
+
+  range_list(0, flows.size).sum(from => passed(basin, flows, from, cell, by_stream, measure))
+}
+
+spec fn passed(
+  basin: Basin,
+  flows: [Flow],
+  from: Int,
+  to: Cell?,
+  by_stream: Bool,
+  measure: Measure,
+) -> Int {
+  if 0 <= from < flows.size
+      and from < basin.sites.size
+      and basin.drainage.next[from] == to
+      and (basin.sites[from].place != :hillside) == by_stream {
+    flows[from].out.of(measure)
+  } else {
+    0
+  }
+}
+
+// Repainting a cell changes results only there and downstream. `was` and `now` are any two results
+// of `route`, whose maps differ at most in that cell.
+pub proof fn repainting_is_local(
+  basin: Basin,
+  rates: Rates,
+  storm: Storm,
+  before: [Cover],
+  was: [Flow],
+  after: [Cover],
+  now: [Flow],
+  painted: Cell,
+  cell: Cell,
+) {
+  require is_routed(basin, before, rates, storm, was) and is_routed(basin, after, rates, storm, now)
+  require painted < before.size and cell < before.size
+  require every other in 0..before.size { other == painted or after[other] == before[other] }
+  claim basin.drainage.reaches(painted, cell) or now[cell] == was[cell]
+  decreases basin.drainage.order.cells.size - basin.drainage.order.ranks[cell]
+
+  if basin.drainage.reaches(painted, cell) { return }
+  prove every from in 0..was.size {
+    if basin.drainage.next[from] == cell { now[from] == was[from] }
+  } by {
+    reaches_further(basin.drainage, painted, from, cell)
+    repainting_is_local(basin, rates, storm, before, was, after, now, painted, from)
+  }
+
+  gathers_the_same(basin, was, now, cell, was[cell].inflow, now[cell].inflow)
+}
