@@ -119,3 +119,8 @@ pub fn Drainage.catchment_sizes(self) -> List<Int> {
 
   sizes
 }
+
+// The neighbors that drain straight into a cell.
+pub fn Drainage.feeders(self, cell: Cell) -> List<Cell> {
+  @grid.neighbors(cell).filter(other => @next[other] == cell)
+}

@@ -1,0 +1,13 @@
+// A position on the map, measured in cells from its top left corner.
+import ./grid { Cell, Grid }
+
+pub data Point { x: F64, y: F64 }
+
+pub fn Point.center_of(grid: Grid, cell: Cell) -> Point {
+  Point { x: F64(grid.column_of(cell)) + 0.5, y: F64(grid.row_of(cell)) + 0.5 }
+}
+
+pub fn Point.distance_to(self, other: Point) -> F64 {
+  (across, down) = (other.x - @x, other.y - @y)
+  (across * across + down * down).sqrt()
+}
