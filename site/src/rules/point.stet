@@ -11,3 +11,10 @@ pub fn Point.distance_to(self, other: Point) -> F64 {
   (across, down) = (other.x - @x, other.y - @y)
   (across * across + down * down).sqrt()
 }
+
+pub fn Point.toward(self, other: Point, share: F64) -> Point {
+  Point { x: @x + (other.x - @x) * share, y: @y + (other.y - @y) * share }
+}
+
+// As it's written in an SVG path.
+pub fn Point.text(self) -> Text { "{@x.to_fixed(2)} {@y.to_fixed(2)}" }

@@ -1,0 +1,35 @@
+/* The map keeps its colors in dark mode, as a printed one would. Its lengths are in cells. */
+.map {
+  position: relative;
+  aspect-ratio: 3 / 2;
+  overflow: hidden;
+  border-radius: 10px;
+  box-shadow: 0 0 0 1px rgb(0 0 0 / 0.14), 0 4px 16px rgb(50 40 10 / 0.16);
+}
+.map > svg, .map > canvas { position: absolute; inset: 0; width: 100%; height: 100%; will-change: transform }
+.map path { stroke-linecap: round; stroke-linejoin: round }
+
+.soil, #crop-0 rect { fill: #ecd9a0 }
+#crop-1 rect { fill: #e5cb8c }
+#crop-2 rect { fill: #f0e2b4 }
+[id^="crop-"] path { stroke: rgb(150 110 40 / 0.17); stroke-width: 0.07 }
+#forest rect { fill: #3f7a4c }
+#forest circle { fill: #579560; stroke: #356b43; stroke-width: 0.06 }
+#pavement rect { fill: #85868d }
+#pavement path { stroke: #c9c9cc; stroke-width: 0.06 }
+#wetland rect { fill: #35b3a5 }
+#wetland path { stroke: #0b5853; stroke-width: 0.07 }
+#strip rect { fill: #a9dc4f }
+#strip path { fill: none; stroke: #639a22; stroke-width: 0.05 }
+
+.crop-0, .cover-field { fill: url(#crop-0) }
+.crop-1 { fill: url(#crop-1) }
+.crop-2 { fill: url(#crop-2) }
+[class^="crop-"] { stroke: rgb(150 120 60 / 0.2); stroke-width: 0.06 }
+[class^="cover-"] { stroke-width: 0.08 }
+.cover-forest { fill: url(#forest); stroke: #2f6240 }
+.cover-pavement { fill: url(#pavement); stroke: #66676e }
+.cover-wetland { fill: url(#wetland); stroke: #0f766e }
+.cover-strip { fill: url(#strip); stroke: #5b901f }
+
+.contours { fill: none; stroke: rgb(95 65 25 / 0.22); stroke-width: 0.045 }
