@@ -9,10 +9,10 @@
 .map > svg, .map > canvas { position: absolute; inset: 0; width: 100%; height: 100%; will-change: transform }
 .map path { stroke-linecap: round; stroke-linejoin: round }
 
-.soil, #crop-0 rect { fill: #ecd9a0 }
+.bare, #crop-0 rect { fill: #ecd9a0 }
 #crop-1 rect { fill: #e5cb8c }
 #crop-2 rect { fill: #f0e2b4 }
-[id^="crop-"] path { stroke: rgb(150 110 40 / 0.17); stroke-width: 0.07 }
+[id^="crop-"] path { stroke: rgb(150 110 40 / 0.1); stroke-width: 0.07 }
 #forest rect { fill: #3f7a4c }
 #forest circle { fill: #579560; stroke: #356b43; stroke-width: 0.06 }
 #pavement rect { fill: #85868d }
@@ -33,3 +33,11 @@
 .cover-strip { fill: url(#strip); stroke: #5b901f }
 
 .contours { fill: none; stroke: rgb(95 65 25 / 0.22); stroke-width: 0.045 }
+
+.stream, .rill { fill: none }
+.stream.water, .rill { stroke: #3f9be6 }
+.stream.soil { stroke: #8a4a12 }
+.rill-0 { stroke-width: 0.04; opacity: 0.4 }
+.rill-1 { stroke-width: 0.07; opacity: 0.65 }
+.rill-2 { stroke-width: 0.12; opacity: 0.85 }
+.ponds { fill: #58a9ea; stroke: #2a78b8; stroke-width: 0.1 }

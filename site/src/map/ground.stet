@@ -18,7 +18,7 @@ pub view Sheet(children: view(), ...svg) {
 pub view Land() {
   <Sheet class="land">
     <Textures/>
-    <rect class="soil" width="100%" height="100%"/>
+    <rect class="bare" width="100%" height="100%"/>
     for crop in 0..crop_count {
       <path
         class="crop-{crop}"

@@ -3,6 +3,7 @@ import ../valley/valley { map_grid }
 import ../workspace
 import ./contours { contours }
 import ./ground { Hills, Land, Sheet }
+import ./water { Water }
 
 pub view ValleyMap() {
   live contour_lines = contours(map_grid, workspace.valley.basin.drainage.levels)
@@ -13,5 +14,6 @@ pub view ValleyMap() {
     <Sheet>
       <path class="contours" d={@contour_lines}/>
     </Sheet>
+    <Sheet><Water/></Sheet>
   </div>
 }

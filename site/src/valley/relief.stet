@@ -64,8 +64,8 @@ fn ground_at(point: Point, beds: [Bed], hollows: [Point], bumps: Noise) -> F64 {
   }
 
   for hollow in hollows {
-    spread = point.distance_to(hollow) / 2.8
-    meters -= 4.2 * (-spread * spread).exp()
+    spread = point.distance_to(hollow) / 3.5
+    meters -= 5.2 * (-spread * spread).exp()
   }
 
   // The bumps fade out near a bed, where they would dam it.

@@ -30,7 +30,7 @@ pub fn make_covers(basin: Basin, parcels: [Int], seed: Int) -> List<Cover> {
     at = Point.center_of(grid, cell)
     if is_paved(at, village) {
       Cover.pavement
-    } else if at.distance_to(marsh) < 1.5 {
+    } else if at.distance_to(marsh) < 1.2 {
       Cover.wetland
     } else if parcels[cell] % 4 == 0 {
       Cover.forest
