@@ -1,27 +1,23 @@
+import widgets/tooltips { Tooltips }
+import ./commands { press_shortcut }
 import ./map/map { ValleyMap }
-import ./rules/land { Storm }
-import ./workspace
+import ./toolbar { HistoryButtons, StormPicker, Toolbar }
 
 view Page() {
-  <div class="app">
+  <div class="app" on.keydown={press_shortcut(event)}>
     <header class="masthead">
       <h1>"Paint the Watershed"</h1>
       <StormPicker/>
+      <div class="actions">
+        <HistoryButtons/>
+      </div>
     </header>
     <main>
       <section class="easel" aria-label="Map">
+        <Toolbar/>
         <ValleyMap/>
       </section>
     </main>
-  </div>
-}
-
-view StormPicker() {
-  <div class="segmented storms" role="group" aria-label="Storm">
-    for storm in Storm.all {
-      <button aria-pressed={storm == workspace.storm} on.click={workspace.choose_storm(storm)}>
-        "{storm.label} " <small>"{storm.depth} mm"</small>
-      </button>
-    }
+    <Tooltips/>
   </div>
 }

@@ -1,5 +1,5 @@
 // What the page tests share.
-import test_tabs { BrowserTab, css }
+import test_tabs { BrowserTab, css, open_tab }
 import ./map/shapes { cells_inside }
 import ./rules/grid { Cell }
 import ./valley/valley { map_grid }
@@ -10,4 +10,28 @@ pub fn drawn(tab: BrowserTab, selector: Str) -> List<Cell> {
     map_grid,
     tab.attribute(css(".map {selector}"), "d") else panic("a shape has a path"),
   )
+}
+
+pub const surface = css(".surface")
+
+pub fn cell_at(column: Size, row: Size) -> Cell { row * 60 + column }
+
+pub fn point_at(tab: BrowserTab, cell: Cell) {
+  tab.point_at(surface, F64(cell % 60) + 0.5, F64(cell / 60) + 0.5)
+}
+
+// Presses on the first cell, drags through the others, and lets go.
+pub fn stroke(tab: BrowserTab, cells: [Cell]) {
+  point_at(tab, cells[0])
+  tab.pointer_down()
+  for cell in cells[1..] { point_at(tab, cell) }
+  tab.pointer_up()
+}
+
+// Opens the page, and picks up a tool with the finest brush.
+pub fn open_with(tool: Str) -> BrowserTab {
+  tab = open_tab("/")
+  tab.click("One cell")
+  tab.click(tool)
+  tab
 }

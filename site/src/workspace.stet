@@ -1,12 +1,56 @@
-// The valley that's open, and what the storm does to it.
-import ./rules/land { Rates, Storm }
+// The valley that's open, how it's painted, and what the storm does to it.
+import extra/undo { History }
+import ./rules/land { Cover, Rates, Storm }
 import ./rules/routing { route }
 import ./valley/valley { Valley }
 
-pub var storm = Storm.thunderstorm
+pub live valley = Valley.numbered(2)
 
-pub live valley = Valley.numbered(1)
-pub live covers = @valley.start
+pub var storm = Storm.thunderstorm
+var painting: List<Cover>? = none
+
+// The map in the middle of a stroke, which isn't a step for Undo until it's finished.
+var draft: List<Cover>? = none
+var history = History<List<Cover>>.new(max_steps: 200)
+
+pub live finished_covers = @painting else @valley.start
+pub live covers = @draft else @finished_covers
 pub live now = route(@valley.basin, @covers, Rates {}, @storm)
+pub live is_drafting = @draft is not none
+pub live can_undo = @history.can_undo()
+pub live can_redo = @history.can_redo()
 
 pub fn choose_storm(chosen: Storm) { @storm = chosen }
+
+pub fn add_to_draft(is_chosen: [Bool], paint: [Cover]) {
+  @draft = @valley.basin.repaint(@covers, is_chosen, paint)
+}
+
+pub fn drop_draft() { @draft = none }
+
+pub fn keep_draft() {
+  if @draft.take() is some(draft) { change_to(draft) }
+}
+
+pub fn start_over() { change_to(@valley.start) }
+
+pub fn undo() {
+  var restored = @finished_covers
+  if @history.undo(edit restored) { store(restored) }
+}
+
+pub fn redo() {
+  var restored = @finished_covers
+  if @history.redo(edit restored) { store(restored) }
+}
+
+fn change_to(take changed: List<Cover>) {
+  if changed == @finished_covers { return }
+  @history.record(@finished_covers)
+  store(changed)
+}
+
+fn store(take changed: List<Cover>) {
+  @draft = none
+  @painting = changed
+}

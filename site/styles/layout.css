@@ -1,4 +1,30 @@
-.app { min-height: 100dvh; background: light-dark(#f6f3ea, #161a1b) }
+.app {
+  /* The map is as large as it can be while the controls above and below it stay in the window. */
+  --map-width: max(36rem, (100dvh - 212px) * 1.5);
+  --paper: light-dark(#f6f3ea, #161a1b);
+  --water: light-dark(#1f74bd, #6ab4f2);
+  --soil: light-dark(#96531a, #dda064);
+  min-height: 100dvh;
+  background: var(--paper);
+}
 .masthead { display: flex; flex-wrap: wrap; align-items: center; gap: 8px 14px; padding: 10px 20px }
 .masthead h1 { margin: 0; font-size: 1.45rem; white-space: nowrap }
-.easel { max-width: 860px; padding: 0 20px }
+.actions { display: flex; align-items: center; margin-inline-start: auto }
+.app > main { display: flex; justify-content: center; align-items: start; gap: 20px; padding: 0 20px 12px }
+.easel { flex: 0 1 var(--map-width); min-width: 0; display: grid; grid-template-columns: minmax(0, 1fr); gap: 10px }
+
+.toolbar, .tools { display: flex; flex-wrap: wrap; align-items: center; gap: 5px }
+.toolbar { justify-content: space-between }
+.tools button { padding-inline: 8px 10px; gap: 6px }
+.tools button[aria-pressed="true"] {
+  background: var(--primary);
+  color: var(--primary-foreground);
+  border-color: var(--primary);
+}
+.tools button[aria-pressed="true"] svg { color: inherit }
+.tools .swatch { width: 20px; height: 20px; border-radius: 5px; box-shadow: 0 0 0 1px rgb(255 255 255 / 0.6) }
+.brushes button { width: 30px; padding: 0 }
+.dot { display: block; aspect-ratio: 1; border-radius: 50%; background: currentColor }
+.dot-small { width: 5px }
+.dot-medium { width: 10px }
+.dot-large { width: 17px }

@@ -4,7 +4,7 @@ import ../valley/valley { Valley }
 
 test "each cover is drawn where the starting map has it" with test_tabs {
   tab = open_tab("/")
-  start = Valley.numbered(1).start
+  start = Valley.numbered(2).start
   for cover in [Cover.forest, Cover.pavement, Cover.wetland, Cover.strip] {
     expect drawn(tab, ".cover-{cover.name}")
       == map_grid.cells().filter(cell => start[cell] == cover)

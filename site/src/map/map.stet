@@ -1,8 +1,10 @@
-// The map, as a stack of layers.
+// The map, as a stack of layers. The top one hears the pointer and the keys.
+import ../hand
 import ../valley/valley { map_grid }
 import ../workspace
 import ./contours { contours }
 import ./ground { Hills, Land, Sheet }
+import ./outline { outline }
 import ./water { Water }
 
 pub view ValleyMap() {
@@ -11,9 +13,28 @@ pub view ValleyMap() {
   <div class="map">
     <Land/>
     <Hills/>
-    <Sheet>
-      <path class="contours" d={@contour_lines}/>
-    </Sheet>
+    <Sheet><path class="contours" d={@contour_lines}/></Sheet>
     <Sheet><Water/></Sheet>
+    <Surface/>
   </div>
+}
+
+view Surface() {
+  <svg
+    class="surface"
+    viewBox="0 0 {map_grid.columns} {map_grid.rows}"
+    role="application"
+    aria-label="The valley. The arrow keys move over it, and Enter uses the tool."
+    tabindex="0"
+    on.pointerdown={hand.press(event)}
+    on.pointermove={hand.move(event)}
+    on.pointerup={hand.release(event)}
+    on.pointercancel={hand.interrupt(event)}
+    on.pointerleave={hand.leave(event)}
+    on.keydown={hand.press_key(event)}
+  >
+    if hand.cursor is some(cell) {
+      <path class="cursor" d={outline(map_grid, hand.brush.sweep(map_grid, cell, cell))}/>
+    }
+  </svg>
 }

@@ -1,6 +1,7 @@
 // The ground under the paint: where it drains, how steep it is, and its streams and ponds.
 import ./drainage { Drainage }
 import ./grid { Cell }
+import ./land { Cover }
 import ./runoff { Amount, Place, Site, cell_meters, cell_square_meters }
 
 // Erosion stops growing at this slope, in percent.
@@ -41,4 +42,15 @@ fn slope_at(drainage: Drainage, cell: Cell) -> Amount {
   run_millimeters = cell_meters * if is_straight { 1000 } else { 1414 }
   drop = drainage.levels[cell] - drainage.levels[below]
   min((drop * 100).ceil_div(run_millimeters), steepest_slope)
+}
+
+// Gives each chosen cell a new cover. A pond stays a pond.
+pub fn Basin.repaint(self, covers: [Cover], is_chosen: [Bool], paint: [Cover]) -> List<Cover> {
+  require covers.size == @sites.size and is_chosen.size == covers.size and paint.size == covers.size
+  claim result.size == covers.size
+  claim every cell, cover in result { is_chosen[cell] or cover == covers[cell] }
+
+  List.filled_by(covers.size, cell => {
+    if is_chosen[cell] and not @sites[cell].place.is_pond() { paint[cell] } else { covers[cell] }
+  })
 }

@@ -18,3 +18,8 @@ pub fn Point.toward(self, other: Point, share: F64) -> Point {
 
 // As it's written in an SVG path.
 pub fn Point.text(self) -> Text { "{@x.to_fixed(2)} {@y.to_fixed(2)}" }
+
+// Returns none if the point is off the map.
+pub fn Point.cell(self, grid: Grid) -> Cell? {
+  grid.cell_at(try @x.floor().to_int(), try @y.floor().to_int())
+}

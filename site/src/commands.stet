@@ -1,0 +1,30 @@
+// The keyboard's shortcuts.
+import widgets/shortcuts { Command }
+import ./hand { Tool }
+import ./workspace
+
+pub type Action = pick(Tool) | undo | redo | cancel
+
+pub const commands: List<Command<Action>> = [
+  Command { id: :pick(:paint(:forest)), label: "Paint forest", keys: "1" },
+  Command { id: :pick(:paint(:field)), label: "Paint fields", keys: "2" },
+  Command { id: :pick(:paint(:pavement)), label: "Paint pavement", keys: "3" },
+  Command { id: :pick(:paint(:wetland)), label: "Paint wetland", keys: "4" },
+  Command { id: :pick(:paint(:strip)), label: "Paint grass strips", keys: "5" },
+  Command { id: :pick(:erase), label: "Erase", keys: "e" },
+  Command { id: :undo, label: "Undo", keys: "mod+z" },
+  Command { id: :redo, label: "Redo", keys: "mod+shift+z" },
+  Command { id: :cancel, label: "Cancel a stroke", keys: "escape" },
+]
+
+var listener = shortcuts.Listener()
+
+pub fn press_shortcut(event: KeyEvent) {
+  chosen = @listener.press(event, commands) else return
+  match chosen {
+    :pick(tool) => hand.pick_tool(tool)
+    :undo => if workspace.is_drafting { workspace.drop_draft() } else { workspace.undo() }
+    :redo => workspace.redo()
+    :cancel => workspace.drop_draft()
+  }
+}

@@ -1,0 +1,89 @@
+// The tool that's held, and what the pointer and the keys do with it on the map.
+import ./rules/brush { Brush }
+import ./rules/grid { Cell }
+import ./rules/land { Cover }
+import ./rules/point { Point }
+import ./valley/valley { map_grid }
+import ./workspace
+
+pub type Tool = paint(Cover) | erase
+
+pub var tool = Tool.paint(:wetland)
+pub var brush = Brush.medium
+
+// The cell that's under the pointer, or that the arrow keys have moved to.
+pub var cursor: Cell? = none
+
+// The pointer that began the latest stroke. Any other is ignored until that's over.
+var painter = 0
+
+pub fn pick_tool(picked: Tool) { @tool = picked }
+
+pub fn pick_brush(picked: Brush) { @brush = picked }
+
+pub fn press(event: PointerEvent) {
+  if event.button != 0 or is_bystander(event) { return }
+  cell = cell_under(event) else return
+  @painter = event.id
+  @cursor = cell
+  use_tool(cell, cell)
+}
+
+pub fn move(event: PointerEvent) {
+  if is_bystander(event) { return }
+  from = replace(edit @cursor, cell_under(event))
+  if workspace.is_drafting and @cursor is some(to) and from != to { use_tool(from else to, to) }
+}
+
+pub fn release(event: PointerEvent) {
+  if not is_bystander(event) { workspace.keep_draft() }
+}
+
+pub fn interrupt(event: PointerEvent) {
+  if not is_bystander(event) { workspace.drop_draft() }
+}
+
+pub fn leave(event: PointerEvent) {
+  if not is_bystander(event) { @cursor = none }
+}
+
+pub fn press_key(event: KeyEvent) {
+  if workspace.is_drafting or event.alt or event.ctrl or event.meta { return }
+  stride = if event.shift { 5 } else { 1 }
+  match event.key {
+    "ArrowLeft" => step(-stride, 0)
+    "ArrowRight" => step(stride, 0)
+    "ArrowUp" => step(0, -stride)
+    "ArrowDown" => step(0, stride)
+    "Enter" | " " => if @cursor is some(cell) {
+      use_tool(cell, cell)
+      workspace.keep_draft()
+    }
+    else => return
+  }
+
+  event.prevent_default()
+}
+
+// The cursor starts from the middle of the map, and stops at its edges.
+fn step(across: Int, down: Int) {
+  from = @cursor else (map_grid.rows / 2 * map_grid.columns + map_grid.columns / 2)
+  column = (map_grid.column_of(from) + across).clamp(0, map_grid.columns - 1)
+  row = (map_grid.row_of(from) + down).clamp(0, map_grid.rows - 1)
+  @cursor = map_grid.cell_at(column, row)
+}
+
+fn use_tool(from: Cell, to: Cell) {
+  swept = @brush.sweep(map_grid, from, to)
+  match @tool {
+    :paint(cover) => workspace.add_to_draft(swept, List.filled(swept.size, cover))
+    :erase => workspace.add_to_draft(swept, workspace.valley.start)
+  }
+}
+
+fn is_bystander(event: PointerEvent) -> Bool { workspace.is_drafting and event.id != @painter }
+
+fn cell_under(event: PointerEvent) -> Cell? {
+  scale = F64(map_grid.columns) / event.width
+  Point { x: event.x * scale, y: event.y * scale }.cell(map_grid)
+}

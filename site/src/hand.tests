@@ -1,0 +1,99 @@
+import test_tabs { BrowserTab }
+import ./helpers { cell_at, drawn, open_with, point_at, stroke, surface }
+import ./valley/valley { Valley }
+
+with test_tabs
+
+// The valley starts with no strips, so these are just what a test has painted.
+fn strips(tab: BrowserTab) -> List<Cell> { drawn(tab, ".cover-strip") }
+
+test "a quick stroke leaves no gaps, and is one step to undo and redo" {
+  tab = open_with("Grass strip")
+  stroke(tab, [61, 64, 184])
+  expect strips(tab) == [61, 62, 63, 64, 124, 184]
+  tab.click("Undo")
+  expect strips(tab).is_empty() and tab.is_disabled("Undo")
+  tab.click("Redo")
+  expect strips(tab).size == 6 and tab.is_disabled("Redo")
+}
+
+test "the cursor shows the cells that a press will paint, and moving alone paints nothing" {
+  tab = open_with("Grass strip")
+  tab.click("Three cells wide")
+  point_at(tab, 62)
+  covered = drawn(tab, ".cursor")
+  expect covered == [1, 2, 3, 61, 62, 63, 121, 122, 123] and strips(tab).is_empty()
+  stroke(tab, [62])
+  point_at(tab, 70)
+  expect strips(tab) == covered
+}
+
+test "a stroke that's canceled by a key stays canceled while the button is down" {
+  tab = open_with("Grass strip")
+  stroke(tab, [200])
+  point_at(tab, 61)
+  tab.pointer_down()
+  point_at(tab, 62)
+  expect strips(tab) == [61, 62, 200]
+  tab.press(each("escape", "ctrl+z"))
+  point_at(tab, 66)
+  tab.pointer_up()
+  expect strips(tab) == [200]
+}
+
+test "a stroke that leaves the map and comes back doesn't cut across it" {
+  tab = open_with("Grass strip")
+  point_at(tab, cell_at(0, 5))
+  tab.pointer_down()
+  tab.point_at(surface, -1.0, 7.0)
+  point_at(tab, cell_at(0, 9))
+  tab.point_at(surface, -1.0, 9.0)
+  tab.pointer_up()
+  expect strips(tab) == [cell_at(0, 5), cell_at(0, 9)] and tab.is_enabled("Undo")
+}
+
+test "a second finger is ignored, and an interrupted touch paints nothing" {
+  tab = open_with("Grass strip")
+  tab.finger_down(surface, 1.5, 1.5)
+  tab.finger_down(surface, 30.5, 30.5, finger: 2)
+  tab.finger_move(surface, 35.5, 30.5, finger: 2)
+  tab.finger_up(finger: 2)
+  tab.finger_move(surface, 5.5, 1.5)
+  expect strips(tab) == [61, 62, 63, 64, 65]
+  tab.cancel_touch()
+  expect strips(tab).is_empty() and tab.is_disabled("Undo")
+}
+
+test "a pond can't be painted, and trying leaves nothing to undo" {
+  tab = open_with("Grass strip")
+  stroke(tab, [drawn(tab, ".ponds")[0]])
+  expect strips(tab).is_empty() and tab.is_disabled("Undo")
+}
+
+test "erasing puts back the starting cover" {
+  tab = open_with("Pavement")
+  wood = Valley.numbered(2).start.find(:forest) else panic("the valley has a wood")
+  stroke(tab, [wood])
+  expect drawn(tab, ".cover-pavement").has(wood) and not drawn(tab, ".cover-forest").has(wood)
+  tab.click("Erase")
+  stroke(tab, [wood])
+  expect drawn(tab, ".cover-forest").has(wood) and tab.is_disabled("Start over")
+}
+
+test "starting over can be undone" {
+  tab = open_with("Grass strip")
+  stroke(tab, [61])
+  tab.click("Start over")
+  expect strips(tab).is_empty()
+  tab.click("Undo")
+  expect strips(tab) == [61]
+}
+
+test "the map can be painted with the keys alone" {
+  tab = open_with("Forest")
+  tab.focus(surface)
+  for key in ["5", "right", "enter", "shift+up", "space"] { tab.press(key) }
+  for _ in 0..4 { tab.press("shift+up") }
+  tab.press("enter")
+  expect strips(tab) == [cell_at(31, 0), cell_at(31, 15), cell_at(31, 20)]
+}

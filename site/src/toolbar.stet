@@ -1,0 +1,90 @@
+// The controls above the map.
+import icons { Icon }
+import ./hand { Tool }
+import ./rules/brush { Brush }
+import ./rules/land { Cover, Storm }
+import ./workspace
+
+pub view Toolbar() {
+  <div class="toolbar">
+    <div class="tools" role="group" aria-label="Tool">
+      for cover in Cover.all {
+        <ToolButton
+          tool={:paint(cover)}
+          data-tip={advice_on(cover)}
+          data-tip-keys="{Int(cover) + 1}"
+        >
+          <svg class="swatch" viewBox="0 0 1 1" aria-hidden="true">
+            <rect class="cover-{cover.name}" width="1" height="1"/>
+          </svg>
+          {cover.label}
+        </ToolButton>
+      }
+      <ToolButton tool={:erase} data-tip="Puts back what was there at the start" data-tip-keys="E">
+        <Icon name={icons.eraser}/>"Erase"
+      </ToolButton>
+    </div>
+    <div class="segmented brushes" role="group" aria-label="Brush">
+      for brush in Brush.all {
+        <button
+          aria-label={brush.label}
+          data-tip={brush.label}
+          aria-pressed={brush == hand.brush}
+          on.click={hand.pick_brush(brush)}
+        >
+          <span class="dot dot-{brush.name}"></span>
+        </button>
+      }
+    </div>
+  </div>
+}
+
+table advice_on(cover: Cover) -> Literal {
+  :forest   => "Soaks up most rain, and loses little soil"
+  :field    => "Loses soil, most of all on a steep slope"
+  :pavement => "Sheds nearly all of its rain"
+  :wetland  => "Holds and filters any water that reaches it, even a stream"
+  :strip    => "Filters runoff on its way to a stream"
+}
+
+view ToolButton(tool: Tool, children: view(), ...button) {
+  <button aria-pressed={tool == hand.tool} on.click={hand.pick_tool(tool)} ...>children()</button>
+}
+
+pub view StormPicker() {
+  <div class="segmented storms" role="group" aria-label="Storm">
+    for storm in Storm.all {
+      <button aria-pressed={storm == workspace.storm} on.click={workspace.choose_storm(storm)}>
+        "{storm.label} " <small>"{storm.depth} mm"</small>
+      </button>
+    }
+  </div>
+}
+
+pub view HistoryButtons() {
+  <button
+    class="ghost icon"
+    aria-label="Undo"
+    data-tip="Undo"
+    disabled={not workspace.can_undo}
+    on.click={workspace.undo()}
+  >
+    <Icon name={icons.undo_2}/>
+  </button>
+  <button
+    class="ghost icon"
+    aria-label="Redo"
+    data-tip="Redo"
+    disabled={not workspace.can_redo}
+    on.click={workspace.redo()}
+  >
+    <Icon name={icons.redo_2}/>
+  </button>
+  <button
+    class="ghost"
+    disabled={workspace.covers == workspace.valley.start}
+    on.click={workspace.start_over()}
+  >
+    "Start over"
+  </button>
+}
