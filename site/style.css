@@ -1,6 +1,7 @@
 @import "stet/look";
 @import "./styles/layout.css";
 @import "./styles/map.css";
+@import "./styles/results.css";
 
 @palette { color: #16697a; gray: warm }
 

@@ -1,6 +1,8 @@
 import widgets/tooltips { Tooltips }
 import ./commands { press_shortcut }
 import ./map/map { ValleyMap }
+import ./panels/balance { Balance }
+import ./panels/summary { Gauges, Headline }
 import ./toolbar { HistoryButtons, StormPicker, Toolbar }
 
 view Page() {
@@ -17,6 +19,10 @@ view Page() {
         <Toolbar/>
         <ValleyMap/>
       </section>
+      <aside class="results" aria-label="Results">
+        <div class="sheet"><Headline/><Gauges/></div>
+        <div class="sheet panel"><Balance/></div>
+      </aside>
     </main>
     <Tooltips/>
   </div>

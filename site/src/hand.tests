@@ -1,6 +1,5 @@
 import test_tabs { BrowserTab }
-import ./helpers { cell_at, drawn, open_with, point_at, stroke, surface }
-import ./valley/valley { Valley }
+import ./helpers { cell_at, drawn, first_valley, open_with, point_at, stroke, surface }
 
 with test_tabs
 
@@ -72,7 +71,7 @@ test "a pond can't be painted, and trying leaves nothing to undo" {
 
 test "erasing puts back the starting cover" {
   tab = open_with("Pavement")
-  wood = Valley.numbered(2).start.find(:forest) else panic("the valley has a wood")
+  wood = first_valley.start.find(:forest) else panic("the valley has a wood")
   stroke(tab, [wood])
   expect drawn(tab, ".cover-pavement").has(wood) and not drawn(tab, ".cover-forest").has(wood)
   tab.click("Erase")

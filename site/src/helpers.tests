@@ -2,7 +2,9 @@
 import test_tabs { BrowserTab, css, open_tab }
 import ./map/shapes { cells_inside }
 import ./rules/grid { Cell }
-import ./valley/valley { map_grid }
+import ./rules/land { Cover, Rates, Storm }
+import ./rules/routing { Outcome, route }
+import ./valley/valley { Valley, map_grid }
 
 // The cells that one of the map's shapes covers.
 pub fn drawn(tab: BrowserTab, selector: Str) -> List<Cell> {
@@ -10,6 +12,21 @@ pub fn drawn(tab: BrowserTab, selector: Str) -> List<Cell> {
     map_grid,
     tab.attribute(css(".map {selector}"), "d") else panic("a shape has a path"),
   )
+}
+
+// The valley that the page opens with.
+pub const first_valley = Valley.numbered(2)
+
+// What the rules say of that valley once some cells are painted, worked out apart from the page.
+pub fn outcome(
+  cells: [Cell] = [],
+  cover: Cover = :wetland,
+  storm: Storm = :thunderstorm,
+  rates: Rates = Rates {},
+) -> Outcome {
+  var covers = copy first_valley.start
+  for cell in cells { covers[cell] = cover }
+  route(first_valley.basin, covers, rates, storm)
 }
 
 pub const surface = css(".surface")

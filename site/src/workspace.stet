@@ -16,6 +16,8 @@ var history = History<List<Cover>>.new(max_steps: 200)
 pub live finished_covers = @painting else @valley.start
 pub live covers = @draft else @finished_covers
 pub live now = route(@valley.basin, @covers, Rates {}, @storm)
+pub live was = route(@valley.basin, @valley.start, Rates {}, @storm)
+pub live is_repainted = List.filled_by(@covers.size, cell => @covers[cell] != @valley.start[cell])
 pub live is_drafting = @draft is not none
 pub live can_undo = @history.can_undo()
 pub live can_redo = @history.can_redo()

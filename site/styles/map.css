@@ -45,3 +45,9 @@
 .surface { cursor: crosshair; touch-action: none; user-select: none; outline: none }
 .map:has(.surface:focus-visible) { outline: 2px solid var(--ring); outline-offset: 2px }
 .cursor { fill: rgb(255 255 255 / 0.3); stroke: #1b2426; stroke-width: 0.1; pointer-events: none }
+
+.pin { pointer-events: none; fill: var(--pin); stroke: white; stroke-width: 0.12 }
+.pin path { stroke: var(--pin); stroke-width: 0.14 }
+.pin text { fill: white; stroke: none; font: 700 1.05px var(--font-sans); text-anchor: middle; dominant-baseline: central }
+.gauge { --pin: #16394a }
+.gauge rect { rx: 0.4px }

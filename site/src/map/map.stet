@@ -4,6 +4,7 @@ import ../valley/valley { map_grid }
 import ../workspace
 import ./contours { contours }
 import ./ground { Hills, Land, Sheet }
+import ./marks { GaugeMarks }
 import ./outline { outline }
 import ./water { Water }
 
@@ -33,6 +34,7 @@ view Surface() {
     on.pointerleave={hand.leave(event)}
     on.keydown={hand.press_key(event)}
   >
+    <GaugeMarks/>
     if hand.cursor is some(cell) {
       <path class="cursor" d={outline(map_grid, hand.brush.sweep(map_grid, cell, cell))}/>
     }

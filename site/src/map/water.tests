@@ -1,21 +1,20 @@
 import test_tabs { css, open_tab }
-import ../helpers { drawn }
+import ../helpers { drawn, first_valley }
 import ../rules/land { Rates, Storm }
 import ../rules/routing { route }
-import ../valley/valley { Valley }
 
 expect width_of(Load { water: 25_000_000 }, :water).to_fixed(2) == "1.16"
 expect width_of(Load { water: 25_000_000, soil: 100_000_000 }, :soil) == 0.5
 expect width_of(Load { water: 250_000, soil: 100_000_000 }, :soil).to_fixed(2) == "0.10"
 
 test "the ponds are drawn on the hollows" with test_tabs {
-  drainage = Valley.numbered(2).basin.drainage
+  drainage = first_valley.basin.drainage
   expect drawn(open_tab("/"), ".ponds") == map_grid.cells().filter(cell => drainage.is_pond(cell))
 }
 
 test "the river's widths follow the water and soil that it carries in each storm" with test_tabs {
   tab = open_tab("/")
-  valley = Valley.numbered(2)
+  valley = first_valley
   mouth = valley.gauges[3].cell
   for storm in Storm.all {
     tab.click("{storm.label} {storm.depth} mm")

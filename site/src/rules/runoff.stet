@@ -1,4 +1,5 @@
 // What one cell does in a storm. Water is counted in whole liters, and soil in whole grams.
+import fields
 import ./land { Cover, CoverRates, Percent, Rates, Storm }
 
 pub const cell_meters = 20
@@ -15,6 +16,7 @@ pub const filter_liters = 400_000
 pub type Amount = Int where it >= 0
 
 pub data Load { water: Amount = 0, soil: Amount = 0 }
+pub Load is fields.Fields
 
 pub type Measure = soil | water
 

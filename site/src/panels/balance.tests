@@ -1,0 +1,21 @@
+import test_tabs { css }
+import ../helpers { open_with, outcome, stroke }
+
+fn number_in(text: Str) -> Int {
+  text.cut(' ').0.replace(",", "").to_int() else panic("it starts with a number")
+}
+
+test "the figures add up to the rain, and to the soil that was washed off" with test_tabs {
+  tab = open_with("Wetland")
+  tab.click("Cloudburst 100 mm")
+  stroke(tab, [1000, 1002])
+
+  // 100 mm on 1,200 by 800 meters is 96 million liters.
+  totals = tab.texts(css(".account .number")).map(number_in)
+  shares = tab.texts(css(".account dd")).map(number_in)
+  expect totals == [96_000_000, shares[3..].sum()] and shares[..3].sum() == 96_000_000
+
+  rules = outcome(cells: [1000, 1001, 1002], storm: :cloudburst).totals
+  expect shares
+    == [rules.soaked, rules.held.water, rules.leaving.water, rules.held.soil, rules.leaving.soil]
+}
