@@ -17,7 +17,7 @@
 #forest circle { fill: #579560; stroke: #356b43; stroke-width: 0.06 }
 #pavement rect { fill: #85868d }
 #pavement path { stroke: #c9c9cc; stroke-width: 0.06 }
-#wetland rect { fill: #35b3a5 }
+#wetland rect { fill: #5fd6c4 }
 #wetland path { stroke: #0b5853; stroke-width: 0.07 }
 #strip rect { fill: #a9dc4f }
 #strip path { fill: none; stroke: #639a22; stroke-width: 0.05 }

@@ -39,7 +39,7 @@ pub data Rates {
   strip: CoverRates = CoverRates { soaks: 15, sheds: 30, erodes: 100, holds: 25, traps: 60 },
   // The share of each pond that's empty when the storm begins, and of soil that settles from its
   // overflow.
-  pond_room: Percent = 20,
+  pond_room: Percent = 10,
   pond_traps: Percent = 50,
 }
 

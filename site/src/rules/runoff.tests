@@ -38,7 +38,7 @@ test "a wetland takes in the stream, but part of a large one rushes through" {
 test "a pond spills only once it's full, whatever is painted under it" {
   cover = each(Cover.all)
   inflow = Inflow { stream: Load { water: 80_000, soil: 1000 } }
-  expect in_thunderstorm(:pond_outlet(500_000), cover, inflow).out == Load {}
-  expect in_thunderstorm(:pond_outlet(200_000), cover, inflow).out
+  expect in_thunderstorm(:pond_outlet(1_000_000), cover, inflow).out == Load {}
+  expect in_thunderstorm(:pond_outlet(400_000), cover, inflow).out
     == Load { water: 60_000, soil: 300 }
 }
