@@ -1,7 +1,10 @@
+import widgets/tabs
 import widgets/tooltips { Tooltips }
+import ./viewing { Panel }
 import ./commands { press_shortcut }
 import ./map/map { ValleyMap }
 import ./panels/balance { Balance }
+import ./panels/inspector { Inspector }
 import ./panels/summary { Gauges, Headline }
 import ./toolbar { HistoryButtons, StormPicker, Toolbar }
 
@@ -21,9 +24,27 @@ view Page() {
       </section>
       <aside class="results" aria-label="Results">
         <div class="sheet"><Headline/><Gauges/></div>
-        <div class="sheet panel"><Balance/></div>
+        <div class="sheet"><Panels/></div>
       </aside>
     </main>
     <Tooltips/>
   </div>
+}
+
+view Panels() {
+  <tabs.Tabs
+    id="panels"
+    aria-label="Details"
+    items={Panel.all}
+    selected={viewing.panel}
+    on.select={viewing.open_panel(value)}
+  >
+    view label(panel) { {panel.label} }
+  </tabs.Tabs>
+  <tabs.Panel id="panels" class="panel">
+    match viewing.panel {
+      :trace => <Inspector/>
+      :balance => <Balance/>
+    }
+  </tabs.Panel>
 }

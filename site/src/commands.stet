@@ -1,6 +1,7 @@
 // The keyboard's shortcuts.
 import widgets/shortcuts { Command }
 import ./hand { Tool }
+import ./viewing
 import ./workspace
 
 pub type Action = pick(Tool) | undo | redo | cancel
@@ -12,9 +13,10 @@ pub const commands: List<Command<Action>> = [
   Command { id: :pick(:paint(:wetland)), label: "Paint wetland", keys: "4" },
   Command { id: :pick(:paint(:strip)), label: "Paint grass strips", keys: "5" },
   Command { id: :pick(:erase), label: "Erase", keys: "e" },
+  Command { id: :pick(:trace), label: "Trace", keys: "t" },
   Command { id: :undo, label: "Undo", keys: "mod+z" },
   Command { id: :redo, label: "Redo", keys: "mod+shift+z" },
-  Command { id: :cancel, label: "Cancel a stroke", keys: "escape" },
+  Command { id: :cancel, label: "Cancel a stroke or a trace", keys: "escape" },
 ]
 
 var listener = shortcuts.Listener()
@@ -25,6 +27,6 @@ pub fn press_shortcut(event: KeyEvent) {
     :pick(tool) => hand.pick_tool(tool)
     :undo => if workspace.is_drafting { workspace.drop_draft() } else { workspace.undo() }
     :redo => workspace.redo()
-    :cancel => workspace.drop_draft()
+    :cancel => if workspace.is_drafting { workspace.drop_draft() } else { viewing.trace_from(none) }
   }
 }

@@ -4,9 +4,10 @@ import ./rules/grid { Cell }
 import ./rules/land { Cover }
 import ./rules/point { Point }
 import ./valley/valley { map_grid }
+import ./viewing
 import ./workspace
 
-pub type Tool = paint(Cover) | erase
+pub type Tool = paint(Cover) | erase | trace
 
 pub var tool = Tool.paint(:wetland)
 pub var brush = Brush.medium
@@ -20,6 +21,15 @@ var painter = 0
 pub fn pick_tool(picked: Tool) { @tool = picked }
 
 pub fn pick_brush(picked: Brush) { @brush = picked }
+
+// The cells that the tool would paint or outline, if it were used here.
+pub fn reach_at(cell: Cell) -> List<Bool> {
+  if @tool == :trace {
+    workspace.valley.basin.drainage.catchment(cell)
+  } else {
+    @brush.sweep(map_grid, cell, cell)
+  }
+}
 
 pub fn press(event: PointerEvent) {
   if event.button != 0 or is_bystander(event) { return }
@@ -78,6 +88,7 @@ fn use_tool(from: Cell, to: Cell) {
   match @tool {
     :paint(cover) => workspace.add_to_draft(swept, List.filled(swept.size, cover))
     :erase => workspace.add_to_draft(swept, workspace.valley.start)
+    :trace => viewing.inspect(to)
   }
 }
 

@@ -23,6 +23,9 @@ pub view Toolbar() {
       <ToolButton tool={:erase} data-tip="Puts back what was there at the start" data-tip-keys="E">
         <Icon name={icons.eraser}/>"Erase"
       </ToolButton>
+      <ToolButton tool={:trace} data-tip="Outlines the land that feeds a cell" data-tip-keys="T">
+        <Icon name={icons.waypoints}/>"Trace"
+      </ToolButton>
     </div>
     <div class="segmented brushes" role="group" aria-label="Brush">
       for brush in Brush.all {

@@ -51,3 +51,8 @@
 .pin text { fill: white; stroke: none; font: 700 1.05px var(--font-sans); text-anchor: middle; dominant-baseline: central }
 .gauge { --pin: #16394a }
 .gauge rect { rx: 0.4px }
+
+.veil { fill: rgb(16 30 38 / 0.38); fill-rule: evenodd }
+.catchment { fill: none; stroke: white; stroke-width: 0.18 }
+.onward { fill: none; stroke: white; stroke-width: 0.22; stroke-linecap: round; stroke-dasharray: 0 0.5 }
+.traced { fill: none; stroke: #d81b60; stroke-width: 0.24 }

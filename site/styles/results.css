@@ -3,13 +3,13 @@
 .results h2 { margin: 0; font: 600 1em var(--font-sans) }
 .results p, .results dl, .results dd { margin: 0 }
 .results small { color: var(--muted-foreground) }
-.panel { display: grid; gap: 10px; padding: 12px 14px }
+.panel { display: grid; margin: 0; gap: 10px; padding: 12px 14px }
 
 .headline { display: grid; grid-template-columns: repeat(3, 1fr); gap: 8px; padding: 12px 14px 8px; white-space: nowrap }
 .headline dt, .headline .muted { color: var(--muted-foreground); font-size: 0.92em }
 .headline .big { font-size: 1.45em; font-weight: 650; font-variant-numeric: tabular-nums }
-.headline .soil { color: var(--soil) }
-.headline .water { color: var(--water) }
+.results .soil { color: var(--soil) }
+.results .water { color: var(--water) }
 .change { font-size: 0.9em; color: var(--muted-foreground) }
 .change.better { color: light-dark(#17733a, #6fd394); font-weight: 650 }
 .change.worse { color: light-dark(#bb2d20, #ff9084); font-weight: 650 }
@@ -35,7 +35,7 @@
 
 .account { display: grid; gap: 7px }
 .account + .account { margin-top: 8px }
-.account h2, .facts > div { display: flex; justify-content: space-between; gap: 12px }
+.account h2, .facts > div { display: flex; justify-content: space-between; align-items: baseline; gap: 12px }
 .facts { display: grid; grid-template-columns: minmax(0, 1fr); gap: 4px }
 .facts dd { font-variant-numeric: tabular-nums; text-align: end }
 .shares { display: flex; height: 14px; border-radius: 4px; overflow: hidden; background: var(--muted) }
@@ -44,3 +44,14 @@
 .fill-held { background: #35b3a5 }
 .fill-water { background: #3f9be6 }
 .fill-soil { background: #a8621f }
+.fill-forest { background: #4a8755 }
+.fill-field { background: #e5cb8c }
+.fill-pavement { background: #85868d }
+.fill-wetland { background: #5fd6c4 }
+.fill-strip { background: #a9dc4f }
+.keys { display: flex; flex-wrap: wrap; gap: 2px 12px; margin: 0; padding: 0; list-style: none; font-size: 0.92em }
+.keys li { margin: 0; white-space: nowrap }
+
+.panel > header { display: flex; justify-content: space-between; align-items: center; gap: 8px }
+.results [role="tablist"] { padding-inline: 14px }
+.ledger > div { display: grid; grid-template-columns: 1fr 5.8em 5.8em }

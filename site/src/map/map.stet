@@ -4,7 +4,7 @@ import ../valley/valley { map_grid }
 import ../workspace
 import ./contours { contours }
 import ./ground { Hills, Land, Sheet }
-import ./marks { GaugeMarks }
+import ./marks { GaugeMarks, TraceMarks }
 import ./outline { outline }
 import ./water { Water }
 
@@ -16,6 +16,7 @@ pub view ValleyMap() {
     <Hills/>
     <Sheet><path class="contours" d={@contour_lines}/></Sheet>
     <Sheet><Water/></Sheet>
+    <Sheet><TraceMarks/><GaugeMarks/></Sheet>
     <Surface/>
   </div>
 }
@@ -34,9 +35,8 @@ view Surface() {
     on.pointerleave={hand.leave(event)}
     on.keydown={hand.press_key(event)}
   >
-    <GaugeMarks/>
     if hand.cursor is some(cell) {
-      <path class="cursor" d={outline(map_grid, hand.brush.sweep(map_grid, cell, cell))}/>
+      <path class="cursor" d={outline(map_grid, hand.reach_at(cell))}/>
     }
   </svg>
 }

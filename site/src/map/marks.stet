@@ -2,7 +2,9 @@
 import ../rules/grid { Cell }
 import ../rules/point { Point }
 import ../valley/valley { map_grid }
+import ../viewing
 import ../workspace
+import ./outline { outline }
 
 pub view GaugeMarks() {
   for gauge in workspace.valley.gauges {
@@ -22,4 +24,20 @@ view Pin(cell: Cell, label: Str, ...g) {
     <rect x={@x - 0.85} y={@y - 0.85} width="1.7" height="1.7"/>
     <text x={@x} y={@y}>{label}</text>
   </g>
+}
+
+// Dims all but the land that feeds the traced cell, and follows its water on to the map's edge.
+pub view TraceMarks() {
+  if viewing.traced is some(cell) and viewing.catchment is some(catchment) {
+    drainage = workspace.valley.basin.drainage
+    edge = outline(map_grid, catchment)
+    center = Point.center_of(map_grid, cell)
+    <path class="veil" d="M0 0H{map_grid.columns}V{map_grid.rows}H0Z{edge}"/>
+    <path class="catchment" d={edge}/>
+    <polyline
+      class="onward"
+      points={drainage.path_from(cell).map(it => Point.center_of(map_grid, it).text()).join(", ")}
+    />
+    <circle class="traced" cx={center.x} cy={center.y} r="0.55"/>
+  }
 }

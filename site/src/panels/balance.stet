@@ -2,7 +2,7 @@
 import ../figures { share_text }
 import ../workspace
 
-data Share { key name: Literal, label: Text, amount: Int }
+pub data Share { key name: Literal, label: Text, amount: Int }
 
 pub view Balance() {
   live totals = workspace.now.totals
@@ -32,14 +32,7 @@ view Account(title: Str, unit: Str, total: Int, shares: List<Share>) {
   <section class="account">
     <h2>"{title} " <span class="number">"{total.with_commas()} {unit}"</span></h2>
     if total == 0 { return }
-    <div class="shares" aria-hidden="true">
-      for share in shares {
-        <span
-          class="fill-{share.name}"
-          style.width="{100.0 * F64(share.amount) / F64(total)}%"
-        ></span>
-      }
-    </div>
+    <ShareBar shares={shares} total={total}/>
     <dl class="facts">
       for share in shares {
         <div>
@@ -53,4 +46,15 @@ view Account(title: Str, unit: Str, total: Int, shares: List<Share>) {
       }
     </dl>
   </section>
+}
+
+pub view ShareBar(shares: [Share], total: Int) {
+  <div class="shares" aria-hidden="true">
+    for share in shares {
+      <span
+        class="fill-{share.name}"
+        style.width="{100.0 * F64(share.amount) / F64(total)}%"
+      ></span>
+    }
+  </div>
 }

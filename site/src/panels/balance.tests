@@ -8,6 +8,7 @@ fn number_in(text: Str) -> Int {
 test "the figures add up to the rain, and to the soil that was washed off" with test_tabs {
   tab = open_with("Wetland")
   tab.click("Cloudburst 100 mm")
+  tab.click("All the rain")
   stroke(tab, [1000, 1002])
 
   // 100 mm on 1,200 by 800 meters is 96 million liters.

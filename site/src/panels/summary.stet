@@ -2,7 +2,9 @@
 import fields
 import extra/data_table
 import ../figures { amount_text, area_text, change_text, share_text }
+import ../rules/grid { Cell }
 import ../rules/runoff { Load, Measure }
+import ../viewing
 import ../workspace
 
 pub view Headline() {
@@ -47,13 +49,14 @@ pub view Comparison(measure: Measure, was: Load, now: Load) {
   </span>
 }
 
-data Reading { letter: Text, name: Text, was: Load, now: Load }
+data Reading { letter: Text, name: Text, cell: Cell, was: Load, now: Load }
 Reading is fields.Fields
 
 pub view Gauges() {
   live readings = workspace.valley.gauges.map(gauge => Reading {
     letter: gauge.letter,
     name: gauge.name,
+    cell: gauge.cell,
     was: workspace.was.flows[gauge.cell].out,
     now: workspace.now.flows[gauge.cell].out,
   })
@@ -75,7 +78,13 @@ pub view Gauges() {
       match field {
         "now.soil" => <Comparison measure={:soil} was={reading.was} now={reading.now}/>
         "now.water" => <Comparison measure={:water} was={reading.was} now={reading.now}/>
-        else => <span><span class="tag">{reading.letter}</span>" {reading.name}"</span>
+        else => <button
+          class="plain"
+          aria-label="Trace {reading.name}"
+          on.click={viewing.inspect(reading.cell)}
+        >
+          <span class="tag">{reading.letter}</span>" {reading.name}"
+        </button>
       }
     }
   </data_table.Table>

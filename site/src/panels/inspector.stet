@@ -1,0 +1,91 @@
+// The traced cell: the land that feeds it, and what it does with what arrives.
+import ../figures { amount_text, area_text, share_text }
+import ../hand
+import ../rules/grid { Cell }
+import ../rules/land { Cover }
+import ../rules/runoff { Load }
+import ../viewing
+import ../workspace
+import ./balance { Share, ShareBar }
+
+pub view Inspector() {
+  if viewing.traced is some(cell) and viewing.catchment is some(catchment) {
+    <header>
+      <h2>{describe(cell)}</h2>
+      <button class="small" on.click={viewing.trace_from(none)}>"Clear"</button>
+    </header>
+    <Catchment is_inside={catchment}/>
+    <Ledger cell={cell}/>
+  } else {
+    <h2>"Whose water comes here?"</h2>
+    <p>
+      "Trace any cell, or press a gauge's name above. The map outlines the land that feeds it, and shows where its water goes next."
+    </p>
+    <p><button on.click={hand.pick_tool(:trace)}>"Pick up the Trace tool"</button></p>
+  }
+}
+
+fn describe(cell: Cell) -> Text {
+  site = workspace.valley.basin.sites[cell]
+  meters = workspace.valley.basin.drainage.levels[cell] / 1000
+  match site.place {
+    :hillside => "{workspace.covers[cell].label} on a hillside, {meters} m up"
+    :streamside => "{workspace.covers[cell].label} along a stream, {meters} m up"
+    :pond => "Pond, {meters} m up"
+    :pond_outlet(_) => "Pond's outlet, {meters} m up"
+  }
+}
+
+view Catchment(is_inside: [Bool]) {
+  live size = is_inside.count(it => it)
+  live shares = shares_of(is_inside)
+
+  <p class="fed-by">
+    "It drains "
+    <b>{area_text(@size)}</b>
+    ", which is {share_text(@size, is_inside.size)} of the map."
+  </p>
+  <ShareBar shares={@shares} total={@size}/>
+  <ul class="keys">
+    for share in @shares {
+      <li>
+        <span class="key fill-{share.name}"></span>"{share.label} {share_text(share.amount, @size)}"
+      </li>
+    }
+  </ul>
+}
+
+// How many of the cells have each cover, or are pond.
+fn shares_of(is_inside: [Bool]) -> List<Share> {
+  var shares = Cover.all.map(cover => Share { name: cover.name, label: cover.label, amount: 0 })
+  shares.push(Share { name: "water", label: "Pond", amount: 0 })
+  for cell, site in workspace.valley.basin.sites {
+    at = if site.place.is_pond() { Cover.all.size } else { Int(workspace.covers[cell]) }
+    if is_inside[cell] { shares[at].amount += 1 }
+  }
+
+  shares.filter(share => share.amount > 0)
+}
+
+view Ledger(cell: Cell) {
+  live flow = workspace.now.flows[cell]
+
+  <dl class="facts ledger">
+    <Line label="Arrives from uphill" load={@flow.inflow.overland.plus(@flow.inflow.stream)}/>
+    <Line label="Shed here" load={@flow.shed}/>
+    <Line label="Held here" load={@flow.held}/>
+    <Line label="Passed on" load={@flow.out}/>
+    <Line label="Passed on at the start" load={workspace.was.flows[cell].out}/>
+  </dl>
+  if workspace.valley.basin.sites[cell].place.is_pond() {
+    <small>"All that a pond holds is counted at its outlet."</small>
+  }
+}
+
+view Line(label: Str, load: Load) {
+  <div>
+    <dt>{label}</dt>
+    <dd class="soil">{amount_text(load.soil, :soil)}</dd>
+    <dd class="water">{amount_text(load.water, :water)}</dd>
+  </div>
+}

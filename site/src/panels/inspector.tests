@@ -1,0 +1,62 @@
+import test_tabs { css, open_tab }
+import ../helpers { drawn, first_valley, open_with, outcome, point_at, stroke }
+import ../valley/valley { map_grid }
+
+with test_tabs
+
+fn cells_feeding(outlet: Cell) -> List<Cell> {
+  map_grid.cells().filter(cell => first_valley.basin.drainage.path_from(cell).has(outlet))
+}
+
+test "tracing outlines the land that feeds a cell and its way out, and paints nothing" {
+  tab = open_with("Trace")
+  (upper, brook) = (first_valley.gauges[0].cell, first_valley.gauges[1].cell)
+  stroke(tab, [brook])
+  point_at(tab, upper)
+  expect drawn(tab, ".catchment") == cells_feeding(brook)
+  expect drawn(tab, ".cursor") == cells_feeding(upper)
+  way_out =
+    first_valley.basin.drainage.path_from(brook).map(cell => "{cell % 60}.50 {cell / 60}.50")
+  expect tab.attribute(css(".onward"), "points") == way_out.join(", ")
+  expect tab.is_disabled("Undo")
+  tab.press("escape")
+  expect tab.count(css(".catchment")) == 0 and tab.is_visible("Whose water comes here?")
+}
+
+test "a gauge's name traces it, and gives the makeup of its land" {
+  tab = open_tab("/")
+  tab.click("Trace Mill Brook")
+  land = cells_feeding(first_valley.gauges[2].cell)
+  dry = land.filter(cell => not first_valley.basin.drainage.is_pond(cell))
+  (woods, farms) = (
+    dry.count(cell => first_valley.start[cell] == :forest),
+    dry.count(cell => first_valley.start[cell] == :field),
+  )
+  expect tab.texts(css(".fed-by b")) == [area_text(land.size)]
+  expect tab.texts(css(".panel .keys li")) == [
+    "Forest {share_text(woods, land.size)}",
+    "Field {share_text(farms, land.size)}",
+    "Pond {share_text(land.size - dry.size, land.size)}",
+  ]
+  tab.click("Clear")
+  expect tab.count(css(".catchment")) == 0
+}
+
+test "a traced cell's figures follow the paint" {
+  tab = open_with("Wetland")
+  tab.click("Trace Alder Brook")
+  brook = first_valley.gauges[1].cell
+  stroke(tab, [brook])
+  flow = outcome(cells: [brook]).flows[brook]
+  loads = [
+    flow.inflow.stream.plus(flow.inflow.overland),
+    flow.shed,
+    flow.held,
+    flow.out,
+    outcome().flows[brook].out,
+  ]
+  expect tab.has_text(css(".panel h2"), "Wetland along a stream")
+  expect tab.texts(css(".ledger .soil")) == loads.map(load => amount_text(load.soil, :soil))
+  expect tab.texts(css(".ledger .water")) == loads.map(load => amount_text(load.water, :water))
+  expect tab.texts(css(".ledger .water"))[1..3] == ["16 m³", "160 m³"]
+}
