@@ -5,6 +5,7 @@ import ./commands { press_shortcut }
 import ./map/map { ValleyMap }
 import ./panels/balance { Balance }
 import ./panels/inspector { Inspector }
+import ./panels/strip_advice { StripAdvice }
 import ./panels/summary { Gauges, Headline }
 import ./toolbar { HistoryButtons, StormPicker, Toolbar }
 
@@ -43,6 +44,7 @@ view Panels() {
   </tabs.Tabs>
   <tabs.Panel id="panels" class="panel">
     match viewing.panel {
+      :strips => <StripAdvice/>
       :trace => <Inspector/>
       :balance => <Balance/>
     }

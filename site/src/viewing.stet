@@ -1,16 +1,31 @@
 // What the person is looking at. None of it changes the results, and none of it is saved.
 import ./rules/grid { Cell }
+import ./rules/runoff { Measure }
+import ./rules/strips { rank_strips }
 import ./workspace
 
+const strips_listed = 5
+
 pub table Panel | label: Str {
+  strips        | "Strips"
   trace         | "Traced cell"
   balance       | "All the rain"
 }
 
-pub var panel = Panel.trace
+pub var panel = Panel.strips
+pub var aim = Measure.soil
 pub var traced: Cell? = none
 
 pub live catchment = @traced.map(cell => workspace.valley.basin.drainage.catchment(cell))
+
+// Advice is about the finished map, so that it holds still during a stroke.
+live strip_ranking = rank_strips(
+  workspace.valley.basin, workspace.finished_covers, workspace.rates, workspace.storm, @aim,
+)
+
+pub live best_strips = copy @strip_ranking[..min(@strip_ranking.size, strips_listed)]
+
+pub fn aim_at(measure: Measure) { @aim = measure }
 
 pub fn open_panel(opened: Panel) { @panel = opened }
 

@@ -1,12 +1,15 @@
 // The valley that's open, how it's painted, and what the storm does to it.
 import extra/undo { History }
+import ./rules/grid { Cell }
 import ./rules/land { Cover, Rates, Storm }
 import ./rules/routing { route }
+import ./rules/strips { with_cover }
 import ./valley/valley { Valley }
 
 pub live valley = Valley.numbered(2)
 
 pub var storm = Storm.thunderstorm
+pub live rates = Rates {}
 var painting: List<Cover>? = none
 
 // The map in the middle of a stroke, which isn't a step for Undo until it's finished.
@@ -15,8 +18,9 @@ var history = History<List<Cover>>.new(max_steps: 200)
 
 pub live finished_covers = @painting else @valley.start
 pub live covers = @draft else @finished_covers
-pub live now = route(@valley.basin, @covers, Rates {}, @storm)
-pub live was = route(@valley.basin, @valley.start, Rates {}, @storm)
+pub live now = route(@valley.basin, @covers, @rates, @storm)
+pub live finished = route(@valley.basin, @finished_covers, @rates, @storm)
+pub live was = route(@valley.basin, @valley.start, @rates, @storm)
 pub live is_repainted = List.filled_by(@covers.size, cell => @covers[cell] != @valley.start[cell])
 pub live is_drafting = @draft is not none
 pub live can_undo = @history.can_undo()
@@ -33,6 +37,8 @@ pub fn drop_draft() { @draft = none }
 pub fn keep_draft() {
   if @draft.take() is some(draft) { change_to(draft) }
 }
+
+pub fn plant(cells: [Cell], cover: Cover) { change_to(with_cover(@finished_covers, cells, cover)) }
 
 pub fn start_over() { change_to(@valley.start) }
 

@@ -1,10 +1,11 @@
 // The map, as a stack of layers. The top one hears the pointer and the keys.
 import ../hand
 import ../valley/valley { map_grid }
+import ../viewing
 import ../workspace
 import ./contours { contours }
 import ./ground { Hills, Land, Sheet }
-import ./marks { GaugeMarks, TraceMarks }
+import ./marks { GaugeMarks, StripMarks, TraceMarks }
 import ./outline { outline }
 import ./water { Water }
 
@@ -16,7 +17,11 @@ pub view ValleyMap() {
     <Hills/>
     <Sheet><path class="contours" d={@contour_lines}/></Sheet>
     <Sheet><Water/></Sheet>
-    <Sheet><TraceMarks/><GaugeMarks/></Sheet>
+    <Sheet>
+      <TraceMarks/>
+      <GaugeMarks/>
+      if viewing.panel == :strips { <StripMarks/> }
+    </Sheet>
     <Surface/>
   </div>
 }

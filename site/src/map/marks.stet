@@ -41,3 +41,16 @@ pub view TraceMarks() {
     <circle class="traced" cx={center.x} cy={center.y} r="0.55"/>
   }
 }
+
+pub view StripMarks() {
+  for at, strip in viewing.best_strips key at {
+    top = strip.cells.min() else continue
+    <g class="proposal strips" data-rank={at + 1}>
+      <path
+        class="plot"
+        d={outline(map_grid, map_grid.cells().map(cell => strip.cells.has(cell)))}
+      />
+      <Pin cell={top} label="{at + 1}"/>
+    </g>
+  }
+}

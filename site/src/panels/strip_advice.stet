@@ -1,0 +1,34 @@
+// The best places for a new grass strip.
+import ../figures { area_text, share_text }
+import ../viewing
+import ../workspace
+import ./advice { AimPicker, Choice }
+
+pub view StripAdvice() {
+  live leaving = workspace.finished.totals.leaving.of(viewing.aim)
+
+  <header><h2>"Where would a strip help most?"</h2><AimPicker/></header>
+  if viewing.best_strips.first() is some(best) {
+    <p>
+      "Turning the fields on these banks to grass would keep the most {viewing.aim.name} from leaving the map."
+    </p>
+    <ol class="choices strips" tabindex="-1">
+      for at, strip in viewing.best_strips key at {
+        <Choice
+          mark="{at + 1}"
+          name="strip {at + 1}"
+          detail="({share_text(strip.kept, @leaving)}) for {area_text(strip.cells.size)}"
+          kept={strip.kept}
+          most={best.kept}
+          on.show={viewing.trace_from(strip.cells.first())}
+          on.plant={workspace.plant(strip.cells, :strip)}
+        />
+      }
+    </ol>
+    <small>"Each figure is for that strip alone. Plant one, and the rest are ranked again."</small>
+  } else {
+    <p>
+      "No field on a bank would keep back more {viewing.aim.name} as a strip, in this storm and at these rates."
+    </p>
+  }
+}
