@@ -7,6 +7,7 @@ import ./panels/balance { Balance }
 import ./panels/inspector { Inspector }
 import ./panels/strip_advice { StripAdvice }
 import ./panels/summary { Gauges, Headline }
+import ./panels/wetland_advice { WetlandAdvice }
 import ./toolbar { HistoryButtons, StormPicker, Toolbar }
 
 view Page() {
@@ -44,6 +45,7 @@ view Panels() {
   </tabs.Tabs>
   <tabs.Panel id="panels" class="panel">
     match viewing.panel {
+      :wetlands => <WetlandAdvice/>
       :strips => <StripAdvice/>
       :trace => <Inspector/>
       :balance => <Balance/>

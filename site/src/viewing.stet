@@ -2,17 +2,19 @@
 import ./rules/grid { Cell }
 import ./rules/runoff { Measure }
 import ./rules/strips { rank_strips }
+import ./rules/wetlands { contrasting_spots, wetland_gains }
 import ./workspace
 
 const strips_listed = 5
 
 pub table Panel | label: Str {
+  wetlands      | "Wetlands"
   strips        | "Strips"
   trace         | "Traced cell"
   balance       | "All the rain"
 }
 
-pub var panel = Panel.strips
+pub var panel = Panel.wetlands
 pub var aim = Measure.soil
 pub var traced: Cell? = none
 
@@ -24,6 +26,13 @@ live strip_ranking = rank_strips(
 )
 
 pub live best_strips = copy @strip_ranking[..min(@strip_ranking.size, strips_listed)]
+
+pub live gains = wetland_gains(
+  workspace.valley.basin, workspace.finished_covers, workspace.rates, workspace.storm, @aim,
+)
+
+pub live wetland_spots =
+  contrasting_spots(workspace.valley.basin, workspace.finished_covers, @gains)
 
 pub fn aim_at(measure: Measure) { @aim = measure }
 

@@ -56,3 +56,8 @@
 .catchment { fill: none; stroke: white; stroke-width: 0.18 }
 .onward { fill: none; stroke: white; stroke-width: 0.22; stroke-linecap: round; stroke-dasharray: 0 0.5 }
 .traced { fill: none; stroke: #d81b60; stroke-width: 0.24 }
+
+.strips { --pin: #b4480e }
+.wetlands { --pin: #8a2d96 }
+.proposal rect { rx: 0.85px }
+.plot { fill: rgb(255 255 255 / 0.45); stroke: var(--pin); stroke-width: 0.14 }

@@ -55,3 +55,10 @@
 .panel > header { display: flex; justify-content: space-between; align-items: center; gap: 8px }
 .results [role="tablist"] { padding-inline: 14px }
 .ledger > div { display: grid; grid-template-columns: 1fr 5.8em 5.8em }
+
+.verdict { font: 1.25em / 1.3 var(--font-heading) }
+.choices { display: grid; gap: 8px; margin: 0; padding: 0; list-style: none }
+.choices li { display: flex; align-items: center; gap: 4px; margin: 0 }
+.choices li > div { flex: 1; min-width: 0; margin-inline: 4px }
+.choices .tag { border-radius: 50%; background: var(--pin) }
+.choices .bar { height: 6px; min-width: 2px; margin-top: 2px; border-radius: 3px }

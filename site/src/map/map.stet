@@ -5,7 +5,7 @@ import ../viewing
 import ../workspace
 import ./contours { contours }
 import ./ground { Hills, Land, Sheet }
-import ./marks { GaugeMarks, StripMarks, TraceMarks }
+import ./marks { GaugeMarks, StripMarks, TraceMarks, WetlandMarks }
 import ./outline { outline }
 import ./water { Water }
 
@@ -20,6 +20,7 @@ pub view ValleyMap() {
     <Sheet>
       <TraceMarks/>
       <GaugeMarks/>
+      if viewing.panel == :wetlands { <WetlandMarks/> }
       if viewing.panel == :strips { <StripMarks/> }
     </Sheet>
     <Surface/>

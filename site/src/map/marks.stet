@@ -54,3 +54,11 @@ pub view StripMarks() {
     </g>
   }
 }
+
+pub view WetlandMarks() {
+  <g class="proposal wetlands">
+    for spot in viewing.wetland_spots {
+      <Pin class="spot-{spot.standing.name}" cell={spot.cell} label={spot.standing.mark}/>
+    }
+  </g>
+}

@@ -47,6 +47,12 @@ pub fn Inflow.add(edit self, load: Load, from: Place) {
   if from == :hillside { @overland = @overland.plus(load) } else { @stream = @stream.plus(load) }
 }
 
+// Takes back a load that was added, and adds another in its place.
+pub fn Inflow.swap(edit self, added: Load, instead: Load, from: Place) {
+  edit way = if from == :hillside { @overland } else { @stream }
+  way = way.minus(added).plus(instead)
+}
+
 pub data Flow {
   inflow: Inflow = Inflow {},
   soaked: Amount = 0,

@@ -1,0 +1,57 @@
+// Tries a wetland of one cell in every place on the map.
+import ./basin { Basin }
+import ./grid { Cell }
+import ./land { Cover, Rates, Storm }
+import ./routing { route }
+import ./runoff { Flow, Measure, flow_through }
+
+// For each cell, how much less would leave the map if it alone became wetland.
+pub fn wetland_gains(
+  basin: Basin,
+  covers: [Cover],
+  rates: Rates,
+  storm: Storm,
+  measure: Measure,
+) -> List<Int> {
+  flows = route(basin, covers, rates, storm).flows
+
+  // Repainting changes nothing but the path downstream, so only that is worked out again.
+  List.filled_by(covers.size, start => {
+    var cell: Cell = start
+    var out = flow_through(basin.sites[cell], :wetland, rates, storm, flows[cell].inflow).out
+    while basin.drainage.next[cell] is some(below) {
+      var inflow = copy flows[below].inflow
+      inflow.swap(flows[cell].out, out, basin.sites[cell].place)
+      out = flow_through(basin.sites[below], covers[below], rates, storm, inflow).out
+      cell = below
+    }
+
+    flows[cell].out.of(measure) - out.of(measure)
+  })
+}
+
+pub table Standing | mark: Str {
+  best             | "★"
+  typical          | "="
+  worst            | "×"
+}
+
+pub data Spot { key standing: Standing, cell: Cell, kept: Int }
+
+// The fields where a wetland would do the most, the median and the least. If it would help in no
+// field, there are none.
+pub fn contrasting_spots(basin: Basin, covers: [Cover], gains: [Int]) -> List<Spot> {
+  fields = basin.drainage.grid.cells()
+    .filter(cell => covers[cell] == :field and not basin.sites[cell].place.is_pond())
+  if not fields.any(cell => gains[cell] > 0) { return [] }
+  ranked = fields.sorted_by(cell => -gains[cell])
+  Standing.all.map(standing => {
+    cell = match standing {
+      :best => ranked[0]
+      :typical => ranked[ranked.size / 2]
+      :worst => ranked[ranked.size - 1]
+    }
+
+    Spot { standing, cell, kept: gains[cell] }
+  })
+}
