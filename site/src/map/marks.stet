@@ -8,15 +8,17 @@ import ./outline { outline }
 
 pub view GaugeMarks() {
   for gauge in workspace.valley.gauges {
-    <Pin class="gauge" cell={gauge.cell} label={gauge.letter}/>
+    <Pin class="gauge" cell={gauge.cell} label={gauge.letter} hangs={false}/>
   }
 }
 
-// A label on a short stem, so that it hides neither its cell nor itself past the map's edge.
-view Pin(cell: Cell, label: Str, ...g) {
+// A label on a short stem. Advice hangs below its cell and a gauge stands above, so that they don't
+// hide each other, unless that would put the label off the map.
+view Pin(cell: Cell, label: Str, hangs: Bool = true, ...g) {
   live foot = Point.center_of(map_grid, cell)
   live x = @foot.x.clamp(1.4, F64(map_grid.columns) - 1.4)
-  live y = if @foot.y < 3.5 { @foot.y + 2.0 } else { @foot.y - 2.0 }
+  live is_below = @foot.y < if hangs { F64(map_grid.rows) - 3.5 } else { 3.5 }
+  live y = if @is_below { @foot.y + 2.0 } else { @foot.y - 2.0 }
 
   <g class="pin" ...>
     <path d="M{@foot.text()}L{@x} {@y}"/>
@@ -44,13 +46,13 @@ pub view TraceMarks() {
 
 pub view StripMarks() {
   for at, strip in viewing.best_strips key at {
-    top = strip.cells.min() else continue
+    bottom = strip.cells.max() else continue
     <g class="proposal strips" data-rank={at + 1}>
       <path
         class="plot"
         d={outline(map_grid, map_grid.cells().map(cell => strip.cells.has(cell)))}
       />
-      <Pin cell={top} label="{at + 1}"/>
+      <Pin cell={bottom} label="{at + 1}"/>
     </g>
   }
 }

@@ -68,6 +68,9 @@ fn ground_at(point: Point, beds: [Bed], hollows: [Point], bumps: Noise) -> F64 {
     meters -= 5.2 * (-spread * spread).exp()
   }
 
-  // The bumps fade out near a bed, where they would dam it.
-  meters + 0.33 * min(nearest, 8.0) * bumps.sample(point.x, point.y)
+  // A ridge on either side of the mouth keeps streams from running along the edge of the map.
+  ridge = 1.6 * ((point.x - beds[0].at.x) / 3.0).exp()
+
+  // That and the bumps fade out near a bed, where they would dam it.
+  meters + 0.33 * min(nearest, 8.0) * (ridge + bumps.sample(point.x, point.y))
 }
