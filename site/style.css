@@ -2,6 +2,7 @@
 @import "./styles/layout.css";
 @import "./styles/map.css";
 @import "./styles/results.css";
+@import "./styles/shading.css";
 
 @palette { color: #16697a; gray: warm }
 

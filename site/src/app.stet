@@ -3,6 +3,7 @@ import widgets/tooltips { Tooltips }
 import ./viewing { Panel }
 import ./commands { press_shortcut }
 import ./map/map { ValleyMap }
+import ./map/shading { LayerPicker, Legend }
 import ./panels/balance { Balance }
 import ./panels/inspector { Inspector }
 import ./panels/strip_advice { StripAdvice }
@@ -23,6 +24,15 @@ view Page() {
       <section class="easel" aria-label="Map">
         <Toolbar/>
         <ValleyMap/>
+        <div class="toolbar">
+          <LayerPicker/>
+          <div class="tools">
+            if viewing.traced is not none {
+              <button on.click={viewing.trace_from(none)}>"Clear the outline"</button>
+            }
+          </div>
+        </div>
+        <Legend/>
       </section>
       <aside class="results" aria-label="Results">
         <div class="sheet"><Headline/><Gauges/></div>

@@ -16,7 +16,7 @@ pub fn amount_text(amount: Int, measure: Measure) -> Text {
 }
 
 pub fn change_text(was: Int, now: Int) -> Text {
-  if now == was { return "same" }
+  if now == was { return "as at the start" }
   if was == 0 { return "new" }
   arrow = if now < was { "↓" } else { "↑" }
   "{arrow} {share_text((now - was).abs(), was)}"

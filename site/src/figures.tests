@@ -4,7 +4,7 @@ expect [0, 999, 1000, 1250, 9949, 9950, 1_234_500].map(liters => amount_text(lit
 expect amount_text(-25_200, :soil) == "−25 kg" and amount_text(7, :soil) == "7 g"
 
 expect change_text(200, 150) == "↓ 25.0%" and change_text(3, 5) == "↑ 66.7%"
-expect change_text(0, 0) == "same" and change_text(0, 1) == "new"
+expect change_text(0, 0) == "as at the start" and change_text(0, 1) == "new"
 expect change_text(10_000, 9999) == "↓ <0.1%"
 
 expect share_text(1, 3) == "33.3%"

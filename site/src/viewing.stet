@@ -14,6 +14,15 @@ pub table Panel | label: Str {
   balance       | "All the rain"
 }
 
+pub table Layer | label: Str {
+  land          | "Land use"
+  runoff        | "Runoff"
+  erosion       | "Soil loss"
+  gains         | "Wetland value"
+  changes       | "What changed"
+}
+
+pub var layer = Layer.land
 pub var panel = Panel.wetlands
 pub var aim = Measure.soil
 pub var traced: Cell? = none
@@ -33,6 +42,8 @@ pub live gains = wetland_gains(
 
 pub live wetland_spots =
   contrasting_spots(workspace.valley.basin, workspace.finished_covers, @gains)
+
+pub fn show_layer(shown: Layer) { @layer = shown }
 
 pub fn aim_at(measure: Measure) { @aim = measure }
 

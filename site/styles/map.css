@@ -52,7 +52,7 @@
 .gauge { --pin: #16394a }
 .gauge rect { rx: 0.4px }
 
-.veil { fill: rgb(16 30 38 / 0.38); fill-rule: evenodd }
+.veil { fill: rgb(16 30 38 / 0.32); fill-rule: evenodd }
 .catchment { fill: none; stroke: white; stroke-width: 0.18 }
 .onward { fill: none; stroke: white; stroke-width: 0.22; stroke-linecap: round; stroke-dasharray: 0 0.5 }
 .traced { fill: none; stroke: #d81b60; stroke-width: 0.24 }

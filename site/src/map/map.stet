@@ -7,16 +7,18 @@ import ./contours { contours }
 import ./ground { Hills, Land, Sheet }
 import ./marks { GaugeMarks, StripMarks, TraceMarks, WetlandMarks }
 import ./outline { outline }
+import ./shading { Shades }
 import ./water { Water }
 
 pub view ValleyMap() {
   live contour_lines = contours(map_grid, workspace.valley.basin.drainage.levels)
 
-  <div class="map">
+  <div class="map" class.shaded={viewing.layer != :land}>
     <Land/>
     <Hills/>
+    <Sheet><Shades/></Sheet>
     <Sheet><path class="contours" d={@contour_lines}/></Sheet>
-    <Sheet><Water/></Sheet>
+    <Sheet class="waterways"><Water/></Sheet>
     <Sheet>
       <TraceMarks/>
       <GaugeMarks/>

@@ -10,10 +10,7 @@ import ./balance { Share, ShareBar }
 
 pub view Inspector() {
   if viewing.traced is some(cell) and viewing.catchment is some(catchment) {
-    <header>
-      <h2>{describe(cell)}</h2>
-      <button class="small" on.click={viewing.trace_from(none)}>"Clear"</button>
-    </header>
+    <h2>{describe(cell)}</h2>
     <Catchment is_inside={catchment}/>
     <Ledger cell={cell}/>
   } else {

@@ -38,7 +38,7 @@ test "a gauge's name traces it, and gives the makeup of its land" {
     "Field {share_text(farms, land.size)}",
     "Pond {share_text(land.size - dry.size, land.size)}",
   ]
-  tab.click("Clear")
+  tab.click("Clear the outline")
   expect tab.count(css(".catchment")) == 0
 }
 

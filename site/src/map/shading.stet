@@ -1,0 +1,85 @@
+// Shades the map by one of the results, and says what the shades mean.
+import ../figures { amount_text }
+import ../rules/runoff { Measure }
+import ../valley/valley { map_grid }
+import ../viewing { Layer }
+import ../workspace
+import ./bands { band_floors }
+import ./contours { contour_meters }
+import ./outline { outline }
+
+data Shading { title: Text, measure: Measure, amounts: List<Int>, floors: List<Int> }
+
+live shading: Shading? = match viewing.layer {
+  :land | :changes => none
+  :runoff => by_shed("Runoff from each cell", :water)
+  :erosion => by_shed("Soil washed off each cell", :soil)
+  :gains => Shading {
+    title: "Kept back by a wetland there",
+    measure: viewing.aim,
+    amounts: viewing.gains,
+    floors: band_floors(viewing.gains.max() else 0),
+  }
+}
+
+// The bands come from the starting map, so that painting one cell doesn't change another's shade.
+fn by_shed(title: Str, measure: Measure) -> Shading {
+  most = workspace.was.flows.map(flow => flow.shed.of(measure)).max() else 0
+  amounts = workspace.now.flows.map(flow => Int(flow.shed.of(measure)))
+  Shading { title, measure, amounts, floors: band_floors(most) }
+}
+
+pub view Shades() {
+  if viewing.layer != :land { <rect class="wash" width="100%" height="100%"/> }
+  if @shading is some(shown) {
+    <g class="layer-{viewing.layer.name}">
+      for band, floor in shown.floors key band {
+        <path
+          class="band-{band}"
+          d={outline(map_grid, shown.amounts.map(amount => amount >= floor))}
+        />
+      }
+    </g>
+  }
+  if viewing.layer == :changes {
+    is_affected =
+      map_grid.cells().map(cell => workspace.now.flows[cell] != workspace.was.flows[cell])
+    <path class="affected" d={outline(map_grid, is_affected)}/>
+    <path class="repainted" d={outline(map_grid, workspace.is_repainted)}/>
+  }
+}
+
+pub view LayerPicker() {
+  <div class="segmented layers" role="group" aria-label="What the map shows">
+    for layer in Layer.all {
+      <button aria-pressed={layer == viewing.layer} on.click={viewing.show_layer(layer)}>
+        {layer.label}
+      </button>
+    }
+  </div>
+}
+
+pub view Legend() {
+  <ul class="keys legend layer-{viewing.layer.name}" aria-label="Legend">
+    if @shading is some(shown) {
+      <li>
+        if shown.floors.is_empty() {
+          "There's nothing to shade in this storm."
+        } else {
+          "{shown.title}, at least:"
+        }
+      </li>
+      for band, floor in shown.floors key band {
+        <li><span class="key band-{band}"></span>{amount_text(floor, shown.measure)}</li>
+      }
+    } else if viewing.layer == :changes {
+      <li><span class="key repainted"></span>"Repainted"</li>
+      <li><span class="key affected"></span>"Results differ from the starting map"</li>
+      <li>"Paint anywhere, and see that the change only travels downstream."</li>
+    } else {
+      <li><span class="key line fill-water"></span>"Wider streams carry more water"</li>
+      <li><span class="key line fill-soil"></span>"The brown in them is soil"</li>
+      <li><span class="key line contour"></span>"Contours are {contour_meters} m apart"</li>
+    }
+  </ul>
+}
