@@ -3,6 +3,7 @@
 @import "./styles/map.css";
 @import "./styles/results.css";
 @import "./styles/shading.css";
+@import "./styles/dialogs.css";
 
 @palette { color: #16697a; gray: warm }
 

@@ -1,3 +1,4 @@
+import icons { Icon }
 import widgets/tabs
 import widgets/tooltips { Tooltips }
 import ./viewing { Panel }
@@ -6,18 +7,24 @@ import ./map/map { ValleyMap }
 import ./map/shading { LayerPicker, Legend }
 import ./panels/balance { Balance }
 import ./panels/inspector { Inspector }
+import ./panels/rates_editor { RatesEditor }
 import ./panels/strip_advice { StripAdvice }
 import ./panels/summary { Gauges, Headline }
 import ./panels/wetland_advice { WetlandAdvice }
 import ./toolbar { HistoryButtons, StormPicker, Toolbar }
 
 view Page() {
+  var is_editing_rates = false
+
   <div class="app" on.keydown={press_shortcut(event)}>
     <header class="masthead">
       <h1>"Paint the Watershed"</h1>
       <StormPicker/>
       <div class="actions">
         <HistoryButtons/>
+        <button class="ghost" on.click={@is_editing_rates = true}>
+          <Icon name={icons.sliders_horizontal}/>"Rates"
+        </button>
       </div>
     </header>
     <main>
@@ -39,6 +46,7 @@ view Page() {
         <div class="sheet"><Panels/></div>
       </aside>
     </main>
+    if @is_editing_rates { <RatesEditor on.close={@is_editing_rates = false}/> }
     <Tooltips/>
   </div>
 }

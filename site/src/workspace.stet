@@ -9,7 +9,7 @@ import ./valley/valley { Valley }
 pub live valley = Valley.numbered(2)
 
 pub var storm = Storm.thunderstorm
-pub live rates = Rates {}
+pub var rates = Rates {}
 var painting: List<Cover>? = none
 
 // The map in the middle of a stroke, which isn't a step for Undo until it's finished.
@@ -27,6 +27,8 @@ pub live can_undo = @history.can_undo()
 pub live can_redo = @history.can_redo()
 
 pub fn choose_storm(chosen: Storm) { @storm = chosen }
+
+pub fn set_rates(edited: Rates) { @rates = edited }
 
 pub fn add_to_draft(is_chosen: [Bool], paint: [Cover]) {
   @draft = @valley.basin.repaint(@covers, is_chosen, paint)

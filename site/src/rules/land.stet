@@ -1,4 +1,5 @@
 // What can cover the land, how each cover treats rain, and the storms that can fall on it.
+import fields
 
 pub table Cover | label: Str {
   forest        | "Forest"
@@ -7,6 +8,8 @@ pub table Cover | label: Str {
   wetland       | "Wetland"
   strip         | "Grass strip"
 }
+
+pub Cover is fields.Fields
 
 pub type Percent = Int where 0 <= it <= 100, "Enter a whole number from 0 to 100."
 pub type Millimeters = Int where 0 <= it <= 2000, "Enter a whole number from 0 to 2,000."
@@ -43,7 +46,7 @@ pub data Rates {
   pond_traps: Percent = 50,
 }
 
-pub fn Rates.for_cover(self, cover: Cover) -> edit CoverRates {
+pub fn Rates.for_cover(self, cover: Cover) -> read CoverRates {
   match cover {
     :forest => @forest
     :field => @field

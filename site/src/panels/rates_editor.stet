@@ -1,0 +1,89 @@
+// A form for the rates. Nothing changes until all of it is valid and has been applied.
+import fields
+import extra/data_table
+import widgets/dialog { AlertDialog }
+import ../figures { amount_text }
+import ../rules/land { Cover, CoverRates, Rates }
+import ../rules/runoff { filter_liters, usual_slope }
+import ../workspace
+
+data Row { cover: Cover }
+Row is fields.Fields
+
+pub view RatesEditor(on.close) {
+  var draft = workspace.rates
+
+  <AlertDialog class="rates" aria-label="Edit the rates" on.close={on.close()}>
+    <form
+      on.submit={
+        workspace.set_rates(@draft)
+        on.close()
+      }
+    >
+      <h2>"How each cover treats rain"</h2>
+      <p class="muted">
+        "The usual numbers are only examples. Yours apply to the starting map too, so that the comparison stays fair."
+      </p>
+      <CoverTable rates={edit @draft}/>
+      <small>
+        "A cell soaks up the first rain, and sheds a share of the rest. That runoff erodes the given amount of soil on a {usual_slope}% slope, and more on a steeper one. "
+        "The cell then holds a depth of the water that crosses it, and traps a share of the soil in the next {amount_text(filter_liters, :water)}."
+      </small>
+      <div class="columns">
+        <label>
+          "Room left in ponds (%)"
+          <input inputmode="numeric" required value={edit @draft.pond_room}/>
+        </label>
+        <label>
+          "Soil that a full pond traps (%)"
+          <input inputmode="numeric" required value={edit @draft.pond_traps}/>
+        </label>
+      </div>
+      <footer>
+        <button type="button" class="ghost" on.click={@draft = Rates {}}>
+          "Use the usual rates"
+        </button>
+        <button type="button" on.click={on.close()}>"Cancel"</button>
+        <button class="primary">"Apply"</button>
+      </footer>
+    </form>
+  </AlertDialog>
+}
+
+view CoverTable(edit rates: Rates) {
+  live columns = [
+    data_table.column("cover", "Cover", sortable: false),
+    data_table.column("soaks", "Soaks up (mm)", has_data: false),
+    data_table.column("sheds", "Sheds (%)", has_data: false),
+    data_table.column("erodes", "Erodes (g per m³)", has_data: false),
+    data_table.column("holds", "Holds (mm)", has_data: false),
+    data_table.column("traps", "Traps (%)", has_data: false),
+  ]
+  live table =
+    data_table.table(Cover.all.map(cover => Row { cover }), row => row.cover.name, @columns)
+
+  <data_table.Table table={@table} label="Rates for each cover">
+    view cell(row, field) {
+      match row.cover {
+        :forest => <RateField cover={row.cover} field={field} rates={edit @rates.forest}/>
+        :field => <RateField cover={row.cover} field={field} rates={edit @rates.field}/>
+        :pavement => <RateField cover={row.cover} field={field} rates={edit @rates.pavement}/>
+        :wetland => <RateField cover={row.cover} field={field} rates={edit @rates.wetland}/>
+        :strip => <RateField cover={row.cover} field={field} rates={edit @rates.strip}/>
+      }
+    }
+  </data_table.Table>
+}
+
+view RateField(cover: Cover, field: Str, edit rates: CoverRates) {
+  live label = "{cover.label} {field}"
+
+  match field {
+    "soaks" => <input aria-label={@label} inputmode="numeric" required value={edit @rates.soaks}/>
+    "sheds" => <input aria-label={@label} inputmode="numeric" required value={edit @rates.sheds}/>
+    "erodes" => <input aria-label={@label} inputmode="numeric" required value={edit @rates.erodes}/>
+    "holds" => <input aria-label={@label} inputmode="numeric" required value={edit @rates.holds}/>
+    "traps" => <input aria-label={@label} inputmode="numeric" required value={edit @rates.traps}/>
+    else => <b><span class="key fill-{cover.name}"></span>{cover.label}</b>
+  }
+}
