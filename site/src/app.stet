@@ -1,6 +1,7 @@
 import icons { Icon }
 import widgets/tabs
 import widgets/tooltips { Tooltips }
+import ./workspace
 import ./viewing { Panel }
 import ./commands { press_shortcut }
 import ./map/map { ValleyMap }
@@ -11,7 +12,7 @@ import ./panels/rates_editor { RatesEditor }
 import ./panels/strip_advice { StripAdvice }
 import ./panels/summary { Gauges, Headline }
 import ./panels/wetland_advice { WetlandAdvice }
-import ./toolbar { HistoryButtons, StormPicker, Toolbar }
+import ./toolbar { HistoryButtons, StormPicker, Toolbar, ValleyPicker }
 
 view Page() {
   var is_editing_rates = false
@@ -19,6 +20,7 @@ view Page() {
   <div class="app" on.keydown={press_shortcut(event)}>
     <header class="masthead">
       <h1>"Paint the Watershed"</h1>
+      <ValleyPicker/>
       <StormPicker/>
       <div class="actions">
         <HistoryButtons/>
@@ -29,6 +31,11 @@ view Page() {
     </header>
     <main>
       <section class="easel" aria-label="Map">
+        if workspace.is_unreadable {
+          <p class="alert warning" role="alert">
+            "What this browser had saved couldn't be read, so this is the starting map."
+          </p>
+        }
         <Toolbar/>
         <ValleyMap/>
         <div class="toolbar">

@@ -1,8 +1,10 @@
 // The controls above the map.
 import icons { Icon }
 import ./hand { Tool }
+import ./plan { ValleyName }
 import ./rules/brush { Brush }
 import ./rules/land { Cover, Storm }
+import ./viewing
 import ./workspace
 
 pub view Toolbar() {
@@ -52,6 +54,19 @@ table advice_on(cover: Cover) -> Literal {
 
 view ToolButton(tool: Tool, children: view(), ...button) {
   <button aria-pressed={tool == hand.tool} on.click={hand.pick_tool(tool)} ...>children()</button>
+}
+
+pub view ValleyPicker() {
+  <select
+    aria-label="Valley"
+    value={workspace.valley_name}
+    on.change={
+      viewing.trace_from(none)
+      workspace.open_valley(value)
+    }
+  >
+    for valley in ValleyName.all { <option value={valley.name}>{valley.label}</option> }
+  </select>
 }
 
 pub view StormPicker() {

@@ -1,22 +1,27 @@
 // The valley that's open, how it's painted, and what the storm does to it.
+import storage
 import extra/undo { History }
+import ./plan { Painting, Plan, ValleyName }
 import ./rules/grid { Cell }
 import ./rules/land { Cover, Rates, Storm }
 import ./rules/routing { route }
 import ./rules/strips { with_cover }
 import ./valley/valley { Valley }
 
-pub live valley = Valley.numbered(2)
+// Undo would wipe out what another tab has just painted, so its steps are dropped then.
+live saved = storage.slot("watershed", Plan {}, on.outside_change: forget_steps())
 
-pub var storm = Storm.thunderstorm
-pub var rates = Rates {}
-var painting: List<Cover>? = none
+pub live valley_name = @saved.value.valley
+pub live valley = Valley.numbered(@valley_name.number)
+pub live storm = @saved.value.storm
+pub live rates = @saved.value.rates
+pub live is_unreadable = @saved.is_unreadable
 
 // The map in the middle of a stroke, which isn't a step for Undo until it's finished.
 var draft: List<Cover>? = none
 var history = History<List<Cover>>.new(max_steps: 200)
 
-pub live finished_covers = @painting else @valley.start
+pub live finished_covers: List<Cover> = @saved.value.paintings.get(@valley_name) else @valley.start
 pub live covers = @draft else @finished_covers
 pub live now = route(@valley.basin, @covers, @rates, @storm)
 pub live finished = route(@valley.basin, @finished_covers, @rates, @storm)
@@ -26,9 +31,14 @@ pub live is_drafting = @draft is not none
 pub live can_undo = @history.can_undo()
 pub live can_redo = @history.can_redo()
 
-pub fn choose_storm(chosen: Storm) { @storm = chosen }
+pub fn open_valley(name: ValleyName) {
+  forget_steps()
+  @saved.change(it => it.valley = name)
+}
 
-pub fn set_rates(edited: Rates) { @rates = edited }
+pub fn choose_storm(chosen: Storm) { @saved.change(it => it.storm = chosen) }
+
+pub fn set_rates(edited: Rates) { @saved.change(it => it.rates = edited) }
 
 pub fn add_to_draft(is_chosen: [Bool], paint: [Cover]) {
   @draft = @valley.basin.repaint(@covers, is_chosen, paint)
@@ -60,7 +70,13 @@ fn change_to(take changed: List<Cover>) {
   store(changed)
 }
 
-fn store(take changed: List<Cover>) {
+fn store(changed: Painting) {
   @draft = none
-  @painting = changed
+  name = @valley_name
+  @saved.change(it => it.paintings[name] = copy changed)
+}
+
+fn forget_steps() {
+  @draft = none
+  @history.clear()
 }

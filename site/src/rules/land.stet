@@ -1,5 +1,6 @@
 // What can cover the land, how each cover treats rain, and the storms that can fall on it.
 import fields
+import json { Json }
 
 pub table Cover | label: Str {
   forest        | "Forest"
@@ -45,6 +46,11 @@ pub data Rates {
   pond_room: Percent = 10,
   pond_traps: Percent = 50,
 }
+
+pub Cover is Json
+pub Storm is Json
+pub CoverRates is Json
+pub Rates is Json
 
 pub fn Rates.for_cover(self, cover: Cover) -> read CoverRates {
   match cover {

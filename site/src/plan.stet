@@ -1,0 +1,24 @@
+// All that's saved in the browser.
+import json { Json }
+import ./rules/land { Cover, Rates, Storm }
+import ./valley/valley { map_grid }
+
+pub table ValleyName | label: Str    | number: Int {
+  heron              | "Heron Vale"  | 2
+  otter              | "Otter Dale"  | 4
+  curlew             | "Curlew Glen" | 8
+  teal               | "Teal Mere"   | 3
+}
+
+pub ValleyName is Json
+
+pub type Painting = List<Cover> where it.size == map_grid.columns * map_grid.rows
+
+pub data Plan {
+  valley: ValleyName = :heron,
+  storm: Storm = :thunderstorm,
+  rates: Rates = Rates {},
+  paintings: Map<ValleyName, Painting> = Map(),
+}
+
+pub Plan is Json

@@ -1,0 +1,55 @@
+import test_tabs { css, open_blank_tab, open_tab, role }
+import ./helpers { drawn, open_with, stroke }
+
+with test_tabs
+
+test "the paint, the storm and the rates outlast a reload" {
+  tab = open_with("Grass strip")
+  stroke(tab, [61, 62])
+  tab.click("Shower 12 mm")
+  tab.click("Rates")
+  tab.type("Wetland holds", "250")
+  tab.click("Apply")
+  figures = tab.texts(css(".gauges td"))
+  tab.reload()
+  expect drawn(tab, ".cover-strip") == [61, 62] and tab.texts(css(".gauges td")) == figures
+  tab.click("Rates")
+  expect tab.value("Wetland holds") == "250"
+}
+
+test "each valley keeps its own paint, and neither Undo nor an outline crosses to another" {
+  tab = open_with("Grass strip")
+  stroke(tab, [61])
+  tab.click("Trace Mill Brook")
+  ponds = drawn(tab, ".ponds")
+  tab.type("Valley", "Otter Dale")
+  expect drawn(tab, ".ponds") != ponds and drawn(tab, ".cover-strip").is_empty()
+  expect tab.is_disabled("Undo") and tab.count(css(".catchment")) == 0
+  stroke(tab, [70])
+  tab.type("Valley", "Heron Vale")
+  expect drawn(tab, ".cover-strip") == [61]
+}
+
+test "two tabs paint the same map, and one can't undo the other's work" {
+  (first, second) = (open_with("Grass strip"), open_with("Grass strip"))
+  stroke(first, [61])
+  stroke(second, [70])
+  expect drawn(first, ".cover-strip") == [61, 70] and first.is_disabled("Undo")
+}
+
+test "a saved map of the wrong size is reported, and the page still works" {
+  tab = open_blank_tab()
+  tab.store(:local, "watershed", `{"paintings":[["heron",["forest"]]]}`)
+  tab.visit("/")
+  expect tab.has_text(role(:alert), "couldn't be read")
+  tab.click("Plant the best place")
+  expect tab.is_enabled("Start over") and tab.count(css(".alert")) == 0
+}
+
+test "painting goes on when the browser can't save" {
+  tab = open_tab("/")
+  tab.set_storage_full(true)
+  tab.click("Plant the best place")
+  tab.click("Plant the worst place")
+  expect tab.texts(css(".headline .big"))[2] == "0.08 ha"
+}
