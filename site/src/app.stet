@@ -12,7 +12,7 @@ import ./panels/rates_editor { RatesEditor }
 import ./panels/strip_advice { StripAdvice }
 import ./panels/summary { Gauges, Headline }
 import ./panels/wetland_advice { WetlandAdvice }
-import ./toolbar { HistoryButtons, StormPicker, Toolbar, ValleyPicker }
+import ./toolbar { HistoryButtons, StormPicker, Toolbar, ValleyPicker, ViewBar }
 
 view Page() {
   var is_editing_rates = false
@@ -38,14 +38,7 @@ view Page() {
         }
         <Toolbar/>
         <ValleyMap/>
-        <div class="toolbar">
-          <LayerPicker/>
-          <div class="tools">
-            if viewing.traced is not none {
-              <button on.click={viewing.trace_from(none)}>"Clear the outline"</button>
-            }
-          </div>
-        </div>
+        <ViewBar/>
         <Legend/>
       </section>
       <aside class="results" aria-label="Results">

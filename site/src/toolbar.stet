@@ -1,6 +1,7 @@
-// The controls above the map.
+// The controls round the map.
 import icons { Icon }
 import ./hand { Tool }
+import ./map/shading { LayerPicker }
 import ./plan { ValleyName }
 import ./rules/brush { Brush }
 import ./rules/land { Cover, Storm }
@@ -54,6 +55,21 @@ table advice_on(cover: Cover) -> Literal {
 
 view ToolButton(tool: Tool, children: view(), ...button) {
   <button aria-pressed={tool == hand.tool} on.click={hand.pick_tool(tool)} ...>children()</button>
+}
+
+pub view ViewBar() {
+  <div class="toolbar">
+    <LayerPicker/>
+    <div class="tools">
+      if viewing.traced is not none {
+        <button on.click={viewing.trace_from(none)}>"Clear the outline"</button>
+      }
+      <button class="primary" on.click={viewing.set_raining(not viewing.is_raining)}>
+        <Icon name={icons.cloud_rain}/>
+        if viewing.is_raining { "Stop the storm" } else { "Play the storm" }
+      </button>
+    </div>
+  </div>
 }
 
 pub view ValleyPicker() {

@@ -25,6 +25,7 @@ pub table Layer | label: Str {
 pub var layer = Layer.land
 pub var panel = Panel.wetlands
 pub var aim = Measure.soil
+pub var is_raining = false
 pub var traced: Cell? = none
 
 pub live catchment = @traced.map(cell => workspace.valley.basin.drainage.catchment(cell))
@@ -44,6 +45,8 @@ pub live wetland_spots =
   contrasting_spots(workspace.valley.basin, workspace.finished_covers, @gains)
 
 pub fn show_layer(shown: Layer) { @layer = shown }
+
+pub fn set_raining(is_on: Bool) { @is_raining = is_on }
 
 pub fn aim_at(measure: Measure) { @aim = measure }
 

@@ -7,6 +7,7 @@ import ./contours { contours }
 import ./ground { Hills, Land, Sheet }
 import ./marks { GaugeMarks, StripMarks, TraceMarks, WetlandMarks }
 import ./outline { outline }
+import ./rain { Rain }
 import ./shading { Shades }
 import ./water { Water }
 
@@ -19,6 +20,9 @@ pub view ValleyMap() {
     <Sheet><Shades/></Sheet>
     <Sheet><path class="contours" d={@contour_lines}/></Sheet>
     <Sheet class="waterways"><Water/></Sheet>
+    if viewing.is_raining {
+      <Rain key="{workspace.valley_name.name} {workspace.storm.name}"/>
+    }
     <Sheet>
       <TraceMarks/>
       <GaugeMarks/>

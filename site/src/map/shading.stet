@@ -76,6 +76,10 @@ pub view Legend() {
       <li><span class="key repainted"></span>"Repainted"</li>
       <li><span class="key affected"></span>"Results differ from the starting map"</li>
       <li>"Paint anywhere, and see that the change only travels downstream."</li>
+    } else if viewing.is_raining {
+      <li>
+        "Blue drops are runoff, and brown ones are soil. A white ring shows where one is held back."
+      </li>
     } else {
       <li><span class="key line fill-water"></span>"Wider streams carry more water"</li>
       <li><span class="key line fill-soil"></span>"The brown in them is soil"</li>
