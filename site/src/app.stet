@@ -1,34 +1,27 @@
+// The page's layout.
 import icons { Icon }
+import site
 import widgets/tabs
 import widgets/tooltips { Tooltips }
-import ./workspace
-import ./viewing { Panel }
 import ./commands { press_shortcut }
 import ./map/map { ValleyMap }
-import ./map/shading { LayerPicker, Legend }
+import ./map/shading { Legend }
 import ./panels/balance { Balance }
+import ./panels/help { Help }
 import ./panels/inspector { Inspector }
 import ./panels/rates_editor { RatesEditor }
 import ./panels/strip_advice { StripAdvice }
 import ./panels/summary { Gauges, Headline }
 import ./panels/wetland_advice { WetlandAdvice }
 import ./toolbar { HistoryButtons, StormPicker, Toolbar, ValleyPicker, ViewBar }
+import ./viewing { Panel }
+import ./workspace
+
+const config = site.Config { base: "./" }
 
 view Page() {
-  var is_editing_rates = false
-
   <div class="app" on.keydown={press_shortcut(event)}>
-    <header class="masthead">
-      <h1>"Paint the Watershed"</h1>
-      <ValleyPicker/>
-      <StormPicker/>
-      <div class="actions">
-        <HistoryButtons/>
-        <button class="ghost" on.click={@is_editing_rates = true}>
-          <Icon name={icons.sliders_horizontal}/>"Rates"
-        </button>
-      </div>
-    </header>
+    <Masthead/>
     <main>
       <section class="easel" aria-label="Map">
         if workspace.is_unreadable {
@@ -36,6 +29,9 @@ view Page() {
             "What this browser had saved couldn't be read, so this is the starting map."
           </p>
         }
+        <p class="lead">
+          "Drag on the map to repaint the land, and watch the gauges. Try a wetland on a hilltop, and then on a stream."
+        </p>
         <Toolbar/>
         <ValleyMap/>
         <ViewBar/>
@@ -46,9 +42,35 @@ view Page() {
         <div class="sheet"><Panels/></div>
       </aside>
     </main>
-    if @is_editing_rates { <RatesEditor on.close={@is_editing_rates = false}/> }
     <Tooltips/>
   </div>
+}
+
+view Masthead() {
+  var is_editing_rates = false
+  var is_reading_help = false
+
+  <header class="masthead">
+    <h1>"Paint the Watershed"</h1>
+    <ValleyPicker/>
+    <StormPicker/>
+    <div class="actions">
+      <HistoryButtons/>
+      <button class="ghost" on.click={@is_editing_rates = true}>
+        <Icon name={icons.sliders_horizontal}/>"Rates"
+      </button>
+      <button
+        class="ghost icon"
+        aria-label="Help"
+        data-tip="Help"
+        on.click={@is_reading_help = true}
+      >
+        <Icon name={icons.info}/>
+      </button>
+    </div>
+  </header>
+  if @is_editing_rates { <RatesEditor on.close={@is_editing_rates = false}/> }
+  if @is_reading_help { <Help on.close={@is_reading_help = false}/> }
 }
 
 view Panels() {

@@ -1,17 +1,27 @@
 .app {
   /* The map is as large as it can be while the controls above and below it stay in the window. */
-  --map-width: max(36rem, (100dvh - 212px) * 1.5);
+  --map-width: max(36rem, (100dvh - 15.5em) * 1.5);
   --paper: light-dark(#f6f3ea, #161a1b);
   --water: light-dark(#1f74bd, #6ab4f2);
   --soil: light-dark(#96531a, #dda064);
   min-height: 100dvh;
   background: var(--paper);
 }
-.masthead { display: flex; flex-wrap: wrap; align-items: center; gap: 8px 14px; padding: 10px 20px }
+.masthead {
+  display: flex;
+  flex-wrap: wrap;
+  align-items: center;
+  gap: 8px 14px;
+  max-width: max(80rem, var(--map-width) + 33em + 60px);
+  margin-inline: auto;
+  padding: 10px 20px;
+}
 .masthead h1 { margin: 0; font-size: 1.45rem; white-space: nowrap }
 .actions { display: flex; align-items: center; margin-inline-start: auto }
 .app > main { display: flex; justify-content: center; align-items: start; gap: 20px; padding: 0 20px 12px }
 .easel { flex: 0 1 var(--map-width); min-width: 0; display: grid; grid-template-columns: minmax(0, 1fr); gap: 10px }
+
+.lead { margin: 0; max-width: none; color: var(--muted-foreground) }
 
 .toolbar, .tools { display: flex; flex-wrap: wrap; align-items: center; gap: 5px }
 .toolbar { justify-content: space-between }

@@ -1,9 +1,9 @@
-.results { flex: 1 0 400px; max-width: 470px; min-width: 0; display: grid; grid-template-columns: minmax(0, 1fr); gap: 12px }
+.results { flex: 1 0 400px; max-width: 33em; min-width: 0; display: grid; grid-template-columns: minmax(0, 1fr); gap: 12px }
 .sheet { background: var(--card); border: 1px solid var(--border); border-radius: 10px; overflow: hidden }
 .results h2 { margin: 0; font: 600 1em var(--font-sans) }
 .results p, .results dl, .results dd { margin: 0 }
 .results small { color: var(--muted-foreground) }
-.panel { display: grid; margin: 0; gap: 10px; padding: 12px 14px }
+.panel { display: grid; grid-template-columns: minmax(0, 1fr); margin: 0; gap: 10px; padding: 12px 14px }
 
 .headline { display: grid; grid-template-columns: repeat(3, 1fr); gap: 8px; padding: 12px 14px 8px; white-space: nowrap }
 .headline dt, .headline .muted { color: var(--muted-foreground); font-size: 0.92em }
@@ -14,7 +14,7 @@
 .change.better { color: light-dark(#17733a, #6fd394); font-weight: 650 }
 .change.worse { color: light-dark(#bb2d20, #ff9084); font-weight: 650 }
 
-.results .gauges { border: 0; border-top: 1px solid var(--border); border-radius: 0 }
+.results .gauges { margin: 0; border: 0; border-top: 1px solid var(--border); border-radius: 0 }
 .gauges table { table-layout: fixed; width: 100% }
 .gauges :is(td, th) { padding: 3px 12px 3px 0; height: auto; overflow: visible }
 .gauges :is(td, th):first-child { padding-inline: 12px 0; width: 31% }
@@ -27,7 +27,7 @@
   width: 20px;
   height: 20px;
   border-radius: 5px;
-  background: #16394a;
+  background: light-dark(#16394a, #35677f);
   color: white;
   font-size: 12px;
   font-weight: 700;
@@ -52,7 +52,7 @@
 .keys { display: flex; flex-wrap: wrap; gap: 2px 12px; margin: 0; padding: 0; list-style: none; font-size: 0.92em }
 .keys li { margin: 0; white-space: nowrap }
 
-.panel > header { display: flex; justify-content: space-between; align-items: center; gap: 8px }
+.panel > header { display: flex; flex-wrap: wrap; justify-content: space-between; align-items: center; gap: 8px }
 .results [role="tablist"] { padding-inline: 14px }
 .ledger > div { display: grid; grid-template-columns: 1fr 5.8em 5.8em }
 

@@ -20,7 +20,7 @@ pub view RatesEditor(on.close) {
         on.close()
       }
     >
-      <h2>"How each cover treats rain"</h2>
+      <h2 tabindex="-1" autofocus>"How each cover treats rain"</h2>
       <p class="muted">
         "The usual numbers are only examples. Yours apply to the starting map too, so that the comparison stays fair."
       </p>

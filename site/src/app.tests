@@ -1,0 +1,44 @@
+import test_tabs { BrowserTab, css, open_tab }
+import ./helpers { cell_at, first_valley, stroke }
+
+with test_tabs
+
+fn percent_less_soil(tab: BrowserTab) -> F64 {
+  change = tab.texts(css(".headline .change"))[0]
+  change.replace("↓ ", "").replace("<", "").replace("%", "").to_float() else panic("soil went down")
+}
+
+test "a wetland on a hilltop does little and one on a stream much, as the help says" {
+  tab = open_tab("/")
+  tab.click("Help")
+  expect tab.is_visible("Paint a wetland on a hilltop. It catches only the rain that falls on it.")
+  tab.click("Close")
+
+  // The valley rises to each corner of the map.
+  stroke(tab, [cell_at(55, 38)])
+  expect percent_less_soil(tab) < 1.0
+  tab.click("Undo")
+  stroke(tab, [first_valley.gauges[1].cell])
+  expect percent_less_soil(tab) > 8.0
+}
+
+test "the page fits a phone, a tablet and a laptop" {
+  tab = open_tab("/")
+  tab.resize(each(360, 820, 1024), 800)
+  tab.click("Cloudburst 100 mm")
+  tab.click("Plant the best place")
+  tab.click("Trace River mouth")
+  for panel in Panel.all {
+    tab.click(panel.label)
+    expect ["html", ".sheet", ".gauges", ".gauges td"].filter(
+      part => tab.overflows_horizontally(css(part))
+    ) == []
+  }
+}
+
+test "random use never breaks the page" {
+  set_time_limit(120s)
+  tab = open_tab("/")
+  tab.set_frame_rate(4)
+  tab.run_random_steps(60)
+}
