@@ -59,5 +59,5 @@
 
 .strips { --pin: #b4480e }
 .wetlands { --pin: #8a2d96 }
-.proposal rect { rx: 0.85px }
+:is(.strips, .wetlands) rect { rx: 0.85px }
 .plot { fill: rgb(255 255 255 / 0.45); stroke: var(--pin); stroke-width: 0.14 }

@@ -5,7 +5,7 @@ import ../viewing
 import ../workspace
 import ./contours { contours }
 import ./ground { Hills, Land, Sheet }
-import ./marks { GaugeMarks, StripMarks, TraceMarks, WetlandMarks }
+import ./marks { Pins, StripPlots, TraceMarks }
 import ./outline { outline }
 import ./rain { Rain }
 import ./shading { Shades }
@@ -25,9 +25,8 @@ pub view ValleyMap() {
     }
     <Sheet>
       <TraceMarks/>
-      <GaugeMarks/>
-      if viewing.panel == :wetlands { <WetlandMarks/> }
-      if viewing.panel == :strips { <StripMarks/> }
+      if viewing.panel == :strips { <StripPlots/> }
+      <Pins/>
     </Sheet>
     <Surface/>
   </div>

@@ -4,28 +4,54 @@ import ../rules/point { Point }
 import ../valley/valley { map_grid }
 import ../viewing
 import ../workspace
+import ./labels { label_size, place_labels }
 import ./outline { outline }
 
-pub view GaugeMarks() {
-  for gauge in workspace.valley.gauges {
-    <Pin class="gauge" cell={gauge.cell} label={gauge.letter} hangs={false}/>
+data Pin { key label: Text, kind: Literal, cell: Cell }
+
+live gauge_pins =
+  workspace.valley.gauges.map(gauge => Pin { label: gauge.letter, kind: "gauge", cell: gauge.cell })
+
+live advice_pins: List<Pin> = match viewing.panel {
+  :wetlands => viewing.wetland_spots.map(spot => Pin {
+    label: spot.standing.mark,
+    kind: "wetlands",
+    cell: spot.cell,
+  })
+  :strips => List.filled_by(viewing.best_strips.size, at => {
+    cells = viewing.best_strips[at].cells
+    Pin { label: "{at + 1}", kind: "strips", cell: cells.min() else panic("a strip has cells") }
+  })
+  :trace | :balance => []
+}
+
+// The gauges come first, so that their labels stay put as the advice changes.
+pub view Pins() {
+  live pins = @gauge_pins + @advice_pins
+  live feet = @pins.map(pin => Point.center_of(map_grid, pin.cell))
+  live heads = place_labels(map_grid, @feet)
+
+  for at, pin in @pins {
+    (foot, head) = (@feet[at], @heads[at])
+    <g class="pin {pin.kind}">
+      <path d="M{foot.text()}L{head.text()}"/>
+      <circle class="foot" cx={foot.x} cy={foot.y} r="0.24"/>
+      <rect
+        x={head.x - label_size / 2.0}
+        y={head.y - label_size / 2.0}
+        width={label_size}
+        height={label_size}
+      />
+      <text x={head.x} y={head.y}>{pin.label}</text>
+    </g>
   }
 }
 
-// A label on a short stem. Advice hangs below its cell and a gauge stands above, so that they don't
-// hide each other, unless that would put the label off the map.
-view Pin(cell: Cell, label: Str, hangs: Bool = true, ...g) {
-  live foot = Point.center_of(map_grid, cell)
-  live x = @foot.x.clamp(1.4, F64(map_grid.columns) - 1.4)
-  live is_below = @foot.y < if hangs { F64(map_grid.rows) - 3.5 } else { 3.5 }
-  live y = if @is_below { @foot.y + 2.0 } else { @foot.y - 2.0 }
-
-  <g class="pin" ...>
-    <path d="M{@foot.text()}L{@x} {@y}"/>
-    <circle class="foot" cx={@foot.x} cy={@foot.y} r="0.24"/>
-    <rect x={@x - 0.85} y={@y - 0.85} width="1.7" height="1.7"/>
-    <text x={@x} y={@y}>{label}</text>
-  </g>
+pub view StripPlots() {
+  for at, strip in viewing.best_strips key at {
+    is_inside = map_grid.cells().map(cell => strip.cells.has(cell))
+    <path class="plot strips" data-rank={at + 1} d={outline(map_grid, is_inside)}/>
+  }
 }
 
 // Dims all but the land that feeds the traced cell, and follows its water on to the map's edge.
@@ -42,25 +68,4 @@ pub view TraceMarks() {
     />
     <circle class="traced" cx={center.x} cy={center.y} r="0.55"/>
   }
-}
-
-pub view StripMarks() {
-  for at, strip in viewing.best_strips key at {
-    bottom = strip.cells.max() else continue
-    <g class="proposal strips" data-rank={at + 1}>
-      <path
-        class="plot"
-        d={outline(map_grid, map_grid.cells().map(cell => strip.cells.has(cell)))}
-      />
-      <Pin cell={bottom} label="{at + 1}"/>
-    </g>
-  }
-}
-
-pub view WetlandMarks() {
-  <g class="proposal wetlands">
-    for spot in viewing.wetland_spots {
-      <Pin class="spot-{spot.standing.name}" cell={spot.cell} label={spot.standing.mark}/>
-    }
-  </g>
 }

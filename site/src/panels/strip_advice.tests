@@ -1,6 +1,6 @@
 import test_tabs { css, open_tab }
 import ../figures { amount_text }
-import ../helpers { drawn, outcome }
+import ../helpers { drawn, outcome, pinned }
 import ../rules/runoff { Measure }
 
 with test_tabs
@@ -11,9 +11,10 @@ test "each strip on the map keeps back what its row says, and they're in order" 
   tab.click("Strips")
   tab.click("Keep back {measure.name}")
   leaving = outcome().totals.leaving.of(measure)
-  plots = List.filled_by(5, at => drawn(tab, "[data-rank='{at + 1}'] .plot"))
+  plots = List.filled_by(5, at => drawn(tab, "[data-rank='{at + 1}'].plot"))
   kept =
     plots.map(cells => leaving - outcome(cells: cells, cover: :strip).totals.leaving.of(measure))
+  for at, plot in plots { expect plot.has(pinned(tab, "{at + 1}")) }
   expect kept == kept.sorted().reversed()
   expect tab.texts(css(".choices b")) == kept.map(amount => amount_text(amount, measure))
   expect tab.texts(css(".choices small"))[4]
@@ -23,12 +24,12 @@ test "each strip on the map keeps back what its row says, and they're in order" 
 test "planting a strip paints just its plot, even on a double click, and ranks the rest again" {
   tab = open_tab("/")
   tab.click("Strips")
-  plot = drawn(tab, "[data-rank='2'] .plot")
+  plot = drawn(tab, "[data-rank='2'].plot")
   tab.click("Show the land that feeds strip 2")
   land = drawn(tab, ".catchment")
   expect plot.all(cell => land.has(cell))
   tab.double_click("Plant strip 2")
-  expect drawn(tab, ".cover-strip") == plot and drawn(tab, "[data-rank='2'] .plot") != plot
+  expect drawn(tab, ".cover-strip") == plot and drawn(tab, "[data-rank='2'].plot") != plot
   tab.click("Undo")
-  expect drawn(tab, "[data-rank='2'] .plot") == plot
+  expect drawn(tab, "[data-rank='2'].plot") == plot
 }

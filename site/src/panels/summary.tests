@@ -1,5 +1,5 @@
 import test_tabs { css, open_tab }
-import ../helpers { first_valley, open_with, outcome, stroke }
+import ../helpers { first_valley, open_with, outcome, pinned, stroke }
 
 with test_tabs
 
@@ -40,10 +40,5 @@ test "paving fields is marked as better for soil and worse for water" {
 
 test "each gauge's pin stands on its cell" {
   tab = open_tab("/")
-  for at, gauge in first_valley.gauges {
-    pin = ".gauge:nth-child({at + 1} of .gauge)"
-    expect tab.texts(css("{pin} text")) == [gauge.letter]
-    expect tab.attribute(css("{pin} .foot"), "cx") == "{gauge.cell % 60}.5"
-    expect tab.attribute(css("{pin} .foot"), "cy") == "{gauge.cell / 60}.5"
-  }
+  for gauge in first_valley.gauges { expect pinned(tab, gauge.letter) == gauge.cell }
 }

@@ -1,24 +1,14 @@
 import test_tabs { BrowserTab, css, open_tab }
 import ../figures { amount_text }
-import ../helpers { cell_at, drawn, outcome }
-import ../rules/grid { Cell }
+import ../helpers { drawn, outcome, pinned }
 
 expect verdict(50, 0, "soil").ends_with("it keeps none.")
 expect verdict(50, 25, "soil").contains(" 2 times as much soil ")
 expect verdict(50, 26, "water").contains(" less than twice as much water ")
 
-fn pinned(tab: BrowserTab, standing: Str) -> Cell {
-  place = ["cx", "cy"].map(name => {
-    middle = tab.attribute(css(".spot-{standing} .foot"), name) else panic("a pin has a foot")
-    middle.cut('.').0.to_int() else panic("that's a number")
-  })
-
-  cell_at(place[0], place[1])
-}
-
 test "each pin's wetland keeps back what its row says" with test_tabs {
   tab = open_tab("/")
-  cells = ["best", "typical", "worst"].map(standing => pinned(tab, standing))
+  cells = ["★", "=", "×"].map(label => pinned(tab, label))
   kept =
     cells.map(cell => outcome().totals.leaving.soil - outcome(cells: [cell]).totals.leaving.soil)
   expect tab.texts(css(".choices b")) == kept.map(grams => amount_text(grams, :soil))
@@ -28,9 +18,9 @@ test "each pin's wetland keeps back what its row says" with test_tabs {
 
 test "Show outlines the area that the row gives, and Plant paints the pin's cell" with test_tabs {
   tab = open_tab("/")
-  (best, marsh) = (pinned(tab, "best"), drawn(tab, ".cover-wetland"))
+  (best, marsh) = (pinned(tab, "★"), drawn(tab, ".cover-wetland"))
   tab.click("Show the land that feeds the best place")
   expect tab.is_visible("best, fed by {area_text(drawn(tab, ".catchment").size)}")
   tab.click("Plant the best place")
-  expect drawn(tab, ".cover-wetland") == (marsh + [best]).sorted() and pinned(tab, "best") != best
+  expect drawn(tab, ".cover-wetland") == (marsh + [best]).sorted() and pinned(tab, "★") != best
 }
