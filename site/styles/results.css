@@ -14,7 +14,8 @@
 .change.better { color: light-dark(#17733a, #6fd394); font-weight: 650 }
 .change.worse { color: light-dark(#bb2d20, #ff9084); font-weight: 650 }
 
-.results .gauges { margin: 0; border: 0; border-top: 1px solid var(--border); border-radius: 0 }
+.results .gauges { margin: 0; padding: 0; border: 0; border-top: 1px solid var(--border); border-radius: 0 }
+.gauges button { white-space: nowrap }
 .gauges table { table-layout: fixed; width: 100% }
 .gauges :is(td, th) { padding: 3px 12px 3px 0; height: auto; overflow: visible }
 .gauges :is(td, th):first-child { padding-inline: 12px 0; width: 31% }

@@ -10,17 +10,17 @@ const offsets = [
   (1.6, -1.6),
 ]
 
-// Returns where each foot's label goes. Later feet never move an earlier one's label.
+// Returns where each foot's label goes. It keeps off the feet and the other labels if it can.
 pub fn place_labels(grid: Grid, feet: [Point]) -> List<Point> {
-  var labels = List<Point>()
-  for at, foot in feet {
-    taken = labels + feet[..at]
+  var taken = copy feet
+  for foot in feet {
     choices =
       offsets.map(((x, y)) => Point { x: foot.x + x, y: foot.y + y }).filter(it => fits(grid, it))
-    labels.push(choices.min_by(choice => taken.count(other => overlaps(choice, other))) else foot)
+    roomiest = choices.min_by(choice => taken.count(other => overlaps(choice, other)))
+    taken.push(roomiest else foot)
   }
 
-  labels
+  taken[feet.size..]
 }
 
 fn fits(grid: Grid, label: Point) -> Bool {

@@ -25,7 +25,7 @@ live advice_pins: List<Pin> = match viewing.panel {
   :trace | :balance => []
 }
 
-// The gauges come first, so that their labels stay put as the advice changes.
+// The gauges come first, so that their labels get the best places.
 pub view Pins() {
   live pins = @gauge_pins + @advice_pins
   live feet = @pins.map(pin => Point.center_of(map_grid, pin.cell))

@@ -1,6 +1,6 @@
 // Shades the map by one of the results, and says what the shades mean.
 import ../figures { amount_text }
-import ../rules/runoff { Measure }
+import ../rules/runoff { Flow, Measure }
 import ../valley/valley { map_grid }
 import ../viewing { Layer }
 import ../workspace
@@ -12,8 +12,8 @@ data Shading { title: Text, measure: Measure, amounts: List<Int>, floors: List<I
 
 live shading: Shading? = match viewing.layer {
   :land | :changes => none
-  :runoff => by_shed("Runoff from each cell", :water)
-  :erosion => by_shed("Soil washed off each cell", :soil)
+  :runoff => by_added("Runoff that each cell adds", :water)
+  :erosion => by_added("Soil that each cell loses", :soil)
   :gains => Shading {
     title: "Kept back by a wetland there",
     measure: viewing.aim,
@@ -22,11 +22,20 @@ live shading: Shading? = match viewing.layer {
   }
 }
 
-// The bands come from the starting map, so that painting one cell doesn't change another's shade.
-fn by_shed(title: Str, measure: Measure) -> Shading {
-  most = workspace.was.flows.map(flow => flow.shed.of(measure)).max() else 0
-  amounts = workspace.now.flows.map(flow => Int(flow.shed.of(measure)))
-  Shading { title, measure, amounts, floors: band_floors(most) }
+// The bands cover the starting map too, so that the legend doesn't shift as the land improves.
+fn by_added(title: Str, measure: Measure) -> Shading {
+  amounts = added(workspace.now.flows, measure)
+  floors = band_floors((added(workspace.was.flows, measure) + amounts).max() else 0)
+  Shading { title, measure, amounts, floors }
+}
+
+// How much more leaves each cell of land than comes to it. A wetland sheds most of its rain, but
+// then holds it, so what it sheds would give the wrong idea.
+fn added(flows: [Flow], measure: Measure) -> List<Int> {
+  map_grid.cells().map(cell => {
+    is_pond = workspace.valley.basin.sites[cell].place.is_pond()
+    if is_pond { 0 } else { flows[cell].shed.of(measure) - flows[cell].held.of(measure) }
+  })
 }
 
 pub view Shades() {

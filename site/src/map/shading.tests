@@ -11,17 +11,28 @@ fn is_shaded_by(tab: BrowserTab, amounts: [Int], floors: [Int]) -> Bool {
   }
 }
 
+// What leaves each cell of land, less what comes to it.
+fn growth(flows: [Flow], measure: Measure) -> List<Int> {
+  map_grid.cells().map(cell => {
+    (inflow, out) = (flows[cell].inflow, flows[cell].out)
+    if first_valley.basin.drainage.is_pond(cell) { return 0 }
+    out.of(measure) - inflow.overland.of(measure) - inflow.stream.of(measure)
+  })
+}
+
 test "runoff and soil loss are shaded as the legend says, and follow the paint" {
   tab = open_with("Pavement")
   stroke(tab, [50])
-  shed = outcome(cells: [50], cover: :pavement).flows.map(flow => flow.shed)
+  flows = outcome(cells: [50], cover: :pavement).flows
   tab.click("Runoff")
-  expect tab.texts(css(".legend li"))[1..] == ["1.0 m³", "2.0 m³", "5.0 m³", "10 m³", "20 m³"]
-  expect is_shaded_by(tab, shed.map(load => Int(load.water)), [1000, 2000, 5000, 10_000, 20_000])
+  expect tab.texts(css(".legend li"))[1..] == ["500 L", "1.0 m³", "2.0 m³", "5.0 m³", "10 m³"]
+  expect is_shaded_by(tab, growth(flows, :water), [500, 1000, 2000, 5000, 10_000])
+  marsh = drawn(tab, ".cover-wetland")
+  expect not drawn(tab, ".band-0").any(cell => marsh.has(cell))
   tab.click("Soil loss")
-  expect shed.all(load => load.soil < 100_000)
+  expect growth(flows, :soil).all(grams => grams < 100_000)
   expect tab.texts(css(".legend li"))[1..] == ["2.0 kg", "5.0 kg", "10 kg", "20 kg", "50 kg"]
-  expect is_shaded_by(tab, shed.map(load => Int(load.soil)), [2000, 5000, 10_000, 20_000, 50_000])
+  expect is_shaded_by(tab, growth(flows, :soil), [2000, 5000, 10_000, 20_000, 50_000])
 }
 
 test "a wetland's value is shaded for whichever is to be kept back" {

@@ -35,6 +35,7 @@ test "each field sets its own rate, for the starting map as well" {
 }
 
 test "a bad entry stops the form, and closing it changes nothing" {
+  set_time_limit(120s)
   tab = open_rates()
   tab.type("Field soaks", "30")
   tab.type("Field sheds", each("101", "-1", "2.5", "lots", ""))

@@ -26,13 +26,16 @@ pub fn make_covers(basin: Basin, parcels: [Int], seed: Int) -> List<Cover> {
 
   source = basin.drainage.order.cells.last_where(cell => basin.sites[cell].place == :streamside)
   marsh = Point.center_of(grid, source else panic("a valley has a stream"))
+
+  // The ridge above the river's mouth is too steep to farm.
+  ridge = parcels[grid.rows / 3 * grid.columns - 2]
   grid.cells().map(cell => {
     at = Point.center_of(grid, cell)
     if is_paved(at, village) {
       Cover.pavement
     } else if at.distance_to(marsh) < 1.2 {
       Cover.wetland
-    } else if parcels[cell] % 4 == 0 {
+    } else if parcels[cell] % 4 == 0 or parcels[cell] == ridge {
       Cover.forest
     } else {
       Cover.field
