@@ -70,6 +70,7 @@ pub fn Flood.over(terrain: Terrain) -> Flood {
       }
     }
 
+    // The shores that are waiting include every dry cell that the sea can get to.
     invariant every s in shores.items() { is_exposed(grid, is_reached, s.cell) }
     invariant every c in 0..count {
       if is_exposed(grid, is_reached, c) { is_reached[c] or is_waiting(shores, c) }
@@ -90,11 +91,13 @@ pub fn Flood.over(terrain: Terrain) -> Flood {
   Flood { order: Order { cells, ranks }, levels }
 }
 
+// Whether the sea can get to a cell, from off the map or from a neighbor.
 spec fn is_exposed(grid: Grid, is_reached: [Bool], cell: Cell) -> Bool {
   grid.is_edge(cell)
     or any other in 0..is_reached.size { grid.touch(cell, other) and is_reached[other] }
 }
 
+// Once the sea has reached all that it can get to, it covers the map.
 proof fn reaches_everywhere(grid: Grid, is_reached: [Bool]) {
   require is_reached.size <= 1 << 56
   require every cell in 0..is_reached.size {
@@ -103,8 +106,8 @@ proof fn reaches_everywhere(grid: Grid, is_reached: [Bool]) {
 
   claim every cell in 0..is_reached.size { is_reached[cell] }
 
+  // Each row begins at an edge, and each of its other cells touches the one before.
   prove every cell in 1..is_reached.size { grid.is_edge(cell) or grid.touch(cell, cell - 1) }
-  prove every cell in 0..is_reached.size { is_exposed(grid, is_reached, cell) and is_reached[cell] }
 }
 
 fn add_shores(
