@@ -64,3 +64,9 @@ pub fn open_with(tool: Str) -> BrowserTab {
   tab.click(tool)
   tab
 }
+
+// The length of one of the panels' bars, in percent.
+pub fn bar_length(tab: BrowserTab, selector: Str) -> F64 {
+  style = tab.attribute(css(selector), "style") else panic("a bar has a width")
+  style.cut('%').0.replace("width:", "").trim().to_float() else panic("that's a number")
+}

@@ -25,3 +25,18 @@ test "the river's widths follow the water and soil that it carries in each storm
     }
   }
 }
+
+test "a stream is drawn from its cell through the one below" with test_tabs {
+  tab = open_tab("/")
+  for gauge in first_valley.gauges[..3] {
+    path = first_valley.basin.drainage.path_from(gauge.cell)
+    (from, below, after) = (path[0], path[1], path[2])
+    expect tab.attribute(css(".stream.water[data-cell='{from}']"), "d")
+      == "M{halfway(from, below)}Q{halfway(below, below)} {halfway(below, after)}"
+  }
+}
+
+fn halfway(a: Cell, b: Cell) -> Text {
+  (x, y) = (F64(a % 60 + b % 60 + 1) / 2.0, F64(a / 60 + b / 60 + 1) / 2.0)
+  "{x.to_fixed(2)} {y.to_fixed(2)}"
+}

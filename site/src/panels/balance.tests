@@ -1,5 +1,5 @@
 import test_tabs { css }
-import ../helpers { open_with, outcome, stroke }
+import ../helpers { bar_length, open_with, outcome, stroke }
 
 fn number_in(text: Str) -> Int {
   text.cut(' ').0.replace(",", "").to_int() else panic("it starts with a number")
@@ -19,4 +19,16 @@ test "the figures add up to the rain, and to the soil that was washed off" with 
   rules = outcome(cells: [1000, 1001, 1002], storm: :cloudburst).totals
   expect shares
     == [rules.soaked, rules.held.water, rules.leaving.water, rules.held.soil, rules.leaving.soil]
+}
+
+test "the bar and the percentages show the same shares of the rain" with test_tabs {
+  tab = open_with("Wetland")
+  tab.click("All the rain")
+  totals = outcome().totals
+  for at, liters in [totals.soaked, totals.held.water, totals.leaving.water] {
+    percent = (F64(liters) / 480_000.0).to_fixed(1)
+    expect tab.texts(css(".account dt small"))[at] == "{percent}%"
+    expect bar_length(tab, ".account:first-of-type .shares :nth-child({at + 1})").to_fixed(1)
+      == percent
+  }
 }
