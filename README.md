@@ -51,7 +51,7 @@ would stop with an error, and not give a wrong answer.
 
 | Rule | In site/src/rules |
 |-|-|
-| Each cell passes its water to a neighbor, and no other neighbor is lower. Water leaves only at the map's edge. | drainage.stet |
+| Each cell passes its water to its lowest neighbor, or one that ties for that. Water leaves only at the map's edge. | drainage.stet |
 | Water never flows uphill or in a circle. A hollow's surface is raised until it can drain. | drainage.stet |
 | The rain equals what soaks in, is held and leaves the map, to the liter. The soil that's washed off equals what's held and leaves, to the gram. | routing.stet |
 | Each cell takes in just what its neighbors pass to it. | routing.stet |

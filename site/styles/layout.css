@@ -1,6 +1,7 @@
 .app {
-  /* The map is as large as it can be while the controls above and below it stay in the window. */
-  --map-width: max(36rem, (100dvh - 15.5em) * 1.5);
+  /* The map is as large as it can be while the controls above and below it stay in the window,
+     but no narrower than the toolbar. */
+  --map-width: max(55em, (100dvh - 15.5em) * 1.5);
   --paper: light-dark(#f6f3ea, #161a1b);
   --water: light-dark(#1f74bd, #6ab4f2);
   --soil: light-dark(#96531a, #dda064);
