@@ -16,10 +16,9 @@ pub fn drawn(tab: BrowserTab, selector: Str) -> List<Cell> {
 
 // The cell under the pin that has this label.
 pub fn pinned(tab: BrowserTab, label: Str) -> Cell {
-  at = tab.texts(css(".pin text")).find(label) else panic("there's such a pin")
   place = ["cx", "cy"].map(name => {
     middle =
-      tab.attribute(css(".pin:nth-of-type({at + 1}) .foot"), name) else panic("it has a foot")
+      tab.attribute(css(".pin[data-label='{label}'] .foot"), name) else panic("there's such a pin")
     middle.cut('.').0.to_int() else panic("that's a number")
   })
 

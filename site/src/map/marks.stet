@@ -25,17 +25,23 @@ live advice_pins: List<Pin> = match viewing.panel {
   :trace | :balance => []
 }
 
-// The gauges come first, so that their labels get the best places.
+// The gauges come first, so that their labels get the best places. The stems are all drawn before
+// the labels, so that none strikes one through.
 pub view Pins() {
   live pins = @gauge_pins + @advice_pins
-  live feet = @pins.map(pin => Point.center_of(map_grid, pin.cell))
-  live heads = place_labels(map_grid, @feet)
+  live heads =
+    place_labels(map_grid, @pins.map(pin => pin.cell)).map(cell => Point.center_of(map_grid, cell))
 
   for at, pin in @pins {
-    (foot, head) = (@feet[at], @heads[at])
-    <g class="pin {pin.kind}">
-      <path d="M{foot.text()}L{head.text()}"/>
+    foot = Point.center_of(map_grid, pin.cell)
+    <g class="pin {pin.kind}" data-label={pin.label}>
+      <path d="M{foot.text()}L{@heads[at].text()}"/>
       <circle class="foot" cx={foot.x} cy={foot.y} r="0.24"/>
+    </g>
+  }
+  for at, pin in @pins {
+    head = @heads[at]
+    <g class="pin {pin.kind}" data-label={pin.label}>
       <rect
         x={head.x - label_size / 2.0}
         y={head.y - label_size / 2.0}
