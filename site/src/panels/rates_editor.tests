@@ -1,5 +1,7 @@
+import json
 import test_tabs { BrowserTab, css, open_tab }
 import ../helpers { outcome }
+import ../plan { Plan }
 
 with test_tabs
 
@@ -32,6 +34,36 @@ test "each field sets its own rate, for the starting map as well" {
   tab.click("Apply")
   field = CoverRates { soaks: 3, sheds: 70, erodes: 900, holds: 2, traps: 11 }
   expect shows_results_of(tab, Rates { field, pond_room: 4, pond_traps: 90 })
+}
+
+test "each cover's row is saved as that cover's rates" {
+  set_time_limit(120s)
+  tab = open_rates()
+  for at, cover in ["Forest", "Field", "Pavement", "Wetland", "Grass strip"] {
+    tab.type("{cover} soaks", "{31 + at}")
+  }
+
+  tab.click("Apply")
+  rates = json.decode<Plan>(tab.stored(:local, "watershed") else panic("it's saved")).rates
+  expect [rates.forest, rates.field, rates.pavement, rates.wetland, rates.strip].map(it => it.soaks)
+    == [31, 32, 33, 34, 35]
+}
+
+test "where the land holds nothing, only the two pond rates keep anything back" {
+  set_time_limit(120s)
+  tab = open_rates()
+  for cover in ["Forest", "Wetland"] {
+    for field in ["holds", "traps"] { tab.type("{cover} {field}", "0") }
+  }
+
+  (room, traps, holds) =
+    each(("0", "0", (false, false)), ("0", "40", (false, true)), ("3", "0", (true, true)))
+  tab.type("Room left in ponds (%)", room)
+  tab.type("Soil that a full pond traps (%)", traps)
+  tab.click("Apply")
+  tab.click("All the rain")
+  shares = tab.texts(css(".account dd"))
+  expect (shares[1] != "0 L", shares[3] != "0 g") == holds
 }
 
 test "a bad entry stops the form, and closing it changes nothing" {

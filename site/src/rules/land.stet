@@ -53,6 +53,8 @@ pub CoverRates is Json
 pub Rates is Json
 
 pub fn Rates.for_cover(self, cover: Cover) -> read CoverRates {
+  claim result == [@forest, @field, @pavement, @wetland, @strip][Int(cover)]
+
   match cover {
     :forest => @forest
     :field => @field

@@ -75,6 +75,12 @@ pub fn flow_through(site: Site, cover: Cover, rates: Rates, storm: Storm, inflow
     result.out.water >= inflow.stream.water and result.out.soil >= inflow.stream.soil
   }
 
+  claim match site.place {
+    :pond => result.soaked == 0 and result.shed.soil == 0 and result.held == Load {}
+    :pond_outlet(liters) => follows_pond_rates(result, liters, rates)
+    :hillside | :streamside => follows_cover_rates(result, site.slope, cover, rates, storm)
+  }
+
   rain = storm.depth * cell_square_meters
   own = rates.for_cover(cover)
   shed = if site.place.is_pond() { Load { water: rain } } else { shed_by(own, site.slope, storm) }
@@ -92,6 +98,40 @@ pub fn flow_through(site: Site, cover: Cover, rates: Rates, storm: Storm, inflow
   }
 
   Flow { inflow, soaked: rain - shed.water, shed, held, out: passing.minus(held) }
+}
+
+// A pond fills the room that it has left before it spills, and settles a share of the rest.
+spec fn follows_pond_rates(flow: Flow, liters: Int, rates: Rates) -> Bool {
+  (water, soil) = (flow.held.water + flow.out.water, flow.held.soil + flow.out.soil)
+  settled = flow.held.water + flow.out.water * rates.pond_traps / 100
+  flow.soaked == 0
+    and flow.shed.soil == 0
+    and flow.held.water == min(water, liters * rates.pond_room / 100)
+    and flow.held.soil == soil_in(settled, water, soil)
+}
+
+// Land sheds and holds by its own cover's five rates, as the rates editor explains them.
+spec fn follows_cover_rates(
+  flow: Flow,
+  slope: Int,
+  cover: Cover,
+  rates: Rates,
+  storm: Storm,
+) -> Bool {
+  own = rates.for_cover(cover)
+  stream = if cover == :wetland { flow.inflow.stream } else { Load {} }
+  water = flow.shed.water + flow.inflow.overland.water + stream.water
+  soil = flow.shed.soil + flow.inflow.overland.soil + stream.soil
+  filtered = flow.held.water + min(water - flow.held.water, 400_000) * own.traps / 100
+  flow.shed.water == max(storm.depth - own.soaks, 0) * 400 * own.sheds / 100
+    and flow.shed.soil == flow.shed.water * own.erodes * slope / (1000 * 5)
+    and flow.held.water == min(water, own.holds * 400)
+    and flow.held.soil == soil_in(filtered, water, soil)
+}
+
+// The soil in some liters of evenly muddy water.
+spec fn soil_in(liters: Int, water: Int, soil: Int) -> Int {
+  if water == 0 { soil } else { soil * liters / water }
 }
 
 fn shed_by(rates: CoverRates, slope: Amount, storm: Storm) -> Load {

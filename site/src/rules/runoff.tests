@@ -42,3 +42,19 @@ test "a pond spills only once it's full, whatever is painted under it" {
   expect in_thunderstorm(:pond_outlet(400_000), cover, inflow).out
     == Load { water: 60_000, soil: 300 }
 }
+
+// With the outlet's own 20,000 liters of rain, 100,000 come to a hollow of 200,000.
+fn spilled(pond_room: Percent, pond_traps: Percent) -> Load {
+  site = Site { place: :pond_outlet(200_000), slope: 0 }
+  inflow = Inflow { stream: Load { water: 80_000, soil: 1000 } }
+  flow_through(site, :field, Rates { pond_room, pond_traps }, :thunderstorm, inflow).out
+}
+
+test spilled {
+  0, 0   => Load { water: 100_000, soil: 1000 }
+  30, 0  => Load { water: 40_000, soil: 400 }
+  30, 75 => Load { water: 40_000, soil: 100 }
+  0, 100 => Load { water: 100_000, soil: 0 }
+  50, 0  => Load { water: 0, soil: 0 }
+  100, 0 => Load { water: 0, soil: 0 }
+}
