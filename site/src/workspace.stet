@@ -5,7 +5,6 @@ import ./plan { Painting, Plan, ValleyName }
 import ./rules/grid { Cell }
 import ./rules/land { Cover, Rates, Storm }
 import ./rules/routing { route }
-import ./rules/strips { with_cover }
 import ./valley/valley { Valley }
 
 // Undo would wipe out what another tab has just painted, so its steps are dropped then.
@@ -31,6 +30,11 @@ pub live is_drafting = @draft is not none
 pub live can_undo = @history.can_undo()
 pub live can_redo = @history.can_redo()
 
+// No tool or button paints a pond. The page tests check this after every event.
+tested claim every cell, site in @valley.basin.sites {
+  if site.place.is_pond() { not @is_repainted[cell] }
+}
+
 pub fn open_valley(name: ValleyName) {
   forget_steps()
   @saved.change(it => it.valley = name)
@@ -50,7 +54,7 @@ pub fn keep_draft() {
   if @draft.take() is some(draft) { change_to(draft) }
 }
 
-pub fn plant(cells: [Cell], cover: Cover) { change_to(with_cover(@finished_covers, cells, cover)) }
+pub fn plant(cells: [Cell], cover: Cover) { change_to(@valley.basin.plant(@finished_covers, cells, cover)) }
 
 pub fn start_over() { change_to(@valley.start) }
 

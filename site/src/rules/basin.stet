@@ -49,8 +49,28 @@ pub fn Basin.repaint(self, covers: [Cover], is_chosen: [Bool], paint: [Cover]) -
   require covers.size == @sites.size and is_chosen.size == covers.size and paint.size == covers.size
   claim result.size == covers.size
   claim every cell, cover in result { is_chosen[cell] or cover == covers[cell] }
+  claim every cell, cover in result {
+    if @sites[cell].place.is_pond() {
+      cover == covers[cell]
+    } else if is_chosen[cell] {
+      cover == paint[cell]
+    }
+  }
 
   List.filled_by(covers.size, cell => {
     if is_chosen[cell] and not @sites[cell].place.is_pond() { paint[cell] } else { covers[cell] }
   })
+}
+
+// Repaints a few cells with one cover, as the advice does.
+pub fn Basin.plant(self, covers: [Cover], cells: [Cell], cover: Cover) -> List<Cover> {
+  require covers.size == @sites.size
+  claim result.size == covers.size
+  claim every cell, now in result {
+    now == if cells.has(cell) and not @sites[cell].place.is_pond() { cover } else { covers[cell] }
+  }
+
+  var is_chosen = List.filled(covers.size, false)
+  for cell in cells { is_chosen[cell] = true }
+  @repaint(covers, is_chosen, List.filled(covers.size, cover))
 }

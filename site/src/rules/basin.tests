@@ -1,4 +1,4 @@
-import ./samples { drainage_of, ramp }
+import ./samples { drainage_of, hollow, ramp }
 
 test "a stream begins where enough land drains" {
   expect ramp().sites.map(site => site.place == :streamside) == [false, false, false, true, true]
@@ -6,12 +6,16 @@ test "a stream begins where enough land drains" {
 }
 
 test "a pond's outlet knows the whole hollow, and a stream runs on from it" {
-  basin = Basin.of(drainage_of(5, [9, 9, 9, 9, 9] + [9, 2, 1, 5, 3] + [9, 9, 9, 9, 9]), 99)
-  expect basin.sites[5..10].map(site => site.place)
+  expect hollow().sites[5..10].map(site => site.place)
     == [:hillside, :pond, :pond_outlet((3 + 4) * 400), :streamside, :streamside]
 }
 
 test "a slope to a corner is gentler, and a cliff counts as 20%" {
   basin = Basin.of(drainage_of(2, [0, 2000, 9000, 2000]), 99)
   expect basin.sites.map(site => site.slope) == [0, 10, 20, 8]
+}
+
+test "planting across a pond changes only the land" {
+  planted = hollow().plant(List.filled(15, Cover.field), [5, 6, 7, 8], :wetland)
+  expect planted[5..10] == [:wetland, :field, :field, :wetland, :field]
 }

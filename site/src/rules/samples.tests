@@ -24,3 +24,8 @@ pub fn random_covers(seed: Int, count: Size) -> List<Cover> {
   var rng = random.new(seed)
   List.filled_by(count, _ => Cover.all[rng.below(Cover.all.size)])
 }
+
+// Five cells by three. Cells 6 and 7 are a pond, whose stream runs east through 8 and 9.
+pub fn hollow() -> Basin {
+  Basin.of(drainage_of(5, [9, 9, 9, 9, 9] + [9, 2, 1, 5, 3] + [9, 9, 9, 9, 9]), 99)
+}

@@ -29,18 +29,12 @@ pub fn rank_strips(
   for stretch in stretches(basin) {
     cells = stretch.filter(cell => covers.get(cell) == Cover.field)
     if cells.is_empty() { continue }
-    planted = route(basin, with_cover(covers, cells, :strip), rates, storm)
+    planted = route(basin, basin.plant(covers, cells, :strip), rates, storm)
     kept = leaving - planted.totals.leaving.of(measure)
     if kept > 0 { proposals.push(Proposal { cells, kept }) }
   }
 
   proposals.sorted_by(proposal => -proposal.kept)
-}
-
-pub fn with_cover(covers: [Cover], cells: [Cell], cover: Cover) -> List<Cover> {
-  var changed = copy covers
-  for cell in cells { changed[cell] = cover }
-  changed
 }
 
 // Cuts the streams up, from the mouth toward the hills. At a fork, the lower branch carries on.

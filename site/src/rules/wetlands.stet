@@ -41,6 +41,22 @@ pub data Spot { key standing: Standing, cell: Cell, kept: Int }
 // The fields where a wetland would do the most, the median and the least. If it would help in no
 // field, there are none.
 pub fn contrasting_spots(basin: Basin, covers: [Cover], gains: [Int]) -> List<Spot> {
+  require covers.size == basin.sites.size and gains.size == covers.size
+  claim result.is_empty() == every cell in 0..basin.sites.size {
+    if is_dry_field(basin, covers, cell) { gains[cell] <= 0 }
+  }
+
+  claim result.is_empty() or result.map(spot => spot.standing) == [:best, :typical, :worst]
+  claim every spot in result {
+    is_dry_field(basin, covers, spot.cell) and spot.kept == gains[spot.cell]
+  }
+
+  claim if result is [best, _, worst] {
+    every cell in 0..basin.sites.size {
+      if is_dry_field(basin, covers, cell) { worst.kept <= gains[cell] <= best.kept }
+    }
+  }
+
   fields = basin.drainage.grid.cells()
     .filter(cell => covers[cell] == :field and not basin.sites[cell].place.is_pond())
   if not fields.any(cell => gains[cell] > 0) { return [] }
@@ -54,4 +70,11 @@ pub fn contrasting_spots(basin: Basin, covers: [Cover], gains: [Int]) -> List<Sp
 
     Spot { standing, cell, kept: gains[cell] }
   })
+}
+
+// The map has a cover under each pond too, and that's often a field.
+spec fn is_dry_field(basin: Basin, covers: [Cover], cell: Cell) -> Bool {
+  cell < basin.sites.size
+    and covers.get(cell) == Cover.field
+    and not basin.sites[cell].place.is_pond()
 }

@@ -1,4 +1,4 @@
-import ./samples { ramp, random_covers, rough_ground }
+import ./samples { hollow, ramp, random_covers, rough_ground }
 
 test "a wetland keeps back the runoff of its own field and all those above it" {
   covers = List.filled(5, Cover.field)
@@ -21,5 +21,26 @@ test "each gain is what routing the whole storm again gives" (
     var painted = copy covers
     painted[cell] = :wetland
     expect gain == leaving - route(basin, painted, rates, storm).totals.leaving.of(measure)
+  }
+}
+
+test "a pond is never the best, the typical or the worst place, though a field lies under it" {
+  covers = List.filled(15, Cover.field)
+  var gains = List.filled_by(15, cell => cell + 1)
+  gains[6] = 99
+  gains[7] = 0
+  expect contrasting_spots(hollow(), covers, gains).map(spot => spot.cell) == [14, 8, 0]
+  expect contrasting_spots(hollow(), covers, gains.map(gain => gain / 99)).is_empty()
+}
+
+test "at most half of the fields beat the typical one, and at most half fall short of it" (
+  gains: [i8; 15],
+  is_wooded: [Bool; 15],
+) {
+  covers = is_wooded.map(it => if it { Cover.forest } else { Cover.field })
+  fields = [0, 1, 2, 3, 4, 5, 8, 9, 10, 11, 12, 13, 14].filter(cell => not is_wooded[cell])
+  if contrasting_spots(hollow(), covers, gains.map(gain => Int(gain))) is [_, typical, _] {
+    expect 2 * fields.count(cell => gains[cell] > typical.kept) <= fields.size
+    expect 2 * fields.count(cell => gains[cell] < typical.kept) <= fields.size
   }
 }
