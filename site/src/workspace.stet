@@ -54,7 +54,9 @@ pub fn keep_draft() {
   if @draft.take() is some(draft) { change_to(draft) }
 }
 
-pub fn plant(cells: [Cell], cover: Cover) { change_to(@valley.basin.plant(@finished_covers, cells, cover)) }
+pub fn plant(cells: [Cell], cover: Cover) {
+  change_to(@valley.basin.plant(@finished_covers, cells, cover))
+}
 
 pub fn start_over() { change_to(@valley.start) }
 

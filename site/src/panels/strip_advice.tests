@@ -1,7 +1,9 @@
 import test_tabs { css, open_tab }
 import ../figures { amount_text }
-import ../helpers { drawn, outcome, pinned }
+import ../helpers { drawn, first_valley, outcome, pinned }
+import ../rules/land { Rates }
 import ../rules/runoff { Measure }
+import ../rules/strips { rank_strips }
 
 with test_tabs
 
@@ -19,6 +21,17 @@ test "each strip on the map keeps back what its row says, and they're in order" 
   expect tab.texts(css(".choices b")) == kept.map(amount => amount_text(amount, measure))
   expect tab.texts(css(".choices small"))[4]
     == "({share_text(kept[4], leaving)}) for {area_text(plots[4].size)}"
+}
+
+test "the page lists the first five of the ranking, from Heron Vale's best strip" {
+  tab = open_tab("/")
+  tab.click("Strips")
+  ranking = rank_strips(first_valley.basin, first_valley.start, Rates {}, :thunderstorm, :soil)
+  expect List.filled_by(tab.count(css(".plot")), at => drawn(tab, "[data-rank='{at + 1}'].plot"))
+    == ranking[..5].map(strip => strip.cells.sorted())
+
+  // This figure was recorded, and not worked out.
+  expect tab.texts(css(".choices b"))[0] == "2,310 kg"
 }
 
 test "planting a strip paints just its plot, even on a double click, and ranks the rest again" {

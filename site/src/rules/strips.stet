@@ -24,21 +24,102 @@ pub fn rank_strips(
     proposal.kept > 0 and every cell in proposal.cells { covers.get(cell) == Cover.field }
   }
 
+  // Each is all the fields of one stretch, and its figure is what the storm gives.
+  claim every proposal in result {
+    any stretch in stretches(basin) { proposal.cells == fields_of(stretch, covers) }
+  }
+
+  claim every proposal in result {
+    keeps_back(basin, covers, rates, storm, measure, proposal.cells, proposal.kept)
+  }
+
+  // No stretch that would help is left out, so none beats the first.
+  claim every stretch in stretches(basin) {
+    is_listed_if_it_helps(basin, covers, rates, storm, measure, fields_of(stretch, covers), result)
+  }
+
   leaving = route(basin, covers, rates, storm).totals.leaving.of(measure)
   var proposals = List<Proposal>()
-  for stretch in stretches(basin) {
+  for at, stretch in stretches(basin) {
+    invariant every done in stretches(basin)[..at] {
+      is_listed_if_it_helps(
+        basin,
+        covers,
+        rates,
+        storm,
+        measure,
+        fields_of(done, covers),
+        proposals,
+      )
+    }
+
     cells = stretch.filter(cell => covers.get(cell) == Cover.field)
     if cells.is_empty() { continue }
     planted = route(basin, basin.plant(covers, cells, :strip), rates, storm)
     kept = leaving - planted.totals.leaving.of(measure)
+    prove keeps_back(basin, covers, rates, storm, measure, cells, kept)
     if kept > 0 { proposals.push(Proposal { cells, kept }) }
   }
 
   proposals.sorted_by(proposal => -proposal.kept)
 }
 
+spec fn fields_of(stretch: [Cell], covers: [Cover]) -> [Cell] {
+  stretch.filter(cell => covers.get(cell) == Cover.field)
+}
+
+spec fn keeps_back(
+  basin: Basin,
+  covers: [Cover],
+  rates: Rates,
+  storm: Storm,
+  measure: Measure,
+  cells: [Cell],
+  kept: Int,
+) -> Bool {
+  opaque
+
+  route(basin, covers, rates, storm) returns _
+    and basin.plant(covers, cells, :strip) returns _
+    and route(basin, basin.plant(covers, cells, :strip), rates, storm) returns _
+    and kept
+      == route(basin, covers, rates, storm).totals.leaving.of(measure)
+        - route(basin, basin.plant(covers, cells, :strip), rates, storm).totals.leaving.of(measure)
+}
+
+spec fn is_listed_if_it_helps(
+  basin: Basin,
+  covers: [Cover],
+  rates: Rates,
+  storm: Storm,
+  measure: Measure,
+  cells: [Cell],
+  proposals: [Proposal],
+) -> Bool {
+  cells.is_empty() or (any proposal in proposals { proposal.cells == cells }) or any kept: Int {
+    kept <= 0 and keeps_back(basin, covers, rates, storm, measure, cells, kept)
+  }
+}
+
 // Cuts the streams up, from the mouth toward the hills. At a fork, the lower branch carries on.
 fn stretches(basin: Basin) -> List<List<Cell>> {
+  claim every stretch in result { 1 <= stretch.size <= 5 }
+  claim every stretch in result {
+    every cell in stretch {
+      cell < basin.sites.size and basin.sites[cell].place == :streamside
+    }
+  }
+
+  claim every stretch in result {
+    every at in 1..stretch.size { basin.drainage.next[stretch[at]] == stretch[at - 1] }
+  }
+
+  claim every cell, site in basin.sites {
+    if site.place == :streamside {
+      any stretch in result { stretch.has(cell) }
+    }
+  }
+
   var found = List<List<Cell>>()
   for cell in basin.drainage.order.cells {
     if basin.sites[cell].place != :streamside { continue }
