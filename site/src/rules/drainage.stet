@@ -34,6 +34,13 @@ pub type Drainage {
   }
   // Water leaves only at the edge of the map.
   claim every cell, below in @next { below is not none or @grid.is_edge(cell) }
+  // Water stands only where it can't run off. A pond is away from the edge, and has no lower
+  // neighbor.
+  claim every cell, below in @next {
+    if @levels[cell] > @heights[cell] {
+      not @grid.is_edge(cell) and below is some(to) and @levels[to] == @levels[cell]
+    }
+  }
 
 pub fn Drainage.of(terrain: Terrain) -> Drainage {
   claim result.grid == terrain.grid and result.heights == terrain.heights
@@ -80,6 +87,17 @@ pub proof fn never_uphill_or_in_a_circle(drainage: Drainage, from: Cell, to: Cel
   if drainage.next[from] is some(below) and below != to {
     never_uphill_or_in_a_circle(drainage, below, to)
   }
+}
+
+// A pond is no higher than the lowest gap in its rim: any walk from a cell to the map's edge has to
+// cross ground that's as high as that cell's surface.
+pub proof fn no_lower_way_out(drainage: Drainage, walk: [Cell]) {
+  require walk.size >= 1 and every cell in walk { cell < drainage.next.size }
+  require every at in 1..walk.size { drainage.grid.touch(walk[at - 1], walk[at]) }
+  require drainage.grid.is_edge(walk[walk.size - 1])
+  claim any cell in walk { drainage.heights[cell] >= drainage.levels[walk[0]] }
+
+  if walk.size > 1 { no_lower_way_out(drainage, walk[1..]) }
 }
 
 // Marks the land that feeds a cell, including the cell itself.

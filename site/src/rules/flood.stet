@@ -27,6 +27,13 @@ spec fn is_waiting(shores: Heap<Shore>, cell: Int) -> Bool {
   any shore in shores.items() { shore.cell == cell }
 }
 
+spec fn is_in_order(shores: Heap<Shore>, heights: [Int], sea: Int) -> Bool {
+  is_heap(shores.items(), comes_first) and every shore in shores.items() {
+    shore.cell < heights.size
+      and heights[shore.cell] <= shore.level <= max(sea, heights[shore.cell])
+  }
+}
+
 pub fn Flood.over(terrain: Terrain) -> Flood {
   spec count = terrain.heights.size
   spec rank = result.order.ranks
@@ -44,6 +51,19 @@ pub fn Flood.over(terrain: Terrain) -> Flood {
   claim every cell in 0..count {
     terrain.grid.is_edge(cell)
       or any other in 0..count { terrain.grid.touch(cell, other) and rank[other] < rank[cell] }
+  }
+
+  // Water stands on a cell only if it can't run off the map, or to a neighbor.
+  claim every cell in 0..count {
+    if terrain.grid.is_edge(cell) { result.levels[cell] == terrain.heights[cell] }
+  }
+
+  claim every cell in 0..count {
+    every other in 0..count {
+      if terrain.grid.touch(cell, other) {
+        result.levels[cell] <= max(terrain.heights[cell], result.levels[other])
+      }
+    }
   }
 
   (grid, heights) = (terrain.grid, terrain.heights)
@@ -76,8 +96,31 @@ pub fn Flood.over(terrain: Terrain) -> Flood {
       if is_exposed(grid, is_reached, c) { is_reached[c] or is_waiting(shores, c) }
     }
 
+    // It takes the lowest shore first, so it never rises past a dry cell that it could get to.
+    invariant is_in_order(shores, heights, sea)
+    invariant every c in 0..count {
+      if grid.is_edge(c) {
+        (if is_reached[c] { levels[c] } else { sea }) <= heights[c]
+      }
+    }
+
+    invariant every c in 0..count {
+      every d in 0..count {
+        if is_reached[d] and grid.touch(c, d) {
+          (if is_reached[c] { levels[c] } else { sea }) <= max(heights[c], levels[d])
+        }
+      }
+    }
+
     cell = shore.cell
     if is_reached[cell] { continue }
+    prove every s in shores.items() { shore.level <= s.level }
+    prove every c in 0..count {
+      if is_exposed(grid, is_reached, c) and not is_reached[c] {
+        heights[cell] <= max(sea, heights[c])
+      }
+    }
+
     sea = max(sea, heights[cell])
     is_reached[cell] = true
     levels[cell] = sea
@@ -118,6 +161,8 @@ fn add_shores(
   is_from_pond: Bool = false,
   turn: Size = 0,
 ) {
+  proved require is_in_order(shores, heights, sea)
+  claim is_in_order(shores, heights, sea)
   claim every cell in cells { is_waiting(shores, cell) }
   claim every shore in (old shores).items() { is_waiting(shores, shore.cell) }
   claim every shore in shores.items() {
