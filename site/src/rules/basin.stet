@@ -7,14 +7,36 @@ import ./runoff { Amount, Place, Site, cell_meters, cell_square_meters }
 // Erosion stops growing at this slope, in percent.
 pub const steepest_slope = 20
 
-pub data Basin { drainage: Drainage, sites: List<Site> } where sites.size == drainage.next.size
+pub type Basin { pub readonly drainage: Drainage, pub readonly sites: List<Site> }
+  claim @sites.size == @drainage.next.size
+  // The storm, the brush and the advice treat a cell as a pond just if it's in a hollow.
+  claim every cell, site in @sites { site.place.is_pond() == @drainage.is_pond(cell) }
 
 // A stream begins where a cell drains `stream_size` cells, and wherever a pond spills.
 pub fn Basin.of(drainage: Drainage, stream_size: Int) -> Basin {
+  claim result.drainage == drainage
+
+  // Water leaves a pond only through an outlet, and never leaves a stream for a hillside.
+  claim every cell, below in drainage.next {
+    if below is some(to) { may_feed(result.sites[cell].place, result.sites[to].place) }
+  }
+
   sizes = drainage.catchment_sizes()
   var places = List.filled(sizes.size, Place.hillside)
   var pond_liters = List.filled(sizes.size, 0)
-  for cell in reverse drainage.order.cells {
+  spec ranks = drainage.order.ranks
+  for rank, cell in reverse drainage.order.cells {
+    invariant every c, place in places {
+      place.is_pond() == (ranks[c] >= rank and drainage.is_pond(c))
+    }
+
+    invariant every c, place in places {
+      if ranks[c] >= rank and drainage.next[c] is some(to) {
+        (place == :hillside or places[to] != :hillside)
+          and (place == :pond) == (drainage.is_pond(c) and drainage.is_pond(to))
+      }
+    }
+
     if sizes[cell] >= stream_size { places[cell] = :streamside }
     below = drainage.next[cell] else continue
     if drainage.is_pond(cell) {
@@ -32,6 +54,15 @@ pub fn Basin.of(drainage: Drainage, stream_size: Int) -> Basin {
   })
 
   Basin { drainage, sites }
+}
+
+spec fn may_feed(above: Place, below: Place) -> Bool {
+  match above {
+    :hillside => true
+    :streamside => below != :hillside
+    :pond => below.is_pond()
+    :pond_outlet(_) => below == :streamside
+  }
 }
 
 fn slope_at(drainage: Drainage, cell: Cell) -> Amount {

@@ -119,8 +119,16 @@ pub fn Drainage.catchment(self, outlet: Cell) -> List<Bool> {
 
 // The cells that water passes through from `start` to the edge of the map.
 pub fn Drainage.path_from(self, start: Cell) -> List<Cell> {
+  claim result.first() == start
+  claim every at, step in result { @next[step] == result.get(at + 1) }
+
   var path: List<Cell> = [start], cell = start
   while @next[cell] is some(below) {
+    invariant path.last() == cell
+    invariant every at in 1..path.size {
+      path[at - 1] < @next.size and @next[path[at - 1]] == path[at]
+    }
+
     path.push(below)
     cell = below
   }
