@@ -83,9 +83,9 @@ fn pass_on(
     none => leaving = leaving.plus(flow.out)
   }
 
-  proof passing_on(basin, was, cell, flow, none)
+  proof one_feeder_changes(basin, was, flows, cell, none)
   prove every c in 0..inflows.size { is_gathered(basin, flows, c, inflows[c]) } by {
-    passing_on(basin, was, cell, flow, c)
+    one_feeder_changes(basin, was, flows, cell, c)
   }
 }
 
@@ -168,8 +168,8 @@ spec fn passed(
   }
 }
 
-// Repainting a cell changes results only there and downstream. `was` and `now` are any two results
-// of `route`, whose maps differ at most in that cell.
+// Repainting changes results only there and downstream, however many cells are repainted. `was` and
+// `now` are any two results of `route`, whose maps agree on the land that feeds `cell`.
 pub proof fn repainting_is_local(
   basin: Basin,
   rates: Rates,
@@ -178,21 +178,27 @@ pub proof fn repainting_is_local(
   was: [Flow],
   after: [Cover],
   now: [Flow],
-  painted: Cell,
   cell: Cell,
 ) {
   require is_routed(basin, before, rates, storm, was) and is_routed(basin, after, rates, storm, now)
-  require painted < before.size and cell < before.size
-  require every other in 0..before.size { other == painted or after[other] == before[other] }
-  claim basin.drainage.reaches(painted, cell) or now[cell] == was[cell]
+  require cell < before.size
+  require every other in 0..before.size {
+    if basin.drainage.reaches(other, cell) { after[other] == before[other] }
+  }
+
+  claim now[cell] == was[cell]
   decreases basin.drainage.order.cells.size - basin.drainage.order.ranks[cell]
 
-  if basin.drainage.reaches(painted, cell) { return }
   prove every from in 0..was.size {
     if basin.drainage.next[from] == cell { now[from] == was[from] }
   } by {
-    reaches_further(basin.drainage, painted, from, cell)
-    repainting_is_local(basin, rates, storm, before, was, after, now, painted, from)
+    prove every other in 0..was.size {
+      if basin.drainage.reaches(other, from) { basin.drainage.reaches(other, cell) }
+    } by {
+      reaches_further(basin.drainage, other, from, cell)
+    }
+
+    repainting_is_local(basin, rates, storm, before, was, after, now, from)
   }
 
   gathers_the_same(basin, was, now, cell, was[cell].inflow, now[cell].inflow)

@@ -20,18 +20,31 @@ spec fn all_of(inflow: Inflow, measure: Measure) -> Int {
   inflow.overland.of(measure) + inflow.stream.of(measure)
 }
 
-// Settling one more cell adds its outflow to what the cell below it is passed, and to nothing else.
-proof fn passing_on(basin: Basin, flows: [Flow], cell: Cell, flow: Flow, to: Cell?) {
-  require flows.size == basin.sites.size and cell < flows.size and flows[cell] == Flow {}
+// If just one of a cell's feeders changes, then what the others pass to it stays the same.
+proof fn one_feeder_changes(basin: Basin, was: [Flow], now: [Flow], from: Cell, to: Cell?) {
+  require was.size == basin.sites.size and now.size == was.size and from < was.size
+  require every other in 0..was.size {
+    if other != from and basin.drainage.next[other] == to { now[other] == was[other] }
+  }
 
-  spec now = flows.with_item_at(cell, flow)
-  claim grows(basin, flows, now, cell, to, false, :water)
-  claim grows(basin, flows, now, cell, to, false, :soil)
-  claim grows(basin, flows, now, cell, to, true, :water)
-  claim grows(basin, flows, now, cell, to, true, :soil)
+  claim is_rest_same(basin, was, now, from, to, false, :water)
+  claim is_rest_same(basin, was, now, from, to, false, :soil)
+  claim is_rest_same(basin, was, now, from, to, true, :water)
+  claim is_rest_same(basin, was, now, from, to, true, :soil)
+
+  prove every by_stream: Bool {
+    every measure: Measure { is_rest_same(basin, was, now, from, to, by_stream, measure) }
+  } by {
+    sum_differs_at(
+      range_list(0, was.size),
+      from,
+      other => passed(basin, now, other, to, by_stream, measure),
+      other => passed(basin, was, other, to, by_stream, measure),
+    )
+  }
 }
 
-spec fn grows(
+spec fn is_rest_same(
   basin: Basin,
   was: [Flow],
   now: [Flow],
@@ -42,9 +55,9 @@ spec fn grows(
 ) -> Bool {
   require was.size == basin.sites.size and now.size == was.size
 
-  passed_to(basin, now, to, by_stream, measure)
+  passed_to(basin, now, to, by_stream, measure) - passed(basin, now, from, to, by_stream, measure)
     == passed_to(basin, was, to, by_stream, measure)
-      + passed(basin, now, from, to, by_stream, measure)
+      - passed(basin, was, from, to, by_stream, measure)
 }
 
 proof fn gathers_the_same(
