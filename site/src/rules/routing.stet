@@ -1,6 +1,6 @@
 // Follows a storm over the whole basin, from the highest cell to the lowest.
 import ./basin { Basin }
-import ./drainage { Drainage }
+import ./drainage { Drainage, never_uphill_or_in_a_circle }
 import ./grid { Cell }
 import ./land { Cover, Rates, Storm }
 import ./runoff { Amount, Flow, Inflow, Load, Measure, Site, cell_square_meters, flow_through }
@@ -89,6 +89,76 @@ fn pass_on(
   }
 }
 
+// How much less would leave the map if one cell had another cover. Repainting changes nothing but
+// the path downstream, so only that is worked out again.
+pub fn kept_by_repainting(
+  basin: Basin,
+  covers: [Cover],
+  rates: Rates,
+  storm: Storm,
+  flows: [Flow],
+  start: Cell,
+  cover: Cover,
+  measure: Measure,
+) -> Int {
+  proved require start < covers.size and is_routed(basin, covers, rates, storm, flows)
+  spec painted = covers.with_item_at(start, cover)
+  claim every now: List<Flow> {
+    if is_routed(basin, painted, rates, storm, now) {
+      result == passed_off(basin, flows, measure) - passed_off(basin, now, measure)
+    }
+  }
+
+  var cell = start
+  var out = flow_through(basin.sites[cell], cover, rates, storm, flows[cell].inflow).out
+  prove every now: List<Flow> {
+    if is_routed(basin, painted, rates, storm, now) { now[start].out == out }
+  } by {
+    arrives_as_before(basin, rates, storm, covers, flows, painted, now, start)
+    prove is_treated(basin.sites[start], cover, rates, storm, now[start])
+  }
+
+  while basin.drainage.next[cell] is some(below) {
+    invariant cell < covers.size and basin.drainage.reaches(start, cell)
+    invariant every now: List<Flow> {
+      if is_routed(basin, painted, rates, storm, now) { now[cell].out == out }
+    }
+
+    var inflow = copy flows[below].inflow
+    inflow.swap(flows[cell].out, out, basin.sites[cell].place)
+    out = flow_through(basin.sites[below], covers[below], rates, storm, inflow).out
+    prove every now: List<Flow> {
+      if is_routed(basin, painted, rates, storm, now) { now[below].out == out }
+    } by {
+      change_takes_one_path(basin, rates, storm, covers, flows, painted, now, start, cell)
+      prove now[below].inflow == inflow
+      reaches_only_lower(basin.drainage, start, cell)
+      prove below != start
+      prove is_treated(basin.sites[below], covers[below], rates, storm, now[below])
+    }
+
+    proof reaches_further(basin.drainage, start, cell, below)
+    cell = below
+  }
+
+  prove every now: List<Flow> {
+    if is_routed(basin, painted, rates, storm, now) {
+      flows[cell].out.of(measure) - out.of(measure)
+        == passed_off(basin, flows, measure) - passed_off(basin, now, measure)
+    }
+  } by {
+    change_takes_one_path(basin, rates, storm, covers, flows, painted, now, start, cell)
+  }
+
+  flows[cell].out.of(measure) - out.of(measure)
+}
+
+spec fn passed_off(basin: Basin, flows: [Flow], measure: Measure) -> Int {
+  require flows.size == basin.sites.size
+
+  passed_to(basin, flows, none, false, measure) + passed_to(basin, flows, none, true, measure)
+}
+
 spec fn adds_up(flows: [Flow], totals: Totals) -> Bool {
   totals.soaked == flows.sum(flow => flow.soaked)
     and totals.shed.soil == flows.sum(flow => flow.shed.soil)
@@ -131,10 +201,7 @@ spec fn is_gathered(basin: Basin, flows: [Flow], cell: Cell?, inflow: Inflow) ->
 spec fn leaves_the_map(basin: Basin, flows: [Flow], load: Load) -> Bool {
   require flows.size == basin.sites.size
 
-  load.water
-      == passed_to(basin, flows, none, false, :water) + passed_to(basin, flows, none, true, :water)
-    and load.soil
-      == passed_to(basin, flows, none, false, :soil) + passed_to(basin, flows, none, true, :soil)
+  load.water == passed_off(basin, flows, :water) and load.soil == passed_off(basin, flows, :soil)
 }
 
 // All that's passed to a cell, or off the map for none, either by stream or across the ground.

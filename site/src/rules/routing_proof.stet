@@ -91,3 +91,83 @@ proof fn reaches_further(drainage: Drainage, start: Cell, from: Cell, to: Cell) 
 
   if drainage.next[start] is some(below) { reaches_further(drainage, below, from, to) }
 }
+
+proof fn reaches_only_lower(drainage: Drainage, from: Cell, to: Cell) {
+  require from < drainage.next.size and to < drainage.next.size
+  claim if drainage.reaches(from, to) { drainage.order.ranks[to] <= drainage.order.ranks[from] }
+
+  if from != to and drainage.reaches(from, to) { never_uphill_or_in_a_circle(drainage, from, to) }
+}
+
+// Water comes to a cell through only one of its feeders.
+proof fn reaches_one_feeder(drainage: Drainage, start: Cell, a: Cell, b: Cell) {
+  require start < drainage.next.size and a < drainage.next.size and b < drainage.next.size
+  require a != b and drainage.next[a] == drainage.next[b]
+  claim not (drainage.reaches(start, a) and drainage.reaches(start, b))
+  decreases drainage.order.ranks[start]
+
+  if drainage.next[start] is some(below) {
+    reaches_one_feeder(drainage, below, a, b)
+    reaches_only_lower(drainage, below, a)
+    reaches_only_lower(drainage, below, b)
+  }
+}
+
+// Repainting one cell doesn't change what comes to it.
+proof fn arrives_as_before(
+  basin: Basin,
+  rates: Rates,
+  storm: Storm,
+  before: [Cover],
+  was: [Flow],
+  after: [Cover],
+  now: [Flow],
+  painted: Cell,
+) {
+  require is_routed(basin, before, rates, storm, was) and is_routed(basin, after, rates, storm, now)
+  require painted < before.size
+  require every other in 0..before.size { other == painted or after[other] == before[other] }
+  claim now[painted].inflow == was[painted].inflow
+
+  prove every from in 0..was.size {
+    if basin.drainage.next[from] == painted { now[from] == was[from] }
+  } by {
+    reaches_only_lower(basin.drainage, painted, from)
+    repainting_is_local(basin, rates, storm, before, was, after, now, from)
+  }
+
+  gathers_the_same(basin, was, now, painted, was[painted].inflow, now[painted].inflow)
+}
+
+// Below one repainted cell, all that joins its path is as it was.
+proof fn change_takes_one_path(
+  basin: Basin,
+  rates: Rates,
+  storm: Storm,
+  before: [Cover],
+  was: [Flow],
+  after: [Cover],
+  now: [Flow],
+  painted: Cell,
+  cell: Cell,
+) {
+  require is_routed(basin, before, rates, storm, was) and is_routed(basin, after, rates, storm, now)
+  require painted < before.size
+  require every other in 0..before.size { other == painted or after[other] == before[other] }
+  require cell < before.size and basin.drainage.reaches(painted, cell)
+
+  spec to = basin.drainage.next[cell]
+  claim is_rest_same(basin, was, now, cell, to, false, :water)
+  claim is_rest_same(basin, was, now, cell, to, false, :soil)
+  claim is_rest_same(basin, was, now, cell, to, true, :water)
+  claim is_rest_same(basin, was, now, cell, to, true, :soil)
+
+  prove every other in 0..was.size {
+    if other != cell and basin.drainage.next[other] == to { now[other] == was[other] }
+  } by {
+    reaches_one_feeder(basin.drainage, painted, cell, other)
+    repainting_is_local(basin, rates, storm, before, was, after, now, other)
+  }
+
+  one_feeder_changes(basin, was, now, cell, to)
+}

@@ -2,8 +2,8 @@
 import ./basin { Basin }
 import ./grid { Cell }
 import ./land { Cover, Rates, Storm }
-import ./routing { route }
-import ./runoff { Flow, Measure, flow_through }
+import ./routing { kept_by_repainting, route }
+import ./runoff { Measure }
 
 // For each cell, how much less would leave the map if it alone became wetland.
 pub fn wetland_gains(
@@ -13,21 +13,24 @@ pub fn wetland_gains(
   storm: Storm,
   measure: Measure,
 ) -> List<Int> {
-  flows = route(basin, covers, rates, storm).flows
-
-  // Repainting changes nothing but the path downstream, so only that is worked out again.
-  List.filled_by(covers.size, start => {
-    var cell: Cell = start
-    var out = flow_through(basin.sites[cell], :wetland, rates, storm, flows[cell].inflow).out
-    while basin.drainage.next[cell] is some(below) {
-      var inflow = copy flows[below].inflow
-      inflow.swap(flows[cell].out, out, basin.sites[cell].place)
-      out = flow_through(basin.sites[below], covers[below], rates, storm, inflow).out
-      cell = below
+  claim result.size == covers.size
+  claim every cell, gain in result {
+    every painted: List<Cover> {
+      if painted == covers.with_item_at(cell, :wetland) {
+        if route(basin, painted, rates, storm) returns now {
+          gain
+            == route(basin, covers, rates, storm).totals.leaving.of(measure)
+              - now.totals.leaving.of(measure)
+        }
+      }
     }
+  }
 
-    flows[cell].out.of(measure) - out.of(measure)
-  })
+  flows = route(basin, covers, rates, storm).flows
+  List.filled_by(
+    covers.size,
+    cell => kept_by_repainting(basin, covers, rates, storm, flows, cell, :wetland, measure),
+  )
 }
 
 pub table Standing | mark: Str {
