@@ -96,3 +96,23 @@ test "the map can be painted with the keys alone" {
   tab.press("enter")
   expect strips(tab) == [cell_at(31, 0), cell_at(31, 15), cell_at(31, 20)]
 }
+
+test "the cursor goes left and down too, and the keys undo and redo" {
+  tab = open_with("Grass strip")
+  tab.focus(surface)
+  for key in ["left", "enter", "shift+down", "enter", "ctrl+z"] { tab.press(key) }
+  expect strips(tab) == [cell_at(29, 20)]
+  tab.press("ctrl+shift+z")
+  expect strips(tab) == [cell_at(29, 20), cell_at(29, 25)]
+}
+
+test "each tool's key picks that tool" {
+  tab = open_with("Trace")
+  for (key, label) in [
+    ("1", "Forest"), ("2", "Field"), ("3", "Pavement"), ("4", "Wetland"), ("5", "Grass strip"),
+    ("e", "Erase"), ("t", "Trace"),
+  ] {
+    tab.press(key)
+    expect tab.attribute(label, "aria-pressed") == "true"
+  }
+}

@@ -1,5 +1,10 @@
-import test_tabs { css }
+import json
+import test_tabs { css, open_blank_tab }
 import ../helpers { bar_length, open_with, outcome, stroke }
+import ../plan { Plan, ValleyName }
+import ../rules/land { CoverRates, Rates }
+import ../rules/routing { route }
+import ../valley/valley { Valley }
 
 fn number_in(text: Str) -> Int {
   text.cut(' ').0.replace(",", "").to_int() else panic("it starts with a number")
@@ -31,4 +36,21 @@ test "the bar and the percentages show the same shares of the rain" with test_ta
     expect bar_length(tab, ".account:first-of-type .shares :nth-child({at + 1})").to_fixed(1)
       == percent
   }
+}
+
+// These rates make products that are too large for JavaScript's own numbers.
+test "the accounts are exact in every valley, at the harshest rates" with test_tabs {
+  set_time_limit(120s)
+  bare = CoverRates { soaks: 0, sheds: 100, erodes: 50_000, holds: 0, traps: 0 }
+  wetland = CoverRates { ..bare, holds: 2000, traps: 100 }
+  rates = Rates { forest: bare, field: bare, pavement: bare, wetland, pond_room: 0, pond_traps: 99 }
+  plan = Plan { valley: each(ValleyName.all), storm: :cloudburst, rates }
+  tab = open_blank_tab()
+  tab.store(:local, "watershed", json.encode(plan))
+  tab.visit("/")
+  tab.click("All the rain")
+  valley = Valley.numbered(plan.valley.number)
+  rules = route(valley.basin, valley.start, rates, :cloudburst).totals
+  expect tab.texts(css(".account dd")).map(number_in)
+    == [0, rules.held.water, rules.leaving.water, rules.held.soil, rules.leaving.soil]
 }
