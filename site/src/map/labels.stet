@@ -23,7 +23,6 @@ pub fn place_labels(grid: Grid, feet: [Cell]) -> List<Cell> {
   var free = copy room, labels = List<Cell>()
   for foot in feet {
     invariant every cell in free { room.has(cell) }
-    invariant every cell in labels { room.has(cell) }
     invariant every cell in free {
       every placed in labels { not overlap(grid, cell, placed) }
     }

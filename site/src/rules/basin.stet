@@ -10,7 +10,9 @@ pub const steepest_slope = 20
 pub type Basin { pub readonly drainage: Drainage, pub readonly sites: List<Site> }
   claim @sites.size == @drainage.next.size
   // The storm, the brush and the advice treat a cell as a pond just if it's in a hollow.
-  claim every cell, site in @sites { site.place.is_pond() == @drainage.is_pond(cell) }
+  claim every cell, site in @sites {
+    site.place.is_pond() == (@drainage.levels[cell] > @drainage.heights[cell])
+  }
 
 // A stream begins where a cell drains `stream_size` cells, and wherever a pond spills.
 pub fn Basin.of(drainage: Drainage, stream_size: Int) -> Basin {

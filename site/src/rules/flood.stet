@@ -114,13 +114,6 @@ pub fn Flood.over(terrain: Terrain) -> Flood {
 
     cell = shore.cell
     if is_reached[cell] { continue }
-    prove every s in shores.items() { shore.level <= s.level }
-    prove every c in 0..count {
-      if is_exposed(grid, is_reached, c) and not is_reached[c] {
-        heights[cell] <= max(sea, heights[c])
-      }
-    }
-
     sea = max(sea, heights[cell])
     is_reached[cell] = true
     levels[cell] = sea

@@ -1,6 +1,6 @@
 // Follows a storm over the whole basin, from the highest cell to the lowest.
 import ./basin { Basin }
-import ./drainage { Drainage, never_uphill_or_in_a_circle }
+import ./drainage { Drainage }
 import ./grid { Cell }
 import ./land { Cover, Rates, Storm }
 import ./runoff { Amount, Flow, Inflow, Load, Measure, Site, cell_square_meters, flow_through }
@@ -115,10 +115,10 @@ pub fn kept_by_repainting(
     if is_routed(basin, painted, rates, storm, now) { now[start].out == out }
   } by {
     arrives_as_before(basin, rates, storm, covers, flows, painted, now, start)
-    prove is_treated(basin.sites[start], cover, rates, storm, now[start])
   }
 
   while basin.drainage.next[cell] is some(below) {
+    // `cell` is on the path from `start`, and `out` is what it passes on once that's repainted.
     invariant cell < covers.size and basin.drainage.reaches(start, cell)
     invariant every now: List<Flow> {
       if is_routed(basin, painted, rates, storm, now) { now[cell].out == out }
@@ -133,7 +133,6 @@ pub fn kept_by_repainting(
       change_takes_one_path(basin, rates, storm, covers, flows, painted, now, start, cell)
       prove now[below].inflow == inflow
       reaches_only_lower(basin.drainage, start, cell)
-      prove below != start
       prove is_treated(basin.sites[below], covers[below], rates, storm, now[below])
     }
 

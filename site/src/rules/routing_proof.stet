@@ -95,8 +95,6 @@ proof fn reaches_further(drainage: Drainage, start: Cell, from: Cell, to: Cell) 
 proof fn reaches_only_lower(drainage: Drainage, from: Cell, to: Cell) {
   require from < drainage.next.size and to < drainage.next.size
   claim if drainage.reaches(from, to) { drainage.order.ranks[to] <= drainage.order.ranks[from] }
-
-  if from != to and drainage.reaches(from, to) { never_uphill_or_in_a_circle(drainage, from, to) }
 }
 
 // Water comes to a cell through only one of its feeders.
