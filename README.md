@@ -47,27 +47,30 @@ river. The brief left these things open:
 ## The rules that it keeps
 
 These are proved for any terrain, paint, rates and storm. As in all of Stet, a sum that overflowed
-would stop with an error, and not give a wrong answer.
+would stop with an error, and not give a wrong answer. The proofs are about what's worked out, and
+not about how the page asks for it or draws it.
 
-| Rule | In site/src/rules |
-|-|-|
-| Each cell passes its water to its lowest neighbor, or one that ties for that. Water leaves only at the map's edge. | drainage.stet |
-| Water never flows uphill or in a circle. A hollow's surface is raised until it can drain. | drainage.stet |
-| The rain equals what soaks in, is held and leaves the map, to the liter. The soil that's washed off equals what's held and leaves, to the gram. | routing.stet |
-| Each cell takes in just what its neighbors pass to it. | routing.stet |
-| Repainting a cell changes what cells soak up, shed, hold and pass on only there and downstream. | routing.stet |
-| The land that feeds a cell is just the cells whose water reaches it. | drainage.stet |
-| Only a wetland or a pond takes water or soil out of a stream. | runoff.stet |
-| Proposed strips lie only on fields, and are in order of the figures given for them. | strips.stet |
+| Proved | Where that stops, and tests take over | In site/src |
+|-|-|-|
+| Each cell passes its water to its lowest neighbor, or one that ties for that. Water leaves only at the map's edge, and never flows uphill or in a circle. | | rules/drainage.stet |
+| Each hollow is a pond up to the lowest gap in its rim, and no other cell is. Water leaves a pond only by an outlet, and never leaves a stream for a hillside. | That a pond has just one outlet, and where streams begin. | rules/drainage.stet, rules/basin.stet |
+| Land soaks up, sheds and holds just what its own cover's five rates give, and a pond what the two pond rates give. Only a wetland or a pond takes water or soil out of a stream. | The slopes and the ponds' volumes that go into those sums. | rules/runoff.stet |
+| The rain equals what soaks in, is held and leaves the map, to the liter. The soil that's washed off equals what's held and leaves, to the gram. Each cell takes in just what its neighbors pass to it. | | rules/routing.stet |
+| Repainting any cells changes what cells soak up, shed, hold and pass on only there and downstream. | | rules/routing.stet |
+| Painting or planting changes just the chosen cells, and never a pond. | Which cells a brush or a button chooses. The page tests also check after every event that no pond has been painted. | rules/basin.stet |
+| The land that feeds a cell is just the cells whose water reaches it. Its way onward follows its water off the map. | The areas given for that land. | rules/drainage.stet |
+| Every stretch whose fields would help as a strip is ranked, the best first, and no other is. Each figure is what routing the storm again gives. The stretches are unbroken runs of up to five cells, and cover all the streams. | That stretches don't overlap and are as long as they can be, and that the page lists the first five. | rules/strips.stet |
+| A wetland's figure is what routing the storm again gives. Three places are advised whenever one would help, and all are fields outside ponds. No such field beats the best, or does less than the worst. | That the typical place is the median. | rules/wetlands.stet |
+| Each pin gets a label that's wholly on the map, and clear of every other label and every pin's foot. | That a label is near its pin, and that there's room for all nine. Running out of room would stop with an error. | map/labels.stet |
 
-These are only tested:
+These are only tested too:
 
-- That ponds are no larger or higher than their hollows, and that each has one outlet. These are
-  tried on random ground, against a slow model.
-- How much a cell sheds and holds, its slope, and where streams begin, against sums done by hand.
-- The figures in the advice, against routing the whole storm again, and which places are chosen.
-- Making the valleys, and that the harshest rates in a cloudburst don't overflow in the first one.
-- All that the page draws and does, including the outlines, the gauges, painting, undo and saving.
+- Making the valleys, and that the harshest rates in a cloudburst don't overflow in any of the four.
+- All that the page draws and does, including the outlines, the gauges, the rates editor, painting,
+  undo and saving, and that the advice is for the valley, paint, storm and rates that are chosen.
+
+The range of each rate and the size of a saved map are checked at run time, as they're entered or
+read back.
 
 The hill shading, the thin rills, the look of the drops and the printout were only checked by eye.
 
