@@ -2,8 +2,10 @@ import test_tabs { css, open_tab }
 import ../figures { amount_text }
 import ../helpers { drawn, first_valley, outcome, pinned }
 import ../rules/land { Rates }
+import ../rules/routing { route }
 import ../rules/runoff { Measure }
 import ../rules/strips { rank_strips }
+import ../valley/valley { Valley }
 
 with test_tabs
 
@@ -45,4 +47,18 @@ test "planting a strip paints just its plot, even on a double click, and ranks t
   expect drawn(tab, ".cover-strip") == plot and drawn(tab, "[data-rank='2'].plot") != plot
   tab.click("Undo")
   expect drawn(tab, "[data-rank='2'].plot") == plot
+}
+
+test "Otter Dale's first strip is the five cells of bank that keep back the most" {
+  otter = Valley.numbered(4)
+  bank: List<Size> = [946, 1006, 1066, 1126, 1187]
+  soil = [otter.start, otter.basin.plant(otter.start, bank, :strip)].map(
+    covers => route(otter.basin, covers, Rates {}, :thunderstorm).totals.leaving.soil
+  )
+
+  tab = open_tab("/")
+  tab.type("Valley", "Otter Dale")
+  tab.click("Strips")
+  expect tab.texts(css(".choices b"))[0] == amount_text(soil[0] - soil[1], :soil)
+  expect drawn(tab, "[data-rank='1'].plot") == bank
 }
