@@ -38,6 +38,14 @@ pub fn rank_strips(
     is_listed_if_it_helps(basin, covers, rates, storm, measure, fields_of(stretch, covers), result)
   }
 
+  // Wherever a stretch begins, it's left out only if it wouldn't help, or if it overlaps one that
+  // does at least as much. So none beats the first.
+  claim every stretch: List<Cell> {
+    if is_stretch(basin, stretch) {
+      is_matched(basin, covers, rates, storm, measure, fields_of(stretch, covers), result)
+    }
+  }
+
   leaving = route(basin, covers, rates, storm).totals.leaving.of(measure)
   var proposals = List<Proposal>()
   for at, stretch in stretches(basin) {
@@ -62,6 +70,32 @@ pub fn rank_strips(
   }
 
   proposals.sorted_by(proposal => -proposal.kept)
+}
+
+// Up to five cells that a stream runs through, one after another.
+spec fn is_stretch(basin: Basin, cells: [Cell]) -> Bool {
+  1 <= cells.size <= 5
+    and (every cell in cells {
+      cell < basin.sites.size and basin.sites[cell].place == :streamside
+    })
+    and every at in 1..cells.size { basin.drainage.next[cells[at - 1]] == cells[at] }
+}
+
+spec fn is_matched(
+  basin: Basin,
+  covers: [Cover],
+  rates: Rates,
+  storm: Storm,
+  measure: Measure,
+  cells: [Cell],
+  proposals: [Proposal],
+) -> Bool {
+  cells.is_empty() or any kept: Int {
+    keeps_back(basin, covers, rates, storm, measure, cells, kept)
+      and (kept <= 0 or any proposal in proposals {
+        proposal.kept >= kept and proposal.cells.any(cell => cells.has(cell))
+      })
+  }
 }
 
 spec fn fields_of(stretch: [Cell], covers: [Cover]) -> [Cell] {
