@@ -42,7 +42,8 @@ river. The brief left these things open:
   lower.
 - The starting map is always run with the same storm and rates as yours.
 - The advice only gives up fields, and ranks by how much less would leave the map. Strips are tried
-  on fixed stretches of up to five cells, and not on every run of cells that could be chosen.
+  on every run of up to five cells along a stream, and each one listed is the best that's clear of
+  those above it.
 
 ## The rules that it keeps
 
@@ -59,7 +60,7 @@ not about how the page asks for it or draws it.
 | Repainting any cells changes what cells soak up, shed, hold and pass on only there and downstream. | | rules/routing.stet |
 | Painting or planting changes just the chosen cells, and never a pond. | Which cells a brush or a button chooses. The page tests also check after every event that no pond has been painted. | rules/basin.stet |
 | The land that feeds a cell is just the cells whose water reaches it. Its way onward follows its water off the map. | The areas given for that land. | rules/drainage.stet |
-| Every stretch whose fields would help as a strip is ranked, the best first, and no other is. Each figure is what routing the storm again gives. The stretches are unbroken runs of up to five cells, and cover all the streams. | That stretches don't overlap and are as long as they can be, and that the page lists the first five. | rules/strips.stet |
+| The first strip keeps back at least as much as the fields of any run of up to five stream cells. The rest follow in order, and no two share a field. A run is left out only if it wouldn't help, or overlaps one that does as much. Each figure is what routing the storm again gives. | That the smaller of two equal strips wins, and that the page lists the first five. | rules/strips.stet |
 | A wetland's figure is what routing the storm again gives. Three places are advised whenever one would help, and all are fields outside ponds. No such field beats the best, or does less than the worst. | That the typical place is the median. | rules/wetlands.stet |
 | Each pin gets a label that's wholly on the map, and clear of every other label and every pin's foot. | That a label is near its pin, and that there's room for all nine. Running out of room would stop with an error. | map/labels.stet |
 

@@ -20,7 +20,7 @@ pub view StripAdvice() {
           detail="({share_text(strip.kept, @leaving)}) for {area_text(strip.cells.size)}"
           kept={strip.kept}
           most={best.kept}
-          on.show={viewing.trace_from(strip.cells.first())}
+          on.show={viewing.trace_from(strip.cells.last())}
           on.plant={workspace.plant(strip.cells, :strip)}
         />
       }

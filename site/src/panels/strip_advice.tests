@@ -33,7 +33,7 @@ test "the page lists the first five of the ranking, from Heron Vale's best strip
     == ranking[..5].map(strip => strip.cells.sorted())
 
   // This figure was recorded, and not worked out.
-  expect tab.texts(css(".choices b"))[0] == "2,310 kg"
+  expect tab.texts(css(".choices b"))[0] == "2,566 kg"
 }
 
 test "planting a strip paints just its plot, even on a double click, and ranks the rest again" {

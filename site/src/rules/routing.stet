@@ -89,8 +89,9 @@ fn pass_on(
   }
 }
 
-// How much less would leave the map if one cell had another cover. Repainting changes nothing but
-// the path downstream, so only that is worked out again.
+// How much less would leave the map if some cells had another cover. They all lie on the path
+// downstream from `start`. Repainting changes nothing but that path, so only it is worked out
+// again.
 pub fn kept_by_repainting(
   basin: Basin,
   covers: [Cover],
@@ -98,11 +99,13 @@ pub fn kept_by_repainting(
   storm: Storm,
   flows: [Flow],
   start: Cell,
+  cells: [Cell],
   cover: Cover,
   measure: Measure,
 ) -> Int {
   proved require start < covers.size and is_routed(basin, covers, rates, storm, flows)
-  spec painted = covers.with_item_at(start, cover)
+  proved require every cell in cells { basin.drainage.reaches(start, cell) }
+  spec painted = with_cover(covers, cells, cover)
   claim every now: List<Flow> {
     if is_routed(basin, painted, rates, storm, now) {
       result == passed_off(basin, flows, measure) - passed_off(basin, now, measure)
@@ -110,7 +113,8 @@ pub fn kept_by_repainting(
   }
 
   var cell = start
-  var out = flow_through(basin.sites[cell], cover, rates, storm, flows[cell].inflow).out
+  first_cover = if cells.has(start) { cover } else { covers[start] }
+  var out = flow_through(basin.sites[start], first_cover, rates, storm, flows[start].inflow).out
   prove every now: List<Flow> {
     if is_routed(basin, painted, rates, storm, now) { now[start].out == out }
   } by {
@@ -126,14 +130,14 @@ pub fn kept_by_repainting(
 
     var inflow = copy flows[below].inflow
     inflow.swap(flows[cell].out, out, basin.sites[cell].place)
-    out = flow_through(basin.sites[below], covers[below], rates, storm, inflow).out
+    next_cover = if cells.has(below) { cover } else { covers[below] }
+    out = flow_through(basin.sites[below], next_cover, rates, storm, inflow).out
     prove every now: List<Flow> {
       if is_routed(basin, painted, rates, storm, now) { now[below].out == out }
     } by {
       change_takes_one_path(basin, rates, storm, covers, flows, painted, now, start, cell)
       prove now[below].inflow == inflow
-      reaches_only_lower(basin.drainage, start, cell)
-      prove is_treated(basin.sites[below], covers[below], rates, storm, now[below])
+      prove is_treated(basin.sites[below], next_cover, rates, storm, now[below])
     }
 
     proof reaches_further(basin.drainage, start, cell, below)
@@ -150,6 +154,10 @@ pub fn kept_by_repainting(
   }
 
   flows[cell].out.of(measure) - out.of(measure)
+}
+
+pub spec fn with_cover(covers: [Cover], cells: [Cell], cover: Cover) -> [Cover] {
+  List.filled_by(covers.size, cell => if cells.has(cell) { cover } else { covers[cell] })
 }
 
 spec fn passed_off(basin: Basin, flows: [Flow], measure: Measure) -> Int {

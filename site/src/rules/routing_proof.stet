@@ -97,6 +97,18 @@ proof fn reaches_only_lower(drainage: Drainage, from: Cell, to: Cell) {
   claim if drainage.reaches(from, to) { drainage.order.ranks[to] <= drainage.order.ranks[from] }
 }
 
+// If a path misses a cell, it misses all the land that feeds that cell.
+proof fn path_keeps_clear(drainage: Drainage, start: Cell, missed: Cell) {
+  require start < drainage.next.size and not drainage.reaches(start, missed)
+  claim every other in 0..drainage.next.size {
+    not (drainage.reaches(start, other) and drainage.reaches(other, missed))
+  }
+
+  decreases drainage.order.ranks[start]
+
+  if drainage.next[start] is some(below) { path_keeps_clear(drainage, below, missed) }
+}
+
 // Water comes to a cell through only one of its feeders.
 proof fn reaches_one_feeder(drainage: Drainage, start: Cell, a: Cell, b: Cell) {
   require start < drainage.next.size and a < drainage.next.size and b < drainage.next.size
@@ -111,7 +123,7 @@ proof fn reaches_one_feeder(drainage: Drainage, start: Cell, a: Cell, b: Cell) {
   }
 }
 
-// Repainting one cell doesn't change what comes to it.
+// Repainting a cell and the path below it doesn't change what comes to that cell.
 proof fn arrives_as_before(
   basin: Basin,
   rates: Rates,
@@ -124,20 +136,24 @@ proof fn arrives_as_before(
 ) {
   require is_routed(basin, before, rates, storm, was) and is_routed(basin, after, rates, storm, now)
   require painted < before.size
-  require every other in 0..before.size { other == painted or after[other] == before[other] }
+  require every other in 0..before.size {
+    basin.drainage.reaches(painted, other) or after[other] == before[other]
+  }
+
   claim now[painted].inflow == was[painted].inflow
 
   prove every from in 0..was.size {
     if basin.drainage.next[from] == painted { now[from] == was[from] }
   } by {
     reaches_only_lower(basin.drainage, painted, from)
+    path_keeps_clear(basin.drainage, painted, from)
     repainting_is_local(basin, rates, storm, before, was, after, now, from)
   }
 
   gathers_the_same(basin, was, now, painted, was[painted].inflow, now[painted].inflow)
 }
 
-// Below one repainted cell, all that joins its path is as it was.
+// When only one path is repainted, all that joins it is as it was.
 proof fn change_takes_one_path(
   basin: Basin,
   rates: Rates,
@@ -151,7 +167,10 @@ proof fn change_takes_one_path(
 ) {
   require is_routed(basin, before, rates, storm, was) and is_routed(basin, after, rates, storm, now)
   require painted < before.size
-  require every other in 0..before.size { other == painted or after[other] == before[other] }
+  require every other in 0..before.size {
+    basin.drainage.reaches(painted, other) or after[other] == before[other]
+  }
+
   require cell < before.size and basin.drainage.reaches(painted, cell)
 
   spec to = basin.drainage.next[cell]
@@ -164,6 +183,7 @@ proof fn change_takes_one_path(
     if other != cell and basin.drainage.next[other] == to { now[other] == was[other] }
   } by {
     reaches_one_feeder(basin.drainage, painted, cell, other)
+    path_keeps_clear(basin.drainage, painted, other)
     repainting_is_local(basin, rates, storm, before, was, after, now, other)
   }
 

@@ -1,17 +1,19 @@
-// Ranks the places for a new grass strip, by trying one on each stretch of stream.
+// Ranks the places for a new grass strip, by trying one on every stretch of stream.
 import ./basin { Basin }
 import ./grid { Cell }
 import ./land { Cover, Rates, Storm }
-import ./routing { route }
+import ./routing { kept_by_repainting, route, with_cover }
 import ./runoff { Measure }
 
 // Streams are tried in stretches of up to this many cells.
 const stretch_size = 5
 
-// `kept` is how much less would leave the map, if these cells became a strip.
+// `kept` is how much less would leave the map, if these cells became a strip. The cells are in the
+// order that the stream comes to them.
 pub data Proposal { cells: List<Cell>, kept: Int }
 
-// Returns each stretch where a strip would help, with the best first. Only fields are given up.
+// Returns the best stretch for a strip, then the best that's clear of that one, and so on while any
+// would help. Only fields are given up.
 pub fn rank_strips(
   basin: Basin,
   covers: [Cover],
@@ -19,24 +21,10 @@ pub fn rank_strips(
   storm: Storm,
   measure: Measure,
 ) -> List<Proposal> {
-  claim every at in 1..result.size { result[at - 1].kept >= result[at].kept }
-  claim every proposal in result {
-    proposal.kept > 0 and every cell in proposal.cells { covers.get(cell) == Cover.field }
-  }
+  claim is_ranked(result)
 
   // Each is all the fields of one stretch, and its figure is what the storm gives.
-  claim every proposal in result {
-    any stretch in stretches(basin) { proposal.cells == fields_of(stretch, covers) }
-  }
-
-  claim every proposal in result {
-    keeps_back(basin, covers, rates, storm, measure, proposal.cells, proposal.kept)
-  }
-
-  // No stretch that would help is left out, so none beats the first.
-  claim every stretch in stretches(basin) {
-    is_listed_if_it_helps(basin, covers, rates, storm, measure, fields_of(stretch, covers), result)
-  }
+  claim every proposal in result { is_sound(basin, covers, rates, storm, measure, proposal) }
 
   // Wherever a stretch begins, it's left out only if it wouldn't help, or if it overlaps one that
   // does at least as much. So none beats the first.
@@ -46,30 +34,93 @@ pub fn rank_strips(
     }
   }
 
-  leaving = route(basin, covers, rates, storm).totals.leaving.of(measure)
-  var proposals = List<Proposal>()
-  for at, stretch in stretches(basin) {
-    invariant every done in stretches(basin)[..at] {
-      is_listed_if_it_helps(
-        basin,
-        covers,
-        rates,
-        storm,
-        measure,
-        fields_of(done, covers),
-        proposals,
-      )
+  flows = route(basin, covers, rates, storm).flows
+  candidates = stretches(basin)
+  var tried = List<Proposal>()
+  for at, stretch in candidates {
+    invariant tried.size == at
+    invariant every done, proposal in tried {
+      proposal.cells == fields_of(candidates[done], covers)
+        and keeps_back(basin, covers, rates, storm, measure, proposal.cells, proposal.kept)
     }
 
     cells = stretch.filter(cell => covers.get(cell) == Cover.field)
-    if cells.is_empty() { continue }
-    planted = route(basin, basin.plant(covers, cells, :strip), rates, storm)
-    kept = leaving - planted.totals.leaving.of(measure)
+    proof runs_downstream(basin, stretch)
+    kept =
+      kept_by_repainting(basin, covers, rates, storm, flows, stretch[0], cells, :strip, measure)
     prove keeps_back(basin, covers, rates, storm, measure, cells, kept)
-    if kept > 0 { proposals.push(Proposal { cells, kept }) }
+    tried.push(Proposal { cells, kept })
   }
 
-  proposals.sorted_by(proposal => -proposal.kept)
+  best_apart(tried)
+}
+
+// Takes those that help, the best first, and passes over any that overlaps one that's been taken.
+// Of two that do as much, the smaller is better.
+fn best_apart(proposals: [Proposal]) -> List<Proposal> {
+  claim is_ranked(result)
+  claim every proposal in result { proposals.has(proposal) and proposal.kept > 0 }
+  claim every proposal in proposals {
+    proposal.cells.is_empty()
+      or proposal.kept <= 0
+      or is_beaten(proposal.cells, proposal.kept, result)
+  }
+
+  var taken = List<Proposal>()
+  sorted = proposals.filter(it => it.kept > 0).sorted_by(it => (-it.kept, it.cells.size))
+  for at, proposal in sorted {
+    invariant is_ranked(taken)
+    invariant every better in taken {
+      every worse in sorted[at..] { better.kept >= worse.kept }
+    }
+
+    invariant every done in sorted[..at] {
+      done.cells.is_empty() or is_beaten(done.cells, done.kept, taken)
+    }
+
+    if not taken.any(other => overlap(other.cells, proposal.cells)) { taken.push(proposal) }
+  }
+
+  taken
+}
+
+fn overlap(a: [Cell], b: [Cell]) -> Bool { a.any(cell => b.has(cell)) }
+
+fn stretches(basin: Basin) -> List<List<Cell>> {
+  claim every stretch in result { is_stretch(basin, stretch) }
+  claim every stretch: List<Cell> {
+    if is_stretch(basin, stretch) { result.has(stretch) }
+  }
+
+  var found = List<List<Cell>>()
+  for top in 0..basin.sites.size {
+    invariant every stretch: List<Cell> {
+      if is_stretch(basin, stretch) and stretch[0] < top { found.has(stretch) }
+    }
+
+    found.append(stretches_from(basin, top))
+  }
+
+  found
+}
+
+fn stretches_from(basin: Basin, top: Cell) -> List<List<Cell>> {
+  require top < basin.sites.size
+  claim every stretch in result { is_stretch(basin, stretch) }
+  claim every stretch: List<Cell> {
+    if is_stretch(basin, stretch) and stretch[0] == top { result.has(stretch) }
+  }
+
+  var found = List<List<Cell>>(), stretch = List<Cell>(), next: Cell? = top
+  while next is some(cell)
+      and basin.sites[cell].place == :streamside
+      and stretch.size < stretch_size {
+    stretch.push(cell)
+    found.push(stretch)
+    next = basin.drainage.next[cell]
+  }
+
+  found
 }
 
 // Up to five cells that a stream runs through, one after another.
@@ -79,6 +130,38 @@ spec fn is_stretch(basin: Basin, cells: [Cell]) -> Bool {
       cell < basin.sites.size and basin.sites[cell].place == :streamside
     })
     and every at in 1..cells.size { basin.drainage.next[cells[at - 1]] == cells[at] }
+}
+
+proof fn runs_downstream(basin: Basin, stretch: [Cell]) {
+  require is_stretch(basin, stretch)
+  claim every cell in stretch { basin.drainage.reaches(stretch[0], cell) }
+
+  if stretch.size > 1 { runs_downstream(basin, stretch[1..]) }
+}
+
+// The best comes first, and no field is offered twice.
+spec fn is_ranked(proposals: [Proposal]) -> Bool {
+  every later in 0..proposals.size {
+    every earlier in 0..later {
+      proposals[earlier].kept >= proposals[later].kept
+        and every cell in proposals[earlier].cells { not proposals[later].cells.has(cell) }
+    }
+  }
+}
+
+spec fn is_sound(
+  basin: Basin,
+  covers: [Cover],
+  rates: Rates,
+  storm: Storm,
+  measure: Measure,
+  proposal: Proposal,
+) -> Bool {
+  proposal.kept > 0
+    and keeps_back(basin, covers, rates, storm, measure, proposal.cells, proposal.kept)
+    and any stretch: List<Cell> {
+      is_stretch(basin, stretch) and proposal.cells == fields_of(stretch, covers)
+    }
 }
 
 spec fn is_matched(
@@ -92,9 +175,13 @@ spec fn is_matched(
 ) -> Bool {
   cells.is_empty() or any kept: Int {
     keeps_back(basin, covers, rates, storm, measure, cells, kept)
-      and (kept <= 0 or any proposal in proposals {
-        proposal.kept >= kept and proposal.cells.any(cell => cells.has(cell))
-      })
+      and (kept <= 0 or is_beaten(cells, kept, proposals))
+  }
+}
+
+spec fn is_beaten(cells: [Cell], kept: Int, proposals: [Proposal]) -> Bool {
+  any proposal in proposals {
+    proposal.kept >= kept and proposal.cells.any(cell => cells.has(cell))
   }
 }
 
@@ -113,56 +200,13 @@ spec fn keeps_back(
 ) -> Bool {
   opaque
 
-  route(basin, covers, rates, storm) returns _
-    and basin.plant(covers, cells, :strip) returns _
-    and route(basin, basin.plant(covers, cells, :strip), rates, storm) returns _
-    and kept
-      == route(basin, covers, rates, storm).totals.leaving.of(measure)
-        - route(basin, basin.plant(covers, cells, :strip), rates, storm).totals.leaving.of(measure)
-}
-
-spec fn is_listed_if_it_helps(
-  basin: Basin,
-  covers: [Cover],
-  rates: Rates,
-  storm: Storm,
-  measure: Measure,
-  cells: [Cell],
-  proposals: [Proposal],
-) -> Bool {
-  cells.is_empty() or (any proposal in proposals { proposal.cells == cells }) or any kept: Int {
-    kept <= 0 and keeps_back(basin, covers, rates, storm, measure, cells, kept)
-  }
-}
-
-// Cuts the streams up, from the mouth toward the hills. At a fork, the lower branch carries on.
-fn stretches(basin: Basin) -> List<List<Cell>> {
-  claim every stretch in result { 1 <= stretch.size <= 5 }
-  claim every stretch in result {
-    every cell in stretch {
-      cell < basin.sites.size and basin.sites[cell].place == :streamside
+  route(basin, covers, rates, storm) returns _ and every painted: List<Cover> {
+    if painted == with_cover(covers, cells, :strip) {
+      if route(basin, painted, rates, storm) returns now {
+        kept
+          == route(basin, covers, rates, storm).totals.leaving.of(measure)
+            - now.totals.leaving.of(measure)
+      }
     }
   }
-
-  claim every stretch in result {
-    every at in 1..stretch.size { basin.drainage.next[stretch[at]] == stretch[at - 1] }
-  }
-
-  claim every cell, site in basin.sites {
-    if site.place == :streamside {
-      any stretch in result { stretch.has(cell) }
-    }
-  }
-
-  var found = List<List<Cell>>()
-  for cell in basin.drainage.order.cells {
-    if basin.sites[cell].place != :streamside { continue }
-    below = basin.drainage.next[cell]
-    match found.find_where(stretch => stretch.size < stretch_size and stretch.last() == below) {
-      some(at) => found[at].push(cell)
-      none => found.push([cell])
-    }
-  }
-
-  found
 }

@@ -1,20 +1,15 @@
 import ./samples { drainage_of, ramp, random_covers, rough_ground }
 
-test "a long stream is cut into fives" {
+test "a stretch can begin and end anywhere on a stream, and has up to five cells" {
   basin = Basin.of(drainage_of(8, [7, 6, 5, 4, 3, 2, 1, 0]), 2)
-  expect stretches(basin) == [[7, 6, 5, 4, 3], [2, 1]]
-}
-
-test "each cell of a stream is in one stretch" (seed: Int) {
-  basin = Basin.of(rough_ground(seed), 3)
-  streams = basin.drainage.grid.cells().filter(cell => basin.sites[cell].place == :streamside)
-  expect stretches(basin).flat_map(stretch => stretch).sorted() == streams
+  expect stretches(basin).size == 7 + 6 + 5 + 4 + 3
+  expect stretches(basin)[..6] == [[1], [1, 2], [1, 2, 3], [1, 2, 3, 4], [1, 2, 3, 4, 5], [2]]
 }
 
 // Five fields shed 42,000 liters. Three shed 25,200, the strips add 4,200 each, the first holds
 // 10,000, and the second holds its own 4,200.
 expect rank_strips(ramp(), List.filled(5, Cover.field), Rates {}, :thunderstorm, :water)
-  == [Proposal { cells: [4, 3], kept: 42_000 - 19_400 }]
+  == [Proposal { cells: [3, 4], kept: 42_000 - 19_400 }]
 
 expect rank_strips(
   ramp(),
@@ -26,12 +21,18 @@ expect rank_strips(
 
 // Each strip sheds 4,200 liters where its field shed 8,400, and has room to hold 10,000. Only the
 // highest has a hillside above it, from which it holds 5,800 more.
-test "a full stretch of five fields is tried too, and beats a shorter one" {
+test "the best five fields come first, and then what's left of their stream" {
   basin = Basin.of(drainage_of(8, [7, 6, 5, 4, 3, 2, 1, 0]), 2)
   expect rank_strips(basin, List.filled(8, Cover.field), Rates {}, :thunderstorm, :water) == [
-    Proposal { cells: [7, 6, 5, 4, 3], kept: 5 * 8400 },
-    Proposal { cells: [2, 1], kept: 2 * 8400 + 5800 },
+    Proposal { cells: [1, 2, 3, 4, 5], kept: 5 * 8400 + 5800 },
+    Proposal { cells: [6, 7], kept: 2 * 8400 },
   ]
+}
+
+// The stream's second cell is on the level, so it loses no soil, and has no hillside to filter.
+test "a field that would add nothing to a strip isn't given up" {
+  proposals = rank_strips(ramp(), List.filled(5, Cover.field), Rates {}, :thunderstorm, :soil)
+  expect proposals.map(it => it.cells) == [[3]]
 }
 
 test "no field is in two proposals" (seed: Int, measure: Measure) {
@@ -41,10 +42,17 @@ test "no field is in two proposals" (seed: Int, measure: Measure) {
   expect Set.of(cells).size == cells.size
 }
 
-test "a stretch is shorter than five only where its stream begins" (seed: Int) {
+test "each figure is what planting the strip and routing the whole storm again gives" (
+  seed: Int,
+  rates: Rates,
+  storm: Storm,
+  measure: Measure,
+) {
   basin = Basin.of(rough_ground(seed), 3)
-  for stretch in stretches(basin).filter(it => it.size < 5) {
-    above = basin.drainage.feeders(stretch[stretch.size - 1])
-    expect above.all(cell => basin.sites[cell].place != :streamside)
+  covers = random_covers(seed, basin.sites.size)
+  leaving = route(basin, covers, rates, storm).totals.leaving.of(measure)
+  for proposal in rank_strips(basin, covers, rates, storm, measure) {
+    planted = route(basin, basin.plant(covers, proposal.cells, :strip), rates, storm)
+    expect proposal.kept == leaving - planted.totals.leaving.of(measure)
   }
 }

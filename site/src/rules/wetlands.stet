@@ -29,7 +29,7 @@ pub fn wetland_gains(
   flows = route(basin, covers, rates, storm).flows
   List.filled_by(
     covers.size,
-    cell => kept_by_repainting(basin, covers, rates, storm, flows, cell, :wetland, measure),
+    cell => kept_by_repainting(basin, covers, rates, storm, flows, cell, [cell], :wetland, measure),
   )
 }
 
