@@ -30,6 +30,17 @@ test "each valley keeps its own paint, and neither Undo nor an outline crosses t
   expect drawn(tab, ".cover-strip") == [61]
 }
 
+test "starting over can still be undone after a look at another valley" {
+  tab = open_with("Grass strip")
+  stroke(tab, [61])
+  tab.click("Start over")
+  tab.type("Valley", "Otter Dale")
+  tab.type("Valley", "Heron Vale")
+  expect tab.is_enabled("Undo")
+  tab.click("Undo")
+  expect drawn(tab, ".cover-strip") == [61]
+}
+
 test "two tabs paint the same map, and one can't undo the other's work" {
   (first, second) = (open_with("Grass strip"), open_with("Grass strip"))
   stroke(first, [61])
