@@ -1,0 +1,78 @@
+// Nothing that a person has made is lost, whatever else happens in this tab or in another.
+import json
+import test_tabs { BrowserTab }
+import ./helpers { drawn, open_with, point_at, stroke }
+import ./plan { Plan }
+import ./rules/grid { Cell }
+
+with test_tabs
+
+fn strips(tab: BrowserTab) -> List<Cell> { drawn(tab, ".cover-strip") }
+
+fn saved_plan(tab: BrowserTab) -> Plan {
+  json.decode<Plan>(tab.stored(:local, "watershed") else panic("something has been saved"))
+}
+
+fn save_in_another_tab(tab: BrowserTab, change: fn(edit Plan)) {
+  var plan = saved_plan(tab)
+  change(edit plan)
+  tab.store(:local, "watershed", json.encode(plan))
+}
+
+type Interruption = storm | valley | redo | their_storm | their_rates | their_valley | their_paint
+
+// Each needs no pointer, and ends in the valley that it began in. Their paint is a wetland.
+fn interrupt(tab: BrowserTab, interruption: Interruption) {
+  match interruption {
+    :storm => tab.press_in("Shower 12 mm", "enter")
+    :valley => for name in ["Otter Dale", "Heron Vale"] { tab.type("Valley", name) }
+    :redo => tab.press("ctrl+shift+z")
+    :their_storm => save_in_another_tab(tab, plan => plan.storm = :cloudburst)
+    :their_rates => save_in_another_tab(tab, plan => plan.rates.pond_room += 1)
+    :their_valley => {
+      save_in_another_tab(tab, plan => plan.valley = :otter)
+      save_in_another_tab(tab, plan => plan.valley = :heron)
+    }
+    :their_paint => save_in_another_tab(tab, plan => plan.paintings[:heron][70] = :wetland)
+  }
+}
+
+test "whatever comes between, Undo and Redo go through just this tab's own steps" {
+  set_time_limit(120s)
+  interruption = each(Interruption.all)
+  tab = open_with("Grass strip")
+  stroke(tab, [61])
+  stroke(tab, [63])
+  tab.click("Start over")
+  interrupt(tab, interruption)
+  presses: List<(Text, List<Cell>)> = [
+    ("ctrl+z", [61, 63]),
+    ("ctrl+z", [61]),
+    ("ctrl+z", []),
+    ("ctrl+shift+z", [61]),
+  ]
+  for (key, expected) in presses {
+    tab.press(key)
+    expect strips(tab) == expected
+    expect drawn(tab, ".cover-wetland").has(70) == (interruption == :their_paint)
+  }
+}
+
+test "whatever comes in the middle of a stroke, what it has painted is kept as one step" {
+  set_time_limit(120s)
+  interruption = each(Interruption.all)
+  tab = open_with("Pavement")
+  stroke(tab, [200])
+  tab.click("Undo")
+  tab.click("Grass strip")
+  point_at(tab, 61)
+  tab.pointer_down()
+  point_at(tab, 63)
+  interrupt(tab, interruption)
+  tab.pointer_up()
+  expect strips(tab) == [61, 62, 63]
+  expect saved_plan(tab).paintings.keys() == [:heron]
+  tab.click("Undo")
+  expect strips(tab).is_empty()
+  expect drawn(tab, ".cover-wetland").has(70) == (interruption == :their_paint)
+}
