@@ -15,6 +15,8 @@ It's written in Stet, whose pages are experimental. It has only been tried in Ch
 
 - **Pick a valley and a storm, and drag on the map.** The totals and the four gauges are compared
   with the starting map as you paint. Help lists the keys, which can paint too.
+- **Undo** takes back your own last 200 changes in each valley, until the page is reloaded. Tabs
+  share the valley, storm, rates and paint, and Undo leaves what another tab has painted.
 - **Wetlands** puts the same small wetland in the best, the median and the worst field.
 - **Strips** ranks the five stretches of bank where a grass strip would keep back the most.
 - **Trace** outlines the land that feeds a cell, and shows where its water goes next.

@@ -1,14 +1,14 @@
 // The valley that's open, how it's painted, and what the storm does to it.
 import storage
-import extra/undo { History }
 import ./plan { Painting, Plan, ValleyName }
 import ./rules/grid { Cell }
 import ./rules/land { Cover, Rates, Storm }
 import ./rules/routing { route }
+import ./rules/steps { Step, Steps }
 import ./valley/valley { Valley }
 
-// Undo would wipe out what another tab has just painted, so its steps are dropped then.
-live saved = storage.slot("watershed", Plan {}, on.outside_change: forget_steps())
+// Another tab may have opened another valley, so a stroke ends when it saves.
+live saved = storage.slot("watershed", Plan {}, on.outside_change: keep_draft())
 
 pub live valley_name = @saved.value.valley
 pub live valley = Valley.numbered(@valley_name.number)
@@ -16,19 +16,21 @@ pub live storm = @saved.value.storm
 pub live rates = @saved.value.rates
 pub live is_unreadable = @saved.is_unreadable
 
-// The map in the middle of a stroke, which isn't a step for Undo until it's finished.
-var draft: List<Cover>? = none
-var history = History<List<Cover>>.new(max_steps: 200)
+// A stroke so far, which isn't saved or a step for Undo until it's finished.
+data Draft { valley: ValleyName, step: Step }
+
+var draft: Draft? = none
+var steps = Map<ValleyName, Steps>()
 
 pub live finished_covers: List<Cover> = @saved.value.paintings.get(@valley_name) else @valley.start
-pub live covers = @draft else @finished_covers
+pub live covers = @draft.map(it => it.step.made_on(@finished_covers)) else @finished_covers
 pub live now = route(@valley.basin, @covers, @rates, @storm)
 pub live finished = route(@valley.basin, @finished_covers, @rates, @storm)
 pub live was = route(@valley.basin, @valley.start, @rates, @storm)
 pub live is_repainted = List.filled_by(@covers.size, cell => @covers[cell] != @valley.start[cell])
 pub live is_drafting = @draft is not none
-pub live can_undo = @history.can_undo()
-pub live can_redo = @history.can_redo()
+pub live can_undo = @steps.get(@valley_name) is some(own) and own.can_undo()
+pub live can_redo = @steps.get(@valley_name) is some(own) and own.can_redo()
 
 // No tool or button paints a pond. The page tests check this after every event.
 tested claim every cell, site in @valley.basin.sites {
@@ -36,7 +38,7 @@ tested claim every cell, site in @valley.basin.sites {
 }
 
 pub fn open_valley(name: ValleyName) {
-  forget_steps()
+  keep_draft()
   @saved.change(it => it.valley = name)
 }
 
@@ -45,44 +47,40 @@ pub fn choose_storm(chosen: Storm) { @saved.change(it => it.storm = chosen) }
 pub fn set_rates(edited: Rates) { @saved.change(it => it.rates = edited) }
 
 pub fn add_to_draft(is_chosen: [Bool], paint: [Cover]) {
-  @draft = @valley.basin.repaint(@covers, is_chosen, paint)
+  step = step_to(@valley.basin.repaint(@covers, is_chosen, paint))
+  @draft = Draft { valley: @valley_name, step }
 }
 
 pub fn drop_draft() { @draft = none }
 
 pub fn keep_draft() {
-  if @draft.take() is some(draft) { change_to(draft) }
+  if @draft.take() is some(draft) { make(draft.valley, draft.step) }
 }
 
 pub fn plant(cells: [Cell], cover: Cover) {
-  change_to(@valley.basin.plant(@finished_covers, cells, cover))
+  make(@valley_name, step_to(@valley.basin.plant(@finished_covers, cells, cover)))
 }
 
-pub fn start_over() { change_to(@valley.start) }
+pub fn start_over() { make(@valley_name, step_to(@valley.start)) }
 
 pub fn undo() {
-  var restored = @finished_covers
-  if @history.undo(edit restored) { store(restored) }
+  if @steps.get_or_insert(@valley_name, Steps()).undo() is some(step) { store(@valley_name, step) }
 }
 
 pub fn redo() {
-  var restored = @finished_covers
-  if @history.redo(edit restored) { store(restored) }
+  if @steps.get_or_insert(@valley_name, Steps()).redo() is some(step) { store(@valley_name, step) }
 }
 
-fn change_to(take changed: List<Cover>) {
-  if changed == @finished_covers { return }
-  @history.record(@finished_covers)
-  store(changed)
+fn step_to(take after: List<Cover>) -> Step { Step { before: @finished_covers, after } }
+
+fn make(name: ValleyName, step: Step) {
+  if step.after == step.before { return }
+  @steps.get_or_insert(name, Steps()).record(step)
+  store(name, step)
 }
 
-fn store(changed: Painting) {
-  @draft = none
-  name = @valley_name
+// A valley has no painting saved until its first step, which begins from the starting map.
+fn store(name: ValleyName, step: Step) {
+  changed: Painting = step.made_on(@saved.value.paintings.get(name) else step.before)
   @saved.change(it => it.paintings[name] = copy changed)
-}
-
-fn forget_steps() {
-  @draft = none
-  @history.clear()
 }

@@ -45,7 +45,9 @@ test "two tabs paint the same map, and one can't undo the other's work" {
   (first, second) = (open_with("Grass strip"), open_with("Grass strip"))
   stroke(first, [61])
   stroke(second, [70])
-  expect drawn(first, ".cover-strip") == [61, 70] and first.is_disabled("Undo")
+  expect drawn(first, ".cover-strip") == [61, 70]
+  first.click("Undo")
+  expect drawn(second, ".cover-strip") == [70] and first.is_disabled("Undo")
 }
 
 test "a saved map of the wrong size is reported, and the page still works" {
