@@ -1,3 +1,4 @@
+import json
 import test_tabs { css, open_blank_tab, open_tab, role }
 import ./helpers { drawn, open_with, stroke }
 
@@ -48,6 +49,18 @@ test "two tabs paint the same map, and one can't undo the other's work" {
   expect drawn(first, ".cover-strip") == [61, 70]
   first.click("Undo")
   expect drawn(second, ".cover-strip") == [70] and first.is_disabled("Undo")
+}
+
+test "a tab that slept through another's painting doesn't wipe it out" {
+  tab = open_with("Grass strip")
+  stroke(tab, [61])
+  var plan = json.decode<Plan>(tab.stored(:local, "watershed") else panic("it's saved"))
+  plan.paintings[:heron][70] = :strip
+  tab.hide()
+  tab.store(:local, "watershed", json.encode(plan), is_heard: false)
+  tab.show()
+  stroke(tab, [80])
+  expect drawn(tab, ".cover-strip") == [61, 70, 80]
 }
 
 test "a saved map of the wrong size is reported, and the page still works" {

@@ -86,6 +86,17 @@ test "the usual rates replace both good and bad entries" {
   expect tab.value("Forest soaks") == "20"
 }
 
+test "a form that was left open doesn't put back a rate that another tab has changed" {
+  set_time_limit(120s)
+  (first, second) = (open_rates(), open_rates())
+  second.type("Field soaks", "30")
+  second.click("Apply")
+  first.type("Forest soaks", "5")
+  first.click("Apply")
+  first.click("Rates")
+  expect first.value("Field soaks") == "30" and first.value("Forest soaks") == "5"
+}
+
 test "typing a digit doesn't pick a tool" {
   tab = open_rates()
   tab.type("Field soaks", "1")
