@@ -13,10 +13,10 @@ fn saved_plan(tab: BrowserTab) -> Plan {
   json.decode<Plan>(tab.stored(:local, "watershed") else panic("something has been saved"))
 }
 
-fn save_in_another_tab(tab: BrowserTab, change: fn(edit Plan)) {
+fn save_in_another_tab(tab: BrowserTab, change: fn(edit Plan), is_heard: Bool = true) {
   var plan = saved_plan(tab)
   change(edit plan)
-  tab.store(:local, "watershed", json.encode(plan))
+  tab.store(:local, "watershed", json.encode(plan), is_heard: is_heard)
 }
 
 type Interruption = storm | valley | redo | their_storm | their_rates | their_valley | their_paint
@@ -75,4 +75,42 @@ test "whatever comes in the middle of a stroke, what it has painted is kept as o
   tab.click("Undo")
   expect strips(tab).is_empty()
   expect drawn(tab, ".cover-wetland").has(70) == (interruption == :their_paint)
+}
+
+type Save = stroke | plant | undo | redo | start_over | storm | rates | valley
+
+fn save_here(tab: BrowserTab, save: Save) {
+  match save {
+    :stroke => stroke(tab, [63])
+    :plant => tab.click("Plant the best place")
+    :undo => tab.click("Undo")
+    :redo => tab.click("Redo")
+    :start_over => tab.click("Start over")
+    :storm => tab.click("Shower 12 mm")
+    :rates => {
+      tab.click("Rates")
+      tab.type("Field soaks", "9")
+      tab.click("Apply")
+    }
+    :valley => tab.type("Valley", "Otter Dale")
+  }
+}
+
+test "every way of saving makes its own change, and keeps what it hadn't heard of" {
+  set_time_limit(120s)
+  tab = open_with("Grass strip")
+  stroke(tab, [61])
+  for at, save in Save.all {
+    save_in_another_tab(tab, is_heard: false, plan => {
+      plan.paintings[:heron][70 + at] = :strip
+      plan.rates.field.sheds = at
+      plan.rates.pond_room = at
+    })
+
+    was = saved_plan(tab)
+    save_here(tab, save)
+    now = saved_plan(tab)
+    expect now != was and now.paintings[:heron][70 + at] == :strip
+    expect now.rates.field.sheds == at and now.rates.pond_room == at
+  }
 }
