@@ -1,13 +1,14 @@
 // The valley that's open, how it's painted, and what the storm does to it.
 import storage
-import ./plan { Painting, Plan, ValleyName }
+import ./plan { Plan, ValleyName }
 import ./rules/grid { Cell }
 import ./rules/land { Cover, Rates, Storm }
 import ./rules/routing { route }
 import ./rules/steps { Step, Steps }
 import ./valley/valley { Valley }
 
-// Another tab may have opened another valley, so a stroke ends when it saves.
+// Another tab may have saved since this one last heard, so each change is made to the plan that
+// `change` gives it. It may have opened another valley too, so a stroke ends when it's heard from.
 live saved = storage.slot("watershed", Plan {}, on.outside_change: keep_draft())
 
 pub live valley_name = @saved.value.valley
@@ -44,7 +45,9 @@ pub fn open_valley(name: ValleyName) {
 
 pub fn choose_storm(chosen: Storm) { @saved.change(it => it.storm = chosen) }
 
-pub fn set_rates(edited: Rates) { @saved.change(it => it.rates = edited) }
+pub fn edit_rates(was: Rates, now: Rates) {
+  @saved.change(it => it.rates = it.rates.with_edits(was, now))
+}
 
 pub fn add_to_draft(is_chosen: [Bool], paint: [Cover]) {
   step = step_to(@valley.basin.repaint(@covers, is_chosen, paint))
@@ -81,6 +84,5 @@ fn make(name: ValleyName, step: Step) {
 
 // A valley has no painting saved until its first step, which begins from the starting map.
 fn store(name: ValleyName, step: Step) {
-  changed: Painting = step.made_on(@saved.value.paintings.get(name) else step.before)
-  @saved.change(it => it.paintings[name] = copy changed)
+  @saved.change(it => it.paintings[name] = step.made_on(it.paintings.get(name) else step.before))
 }

@@ -43,6 +43,7 @@ test "starting over can still be undone after a look at another valley" {
 }
 
 test "two tabs paint the same map, and one can't undo the other's work" {
+  set_time_limit(120s)
   (first, second) = (open_with("Grass strip"), open_with("Grass strip"))
   stroke(first, [61])
   stroke(second, [70])

@@ -11,12 +11,20 @@ data Row { cover: Cover }
 Row is fields.Fields
 
 pub view RatesEditor(on.close) {
+  // Only the rates that differ between these two are saved, since another tab may change the
+  // others.
+  var original = workspace.rates
   var draft = workspace.rates
+
+  fn use_usual_rates() {
+    @original = workspace.rates
+    @draft = Rates {}
+  }
 
   <AlertDialog class="rates" aria-label="Edit the rates" on.close={on.close()}>
     <form
       on.submit={
-        workspace.set_rates(@draft)
+        workspace.edit_rates(@original, @draft)
         on.close()
       }
     >
@@ -40,7 +48,7 @@ pub view RatesEditor(on.close) {
         </label>
       </div>
       <footer>
-        <button type="button" class="ghost" on.click={@draft = Rates {}}>
+        <button type="button" class="ghost" on.click={use_usual_rates()}>
           "Use the usual rates"
         </button>
         <button type="button" on.click={on.close()}>"Cancel"</button>

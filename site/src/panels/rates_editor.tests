@@ -97,6 +97,16 @@ test "a form that was left open doesn't put back a rate that another tab has cha
   expect first.value("Field soaks") == "30" and first.value("Forest soaks") == "5"
 }
 
+test "the usual rates replace what another tab has set since the form was opened" {
+  set_time_limit(120s)
+  (first, second) = (open_rates(), open_rates())
+  second.type("Field soaks", "30")
+  second.click("Apply")
+  first.click("Use the usual rates")
+  first.click("Apply")
+  expect shows_results_of(first, Rates {})
+}
+
 test "typing a digit doesn't pick a tool" {
   tab = open_rates()
   tab.type("Field soaks", "1")

@@ -63,3 +63,31 @@ pub fn Rates.for_cover(self, cover: Cover) -> read CoverRates {
     :strip => @strip
   }
 }
+
+// Takes each rate that was edited on the way from `was` to `now`, and leaves the others.
+pub fn Rates.with_edits(self, was: Rates, now: Rates) -> Rates {
+  claim if self == was { result == now }
+  claim if now == was { result == self }
+
+  Rates {
+    forest: @forest.with_edits(was.forest, now.forest),
+    field: @field.with_edits(was.field, now.field),
+    pavement: @pavement.with_edits(was.pavement, now.pavement),
+    wetland: @wetland.with_edits(was.wetland, now.wetland),
+    strip: @strip.with_edits(was.strip, now.strip),
+    pond_room: edited(@pond_room, was.pond_room, now.pond_room),
+    pond_traps: edited(@pond_traps, was.pond_traps, now.pond_traps),
+  }
+}
+
+fn CoverRates.with_edits(self, was: CoverRates, now: CoverRates) -> CoverRates {
+  CoverRates {
+    soaks: edited(@soaks, was.soaks, now.soaks),
+    sheds: edited(@sheds, was.sheds, now.sheds),
+    erodes: edited(@erodes, was.erodes, now.erodes),
+    holds: edited(@holds, was.holds, now.holds),
+    traps: edited(@traps, was.traps, now.traps),
+  }
+}
+
+fn edited(rate: Int, was: Int, now: Int) -> Int { if now == was { rate } else { now } }
