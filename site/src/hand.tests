@@ -51,6 +51,15 @@ test "a stroke that leaves the map and comes back doesn't cut across it" {
   expect strips(tab) == [cell_at(0, 5), cell_at(0, 9)] and tab.is_enabled("Undo")
 }
 
+test "a quick stroke that runs off the map paints right up to the edge" {
+  tab = open_with("Grass strip")
+  point_at(tab, cell_at(56, 5))
+  tab.pointer_down()
+  tab.point_at(surface, 62.5, 5.5)
+  tab.pointer_up()
+  expect strips(tab) == [56, 57, 58, 59].map(column => cell_at(column, 5))
+}
+
 test "a second finger is ignored, and an interrupted touch paints nothing" {
   tab = open_with("Grass strip")
   tab.finger_down(surface, 1.5, 1.5)
