@@ -1,3 +1,4 @@
+import random
 import test_tabs { BrowserTab }
 import ./helpers { cell_at, drawn, first_valley, open_with, point_at, stroke, surface }
 
@@ -58,6 +59,35 @@ test "a quick stroke that runs off the map paints right up to the edge" {
   tab.point_at(surface, 62.5, 5.5)
   tab.pointer_up()
   expect strips(tab) == [56, 57, 58, 59].map(column => cell_at(column, 5))
+}
+
+// The strokes begin near every edge and corner, and wander on and off the map in long jumps along
+// rows, columns and diagonals.
+test "wherever a stroke goes, it paints just the cells that it passes over" {
+  set_time_limit(120s)
+  tab = open_with("Grass strip")
+  var rng = random.new(1)
+  for (left, top) in [(2, 2), (30, 2), (57, 2), (57, 20), (57, 37), (30, 37), (2, 37), (2, 20)] {
+    var column = left, row = top, passed = Set.of([cell_at(left, top)])
+    point_at(tab, cell_at(left, top))
+    tab.pointer_down()
+    for _ in 0..6 {
+      (across, down) = (rng.between(-1, 1), rng.between(-1, 1))
+      for _ in 0..rng.between(4, 9) {
+        if not (-3 <= column + across <= 62 and -3 <= row + down <= 42) { break }
+        column += across
+        row += down
+        if map_grid.cell_at(column, row) is some(cell) { passed.add(cell) }
+      }
+
+      tab.point_at(surface, F64(column) + 0.5, F64(row) + 0.5)
+    }
+
+    tab.pointer_up()
+    expect strips(tab) == map_grid.cells()
+      .filter(cell => passed.has(cell) and not first_valley.basin.drainage.is_pond(cell))
+    tab.press("ctrl+z")
+  }
 }
 
 test "a second finger is ignored, and an interrupted touch paints nothing" {
