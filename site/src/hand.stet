@@ -18,6 +18,9 @@ pub var cursor: Cell? = none
 // The pointer that began the latest stroke. Any other is ignored until that's over.
 var painter = 0
 
+// Where that stroke has got to, which may be off the map.
+var tip = Point { x: 0.0, y: 0.0 }
+
 pub fn pick_tool(picked: Tool) { @tool = picked }
 
 pub fn pick_brush(picked: Brush) { @brush = picked }
@@ -27,22 +30,24 @@ pub fn reach_at(cell: Cell) -> List<Bool> {
   if @tool == :trace {
     workspace.valley.basin.drainage.catchment(cell)
   } else {
-    @brush.sweep(map_grid, cell, cell)
+    center = Point.center_of(map_grid, cell)
+    @brush.sweep(map_grid, center, center)
   }
 }
 
 pub fn press(event: PointerEvent) {
   if event.button != 0 or is_bystander(event) { return }
-  cell = cell_under(event) else return
+  cell = point_under(event).cell(map_grid) else return
   @painter = event.id
   @cursor = cell
-  use_tool(cell, cell)
+  begin_stroke(cell)
 }
 
 pub fn move(event: PointerEvent) {
   if is_bystander(event) { return }
-  from = replace(edit @cursor, cell_under(event))
-  if workspace.is_drafting and @cursor is some(to) and from != to { use_tool(from else to, to) }
+  point = point_under(event)
+  @cursor = point.cell(map_grid)
+  if workspace.is_drafting and point != @tip { use_tool(point) }
 }
 
 pub fn release(event: PointerEvent) {
@@ -66,7 +71,7 @@ pub fn press_key(event: KeyEvent) {
     "ArrowUp" => step(0, -stride)
     "ArrowDown" => step(0, stride)
     "Enter" | " " => if @cursor is some(cell) {
-      use_tool(cell, cell)
+      begin_stroke(cell)
       workspace.keep_draft()
     }
     else => return
@@ -83,18 +88,24 @@ fn step(across: Int, down: Int) {
   @cursor = map_grid.cell_at(column, row)
 }
 
-fn use_tool(from: Cell, to: Cell) {
-  swept = @brush.sweep(map_grid, from, to)
+fn begin_stroke(cell: Cell) {
+  center = Point.center_of(map_grid, cell)
+  @tip = center
+  use_tool(center)
+}
+
+fn use_tool(to: Point) {
+  swept = @brush.sweep(map_grid, replace(edit @tip, to), to)
   match @tool {
     :paint(cover) => workspace.add_to_draft(swept, List.filled(swept.size, cover))
     :erase => workspace.add_to_draft(swept, workspace.valley.start)
-    :trace => viewing.inspect(to)
+    :trace => if to.cell(map_grid) is some(cell) { viewing.inspect(cell) }
   }
 }
 
 fn is_bystander(event: PointerEvent) -> Bool { workspace.is_drafting and event.id != @painter }
 
-fn cell_under(event: PointerEvent) -> Cell? {
+fn point_under(event: PointerEvent) -> Point {
   scale = F64(map_grid.columns) / event.width
-  Point { x: event.x * scale, y: event.y * scale }.cell(map_grid)
+  Point { x: event.x * scale, y: event.y * scale }.centered()
 }

@@ -49,7 +49,7 @@ test "a stroke that leaves the map and comes back doesn't cut across it" {
   point_at(tab, cell_at(0, 9))
   tab.point_at(surface, -1.0, 9.0)
   tab.pointer_up()
-  expect strips(tab) == [cell_at(0, 5), cell_at(0, 9)] and tab.is_enabled("Undo")
+  expect strips(tab) == [cell_at(0, 5), cell_at(0, 8), cell_at(0, 9)] and tab.is_enabled("Undo")
 }
 
 test "a quick stroke that runs off the map paints right up to the edge" {
@@ -66,6 +66,7 @@ test "a quick stroke that runs off the map paints right up to the edge" {
 test "wherever a stroke goes, it paints just the cells that it passes over" {
   set_time_limit(120s)
   tab = open_with("Grass strip")
+  tab.resize(1600, 800)
   var rng = random.new(1)
   for (left, top) in [(2, 2), (30, 2), (57, 2), (57, 20), (57, 37), (30, 37), (2, 37), (2, 20)] {
     var column = left, row = top, passed = Set.of([cell_at(left, top)])

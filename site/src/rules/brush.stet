@@ -8,18 +8,15 @@ pub table Brush | label: Str         | radius: F64 {
   large         | "Seven cells wide" | 3.5
 }
 
-// The cells that it covers on a straight line between two cells. A quick hand skips many cells
-// between one event and the next, and this leaves no gap there.
-pub fn Brush.sweep(self, grid: Grid, from: Cell, to: Cell) -> List<Bool> {
-  (start, end) = (Point.center_of(grid, from), Point.center_of(grid, to))
-  steps = max(
-    (grid.column_of(to) - grid.column_of(from)).abs(),
-    (grid.row_of(to) - grid.row_of(from)).abs(),
-  )
+// The cells that it covers on a straight line between two points, which may be off the map. A quick
+// hand skips many cells between one event and the next, and this leaves no gap there.
+pub fn Brush.sweep(self, grid: Grid, from: Point, to: Point) -> List<Bool> {
+  (start, end) = (from.centered(), to.centered())
+  steps = max((end.x - start.x).abs(), (end.y - start.y).abs()).to_int()
+    else panic("a stroke has a finite length")
   var is_covered = List.filled(grid.cell_count(), false)
   for step in 0..=steps {
-    middle = start.toward(end, F64(step) / F64(max(steps, 1))).cell(grid)
-      else panic("the line is on the map")
+    middle = start.toward(end, F64(step) / F64(max(steps, 1))).cell(grid) else continue
     @dab(grid, middle, edit is_covered)
   }
 

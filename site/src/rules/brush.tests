@@ -1,7 +1,7 @@
 const square = Grid { columns: 10, rows: 10 }
 
 fn swept(brush: Brush, from: Cell, to: Cell) -> List<Cell> {
-  is_covered = brush.sweep(square, from, to)
+  is_covered = brush.sweep(square, Point.center_of(square, from), Point.center_of(square, to))
   square.cells().filter(cell => is_covered[cell])
 }
 

@@ -7,6 +7,9 @@ pub fn Point.center_of(grid: Grid, cell: Cell) -> Point {
   Point { x: F64(grid.column_of(cell)) + 0.5, y: F64(grid.row_of(cell)) + 0.5 }
 }
 
+// The center of its cell, as if the cells went on past the map's edge.
+pub fn Point.centered(self) -> Point { Point { x: @x.floor() + 0.5, y: @y.floor() + 0.5 } }
+
 pub fn Point.distance_to(self, other: Point) -> F64 {
   (across, down) = (other.x - @x, other.y - @y)
   (across * across + down * down).sqrt()
