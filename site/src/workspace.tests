@@ -1,6 +1,7 @@
 import json
 import test_tabs { css, open_blank_tab, open_tab, role }
 import ./helpers { drawn, open_with, stroke }
+import ./valley/valley { map_grid }
 
 with test_tabs
 
@@ -71,6 +72,20 @@ test "a saved map of the wrong size is reported, and the page still works" {
   expect tab.has_text(role(:alert), "couldn't be read")
   tab.click("Plant the best place")
   expect tab.is_enabled("Start over") and tab.count(css(".alert")) == 0
+}
+
+test "whatever a saved map has under its ponds, only its land counts as repainted" {
+  name = each(ValleyName.all)
+  tab = open_blank_tab()
+  var plan = Plan { valley: name }
+  plan.paintings[name] = List.filled(2400, Cover.strip)
+  tab.store(:local, "watershed", json.encode(plan))
+  tab.visit("/")
+  sites = Valley.numbered(name.number).basin.sites
+  expect drawn(tab, ".cover-strip")
+    == map_grid.cells().filter(cell => not sites[cell].place.is_pond())
+  tab.click("Start over")
+  expect tab.texts(css(".headline .big"))[2] == "0.00 ha" and tab.is_disabled("Start over")
 }
 
 test "painting goes on when the browser can't save" {
