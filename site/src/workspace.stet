@@ -23,7 +23,13 @@ data Draft { valley: ValleyName, step: Step }
 var draft: Draft? = none
 var steps = Map<ValleyName, Steps>()
 
-pub live finished_covers: List<Cover> = @saved.value.paintings.get(@valley_name) else @valley.start
+// What's saved may have been edited by hand, so it's painted on as a stroke is, which spares ponds.
+pub live finished_covers = @valley.basin.repaint(
+  @valley.start,
+  List.filled(@valley.start.size, true),
+  @saved.value.paintings.get(@valley_name) else @valley.start,
+)
+
 pub live covers = @draft.map(it => it.step.made_on(@finished_covers)) else @finished_covers
 pub live now = route(@valley.basin, @covers, @rates, @storm)
 pub live finished = route(@valley.basin, @finished_covers, @rates, @storm)
@@ -33,7 +39,7 @@ pub live is_drafting = @draft is not none
 pub live can_undo = @steps.get(@valley_name) is some(own) and own.can_undo()
 pub live can_redo = @steps.get(@valley_name) is some(own) and own.can_redo()
 
-// No tool or button paints a pond. The page tests check this after every event.
+// Nothing paints a pond. The page tests check this after every event.
 tested claim every cell, site in @valley.basin.sites {
   if site.place.is_pond() { not @is_repainted[cell] }
 }
