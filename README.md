@@ -61,9 +61,10 @@ not about how the page asks for it or draws it.
 | The rain equals what soaks in, is held and leaves the map, to the liter. The soil that's washed off equals what's held and leaves, to the gram. Each cell takes in just what its neighbors pass to it. | | rules/routing.stet |
 | Repainting any cells changes what cells soak up, shed, hold and pass on only there and downstream. | | rules/routing.stet |
 | Painting or planting changes just the chosen cells, and never a pond. | Which cells a brush or a button chooses. The page tests also check after every event that no pond has been painted. | rules/basin.stet |
+| Saving a change, or undoing one, leaves each cell that another tab has repainted meanwhile. | That every button saves that way, the order of Undo's steps, and that the Rates form saves only what was edited. | rules/steps.stet |
 | The land that feeds a cell is just the cells whose water reaches it. Its way onward follows its water off the map. | The areas given for that land. | rules/drainage.stet |
 | The first strip keeps back at least as much as the fields of any run of up to five stream cells. The rest follow in order, and no two share a field. A run is left out only if it wouldn't help, or overlaps one that does as much. Each figure is what routing the storm again gives. | That the smaller of two equal strips wins, and that the page lists the first five. | rules/strips.stet |
-| A wetland's figure is what routing the storm again gives. Three places are advised whenever one would help, and all are fields outside ponds. No such field beats the best, or does less than the worst. | That the typical place is the median. | rules/wetlands.stet |
+| A wetland's figure is what routing the storm again gives. Three places are advised whenever one would help, and all are fields outside ponds. No such field beats the best, or does less than the worst, and the typical one is their median. | | rules/wetlands.stet |
 | Each pin gets a label that's wholly on the map, and clear of every other label and every pin's foot. | That a label is near its pin, and that there's room for all nine. Running out of room would stop with an error. | map/labels.stet |
 
 These are only tested too:

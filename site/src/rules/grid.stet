@@ -25,6 +25,13 @@ pub fn Grid.is_edge(self, cell: Cell) -> Bool {
   not (0 < @column_of(cell) < @columns - 1 and 0 < @row_of(cell) < @rows - 1)
 }
 
+// The claims about where water leaves the map rely on `is_edge`, so this says what it has to mean.
+pub proof fn edge_is_the_outer_ring(grid: Grid, column: Size, row: Size, cell: Cell) {
+  require column < grid.columns and row < grid.rows and cell == row * grid.columns + column
+  claim grid.is_edge(cell)
+    == (column == 0 or row == 0 or column == grid.columns - 1 or row == grid.rows - 1)
+}
+
 // Whether two cells share a side or a corner.
 pub spec fn Grid.touch(self, a: Cell, b: Cell) -> Bool {
   a != b and -1 <= @column_of(a) - @column_of(b) <= 1 and -1 <= @row_of(a) - @row_of(b) <= 1

@@ -90,4 +90,6 @@ fn CoverRates.with_edits(self, was: CoverRates, now: CoverRates) -> CoverRates {
   }
 }
 
-fn edited(rate: Int, was: Int, now: Int) -> Int { if now == was { rate } else { now } }
+fn edited(rate: Int, was: Int, now: Int) -> Int {
+  if now == was { rate } else { now }
+}

@@ -60,10 +60,20 @@ pub fn contrasting_spots(basin: Basin, covers: [Cover], gains: [Int]) -> List<Sp
     }
   }
 
-  fields = basin.drainage.grid.cells()
-    .filter(cell => covers[cell] == :field and not basin.sites[cell].place.is_pond())
+  claim if result is [_, typical, _] { is_median(dry_fields(basin, covers), gains, typical.kept) }
+
+  fields = dry_fields(basin, covers)
   if not fields.any(cell => gains[cell] > 0) { return [] }
   ranked = fields.sorted_by(cell => -gains[cell])
+  proof middle_is_median(dry_fields(basin, covers), ranked, gains)
+  prove every cell in 0..basin.sites.size {
+    if is_dry_field(basin, covers, cell) { ranked.has(cell) }
+  }
+
+  prove every cell in ranked {
+    gains[ranked[ranked.size - 1]] <= gains[cell] <= gains[ranked[0]]
+  }
+
   Standing.all.map(standing => {
     cell = match standing {
       :best => ranked[0]
@@ -73,6 +83,42 @@ pub fn contrasting_spots(basin: Basin, covers: [Cover], gains: [Int]) -> List<Sp
 
     Spot { standing, cell, kept: gains[cell] }
   })
+}
+
+fn dry_fields(basin: Basin, covers: [Cover]) -> List<Cell> {
+  require covers.size == basin.sites.size
+  claim every cell: Cell { result.has(cell) == is_dry_field(basin, covers, cell) }
+  claim every at in 1..result.size { result[at - 1] < result[at] }
+
+  basin.drainage.grid.cells()
+    .filter(cell => covers[cell] == :field and not basin.sites[cell].place.is_pond())
+}
+
+// At most half of the cells gain more than this, and at most half gain less.
+spec fn is_median(cells: [Cell], gains: [Int], gain: Int) -> Bool {
+  opaque
+
+  2 * cells.count(cell => gains[cell] > gain) <= cells.size
+    and 2 * cells.count(cell => gains[cell] < gain) <= cells.size
+}
+
+proof fn middle_is_median(cells: [Cell], ranked: [Cell], gains: [Int]) {
+  require is_permutation(cells, ranked)
+  require ranked.size >= 1 and every cell in ranked { cell < gains.size }
+  require every later in 0..ranked.size {
+    every earlier in 0..later { gains[ranked[earlier]] >= gains[ranked[later]] }
+  }
+
+  spec half = ranked.size / 2
+  spec middle = gains[ranked[half]]
+  claim is_median(cells, gains, middle)
+
+  prove ranked[half..].count(cell => gains[cell] > middle) == 0
+  prove ranked[..half + 1].count(cell => gains[cell] < middle) == 0
+  proof count_join(ranked[..half], ranked[half..], cell => gains[cell] > middle)
+  proof count_join(ranked[..half + 1], ranked[half + 1..], cell => gains[cell] < middle)
+  prove cells.count(cell => gains[cell] > middle) == ranked.count(cell => gains[cell] > middle)
+  prove cells.count(cell => gains[cell] < middle) == ranked.count(cell => gains[cell] < middle)
 }
 
 // The map has a cover under each pond too, and that's often a field.
