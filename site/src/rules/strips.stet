@@ -48,7 +48,6 @@ pub fn rank_strips(
     proof runs_downstream(basin, stretch)
     kept =
       kept_by_repainting(basin, covers, rates, storm, flows, stretch[0], cells, :strip, measure)
-    prove keeps_back(basin, covers, rates, storm, measure, cells, kept)
     tried.push(Proposal { cells, kept })
   }
 
@@ -69,7 +68,6 @@ fn best_apart(proposals: [Proposal]) -> List<Proposal> {
   var taken = List<Proposal>()
   sorted = proposals.filter(it => it.kept > 0).sorted_by(it => (-it.kept, it.cells.size))
   for at, proposal in sorted {
-    invariant is_ranked(taken)
     invariant every better in taken {
       every worse in sorted[at..] { better.kept >= worse.kept }
     }

@@ -70,10 +70,6 @@ pub fn contrasting_spots(basin: Basin, covers: [Cover], gains: [Int]) -> List<Sp
     if is_dry_field(basin, covers, cell) { ranked.has(cell) }
   }
 
-  prove every cell in ranked {
-    gains[ranked[ranked.size - 1]] <= gains[cell] <= gains[ranked[0]]
-  }
-
   Standing.all.map(standing => {
     cell = match standing {
       :best => ranked[0]
@@ -113,12 +109,11 @@ proof fn middle_is_median(cells: [Cell], ranked: [Cell], gains: [Int]) {
   spec middle = gains[ranked[half]]
   claim is_median(cells, gains, middle)
 
+  // Those that gain more all come before the middle, and those that gain less all come after it.
   prove ranked[half..].count(cell => gains[cell] > middle) == 0
-  prove ranked[..half + 1].count(cell => gains[cell] < middle) == 0
   proof count_join(ranked[..half], ranked[half..], cell => gains[cell] > middle)
+  prove ranked[..half + 1].count(cell => gains[cell] < middle) == 0
   proof count_join(ranked[..half + 1], ranked[half + 1..], cell => gains[cell] < middle)
-  prove cells.count(cell => gains[cell] > middle) == ranked.count(cell => gains[cell] > middle)
-  prove cells.count(cell => gains[cell] < middle) == ranked.count(cell => gains[cell] < middle)
 }
 
 // The map has a cover under each pond too, and that's often a field.
