@@ -11,6 +11,19 @@ It's written in Stet, whose pages are experimental. It has only been tried in Ch
     stet prove
     stet release        # writes the site to site/dist
 
+## Questions for the owner
+
+- **Should tracing a pond outline all that feeds the pond?** It outlines what feeds that one cell,
+  which for about half of a pond's cells is under a tenth of it. Only the outlet gives the whole.
+- **Should an outline leave out land whose water doesn't get there, or isn't treated?** It follows
+  the ground alone. So it includes land behind a pond that doesn't spill in this storm, and a
+  strip's includes the whole stream above it, which the strip doesn't filter.
+- **Should strips be ranked by the hectare?** They're ranked by their totals, so five fields that keep
+  back a little more beat two.
+- **Should Start over ask first?** It can be undone, but not after a reload.
+- **Should the handout list the rates?** It names the valley and the storm, and doesn't say whether
+  the rates were edited.
+
 ## Using it
 
 - **Pick a valley and a storm, and drag on the map.** The totals and the four gauges are compared
