@@ -1,5 +1,5 @@
 import test_tabs { css, open_tab }
-import ../helpers { drawn, first_valley, open_with, outcome, point_at, stroke }
+import ../helpers { cell_at, drawn, first_valley, open_with, outcome, point_at, stroke }
 import ../valley/valley { map_grid }
 
 with test_tabs
@@ -75,4 +75,30 @@ test "a traced cell is named for its place, and a pond says where its water is c
     expect tab.texts(css(".panel h2")) == ["{name}, {meters} m up"]
     expect tab.is_visible("All that a pond holds is counted at its outlet.") == is_pond
   }
+}
+
+test "Teal Mere's lower pond drains most of the map, wherever it's traced" {
+  set_time_limit(120s)
+  tab = open_with("Trace")
+  tab.type("Valley", "Teal Mere")
+  for cell in [cell_at(52, 20), cell_at(50, 25), cell_at(53, 18)] {
+    stroke(tab, [cell])
+    expect tab.texts(css(".fed-by")) == ["It drains 86.84 ha, which is 90.5% of the map."]
+    expect drawn(tab, ".catchment").size == 2171
+    expect tab.texts(css(".ledger .soil"))
+      == ["39,763 kg", "0 kg", "21,488 kg", "18,274 kg", "18,274 kg"]
+    expect tab.texts(css(".ledger .water"))
+      == ["14,628 m³", "520 m³", "1,225 m³", "13,924 m³", "13,924 m³"]
+  }
+}
+
+test "a pond that doesn't spill holds all that it gets, and is still in the outline of a gauge" {
+  tab = open_with("Trace")
+  tab.click("Steady rain 25 mm")
+  stroke(tab, [cell_at(45, 33)])
+  expect tab.texts(css(".fed-by b")) == ["10.20 ha"] and drawn(tab, ".catchment").size == 255
+  expect tab.texts(css(".ledger .soil")) == ["2,698 kg", "0 kg", "2,698 kg", "0 kg", "0 kg"]
+  expect tab.texts(css(".ledger .water")) == ["616 m³", "260 m³", "876 m³", "0 m³", "0 m³"]
+  tab.click("Trace Mill Brook")
+  expect tab.texts(css(".fed-by b")) == ["10.28 ha"] and drawn(tab, ".catchment").size == 257
 }
