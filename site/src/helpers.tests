@@ -1,6 +1,8 @@
 // What the page tests share.
-import test_tabs { BrowserTab, css, open_tab }
+import json
+import test_tabs { BrowserTab, css, open_blank_tab, open_tab }
 import ./map/shapes { cells_inside }
+import ./plan { Plan }
 import ./rules/grid { Cell }
 import ./rules/land { Cover, Rates, Storm }
 import ./rules/routing { Outcome, route }
@@ -12,6 +14,15 @@ pub fn drawn(tab: BrowserTab, selector: Str) -> List<Cell> {
     map_grid,
     tab.attribute(css(".map {selector}"), "d") else panic("a shape has a path"),
   )
+}
+
+// The cells that the dotted line from an outline runs through.
+pub fn way_onward(tab: BrowserTab) -> List<Cell> {
+  points = tab.attribute(css(".onward"), "points") else panic("something is outlined")
+  points.split_text(", ").list().map(point => {
+    place = point.words().list().map(it => it.replace(".50", "").to_int() else panic("a middle"))
+    cell_at(place[0], place[1])
+  })
 }
 
 // The cell under the pin that has this label.
@@ -61,6 +72,14 @@ pub fn open_with(tool: Str) -> BrowserTab {
   tab = open_tab("/")
   tab.click("One cell")
   tab.click(tool)
+  tab
+}
+
+// Opens the page in a browser that has this saved.
+pub fn open_plan(plan: Plan) -> BrowserTab {
+  tab = open_blank_tab()
+  tab.store(:local, "watershed", json.encode(plan))
+  tab.visit("/")
   tab
 }
 

@@ -1,6 +1,12 @@
 import test_tabs { css, open_tab }
-import ../helpers { cell_at, drawn, first_valley, open_with, outcome, point_at, stroke }
-import ../valley/valley { map_grid }
+import ../helpers {
+  cell_at, drawn, first_valley, open_plan, open_with, outcome, point_at, stroke, way_onward,
+}
+import ../plan { Plan, ValleyName }
+import ../rules/land { Rates }
+import ../rules/routing { route }
+import ../rules/samples { loads_across, ponds_of, random_covers }
+import ../valley/valley { Valley, map_grid }
 
 with test_tabs
 
@@ -101,4 +107,29 @@ test "a pond that doesn't spill holds all that it gets, and is still in the outl
   expect tab.texts(css(".ledger .water")) == ["616 m³", "260 m³", "876 m³", "0 m³", "0 m³"]
   tab.click("Trace Mill Brook")
   expect tab.texts(css(".fed-by b")) == ["10.28 ha"] and drawn(tab, ".catchment").size == 257
+}
+
+test "every cell of every pond gives that whole pond's land, way onward and figures" {
+  set_time_limit(120s)
+  name = each(ValleyName.all)
+  valley = Valley.numbered(name.number)
+  (drainage, paint) = (valley.basin.drainage, random_covers(name.number, 2400))
+  now = route(valley.basin, paint, Rates {}, :thunderstorm).flows
+  was = route(valley.basin, valley.start, Rates {}, :thunderstorm).flows
+  var plan = Plan { valley: name }
+  plan.paintings[name] = paint
+  tab = open_plan(plan)
+  tab.click("Trace")
+  for pond in ponds_of(drainage) {
+    land = map_grid.cells().filter(cell => drainage.path_from(cell).any(it => pond.has(it)))
+    loads = loads_across(drainage, now, pond) + loads_across(drainage, was, pond)[3..]
+    for cell in pond {
+      stroke(tab, [cell])
+      expect drawn(tab, ".catchment") == land and drawn(tab, ".cursor") == land
+      expect tab.texts(css(".ledger dd"))
+        == loads.flat_map(load => [amount_text(load.soil, :soil), amount_text(load.water, :water)])
+      path = drainage.path_from(cell)
+      expect way_onward(tab) == path[path.count(it => pond.has(it)) - 1..]
+    }
+  }
 }

@@ -4,7 +4,8 @@ import ./land { Cover }
 import ./basin { Basin }
 import ./drainage { Drainage }
 import ./flood { Terrain }
-import ./grid { Grid }
+import ./grid { Cell, Grid }
+import ./runoff { Flow, Load }
 
 pub fn drainage_of(columns: Size, heights: [Int]) -> Drainage {
   Drainage.of(Terrain { grid: Grid { columns, rows: heights.size / columns }, heights })
@@ -28,4 +29,34 @@ pub fn random_covers(seed: Int, count: Size) -> List<Cover> {
 // Five cells by three. Cells 6 and 7 are a pond, whose stream runs east through 8 and 9.
 pub fn hollow() -> Basin {
   Basin.of(drainage_of(5, [9, 9, 9, 9, 9] + [9, 2, 1, 5, 3] + [9, 9, 9, 9, 9]), 99)
+}
+
+// The cells of each body of water. They're found as the eye does, by which ones touch.
+pub fn ponds_of(drainage: Drainage) -> List<List<Cell>> {
+  var ponds = List<List<Cell>>()
+  for cell in drainage.grid.cells().filter(it => drainage.is_pond(it)) {
+    near = drainage.grid.neighbors(cell)
+    joined = ponds.filter(pond => pond.any(it => near.has(it))).flat_map(pond => pond) + [cell]
+    ponds.retain(pond => not joined.has(pond[0]))
+    ponds.push(joined)
+  }
+
+  ponds
+}
+
+// What arrives at some cells from all the others, and what they shed, hold and pass on to others.
+pub fn loads_across(drainage: Drainage, flows: [Flow], cells: [Cell]) -> List<Load> {
+  var arriving = Load {}, shed = Load {}, held = Load {}, out = Load {}
+  for cell, flow in flows {
+    goes_inside = drainage.next[cell] is some(below) and cells.has(below)
+    if cells.has(cell) {
+      shed = shed.plus(flow.shed)
+      held = held.plus(flow.held)
+      if not goes_inside { out = out.plus(flow.out) }
+    } else if goes_inside {
+      arriving = arriving.plus(flow.out)
+    }
+  }
+
+  [arriving, shed, held, out]
 }
