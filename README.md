@@ -13,8 +13,6 @@ It's written in Stet, whose pages are experimental. It has only been tried in Ch
 
 ## Questions for the owner
 
-- **Should tracing a pond outline all that feeds the pond?** It outlines what feeds that one cell,
-  which for about half of a pond's cells is under a tenth of it. Only the outlet gives the whole.
 - **Should an outline leave out land whose water doesn't get there, or isn't treated?** It follows
   the ground alone. So it includes land behind a pond that doesn't spill in this storm, and a
   strip's includes the whole stream above it, which the strip doesn't filter.
@@ -32,7 +30,10 @@ It's written in Stet, whose pages are experimental. It has only been tried in Ch
   share the valley, storm, rates and paint, and Undo leaves what another tab has painted.
 - **Wetlands** puts the same small wetland in the best, the median and the worst field.
 - **Strips** ranks the five stretches of bank where a grass strip would keep back the most.
-- **Trace** outlines the land that feeds a cell, and shows where its water goes next.
+- **Trace** outlines the land that feeds a cell, and shows where its water goes next. A pond
+  is one body of water, so any of its cells gives all that feeds the pond, the way on from its
+  outlet, and the whole pond's figures. The rain on it is "Shed here". Each figure is rounded by
+  itself, so their sums can look a little apart.
 - **All the rain** accounts for every liter, and **Rates** edits how each cover treats rain.
 - The buttons under the map shade it by runoff, soil loss, a wetland's value or what changed, and
   play the storm. Printing the page gives a handout of the map and its results.

@@ -3,6 +3,7 @@ import ./rules/brush { Brush }
 import ./rules/grid { Cell }
 import ./rules/land { Cover }
 import ./rules/point { Point }
+import ./rules/tracing { land_feeding }
 import ./valley/valley { map_grid }
 import ./viewing
 import ./workspace
@@ -28,7 +29,7 @@ pub fn pick_brush(picked: Brush) { @brush = picked }
 // The cells that the tool would paint or outline, if it were used here.
 pub fn reach_at(cell: Cell) -> List<Bool> {
   if @tool == :trace {
-    workspace.valley.basin.drainage.catchment(cell)
+    land_feeding(workspace.valley.basin.drainage, cell).is_inside
   } else {
     center = Point.center_of(map_grid, cell)
     @brush.sweep(map_grid, center, center)

@@ -2,6 +2,7 @@
 import ./rules/grid { Cell }
 import ./rules/runoff { Measure }
 import ./rules/strips { rank_strips }
+import ./rules/tracing { land_feeding }
 import ./rules/wetlands { contrasting_spots, wetland_gains }
 import ./workspace
 
@@ -28,7 +29,7 @@ pub var aim = Measure.soil
 pub var is_raining = false
 pub var traced: Cell? = none
 
-pub live catchment = @traced.map(cell => workspace.valley.basin.drainage.catchment(cell))
+pub live catchment = @traced.map(cell => land_feeding(workspace.valley.basin.drainage, cell))
 
 // Advice is about the finished map, so that it holds still during a stroke.
 live strip_ranking = rank_strips(
@@ -55,7 +56,7 @@ pub fn open_panel(opened: Panel) { @panel = opened }
 // Outlines the land that feeds a cell, or clears the outline.
 pub fn trace_from(cell: Cell?) { @traced = cell }
 
-// Also brings up the cell's own figures.
+// Also brings up the figures for the cell, or for its pond.
 pub fn inspect(cell: Cell) {
   @traced = cell
   @panel = :trace

@@ -60,17 +60,17 @@ pub view StripPlots() {
   }
 }
 
-// Dims all but the land that feeds the traced cell, and follows its water on to the map's edge.
+// Dims all but the outlined land, and follows its water on to the map's edge.
 pub view TraceMarks() {
-  if viewing.traced is some(cell) and viewing.catchment is some(catchment) {
-    drainage = workspace.valley.basin.drainage
-    edge = outline(map_grid, catchment)
-    center = Point.center_of(map_grid, cell)
+  if viewing.catchment is some(catchment) {
+    onward = workspace.valley.basin.drainage.path_from(catchment.outlet)
+    edge = outline(map_grid, catchment.is_inside)
+    center = Point.center_of(map_grid, catchment.outlet)
     <path class="veil" d="M0 0H{map_grid.columns}V{map_grid.rows}H0Z{edge}"/>
     <path class="catchment" d={edge}/>
     <polyline
       class="onward"
-      points={drainage.path_from(cell).map(it => Point.center_of(map_grid, it).text()).join(", ")}
+      points={onward.map(it => Point.center_of(map_grid, it).text()).join(", ")}
     />
     <circle class="traced" cx={center.x} cy={center.y} r="0.55"/>
   }

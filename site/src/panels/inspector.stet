@@ -1,8 +1,9 @@
-// The traced cell: the land that feeds it, and what it does with what arrives.
+// The traced cell or pond: the land that feeds it, and what it does with what arrives.
 import ../figures { amount_text, area_text, share_text }
 import ../hand
 import ../rules/grid { Cell }
 import ../rules/land { Cover }
+import ../rules/ledger { Ledger }
 import ../rules/runoff { Load }
 import ../viewing
 import ../workspace
@@ -11,8 +12,8 @@ import ./balance { Share, ShareBar }
 pub view Inspector() {
   if viewing.traced is some(cell) and viewing.catchment is some(catchment) {
     <h2>{describe(cell)}</h2>
-    <Catchment is_inside={catchment}/>
-    <Ledger cell={cell}/>
+    <Makeup is_inside={catchment.is_inside}/>
+    <Figures cell={cell}/>
   } else {
     <h2>"Whose water comes here?"</h2>
     <p>
@@ -28,12 +29,11 @@ fn describe(cell: Cell) -> Text {
   match site.place {
     :hillside => "{workspace.covers[cell].label} on a hillside, {meters} m up"
     :streamside => "{workspace.covers[cell].label} along a stream, {meters} m up"
-    :pond => "Pond, {meters} m up"
-    :pond_outlet(_) => "Pond's outlet, {meters} m up"
+    :pond | :pond_outlet(_) => "Pond, {meters} m up"
   }
 }
 
-view Catchment(is_inside: [Bool]) {
+view Makeup(is_inside: [Bool]) {
   live size = is_inside.count(it => it)
   live shares = shares_of(is_inside)
 
@@ -64,18 +64,19 @@ fn shares_of(is_inside: [Bool]) -> List<Share> {
   shares.filter(share => share.amount > 0)
 }
 
-view Ledger(cell: Cell) {
-  live flow = workspace.now.flows[cell]
+view Figures(cell: Cell) {
+  live now = Ledger.at(workspace.valley.basin.drainage, workspace.now.flows, cell)
+  live was = Ledger.at(workspace.valley.basin.drainage, workspace.was.flows, cell)
 
   <dl class="facts ledger">
-    <Line label="Arrives from uphill" load={@flow.inflow.overland.plus(@flow.inflow.stream)}/>
-    <Line label="Shed here" load={@flow.shed}/>
-    <Line label="Held here" load={@flow.held}/>
-    <Line label="Passed on" load={@flow.out}/>
-    <Line label="Passed on at the start" load={workspace.was.flows[cell].out}/>
+    <Line label="Arrives from uphill" load={@now.arriving}/>
+    <Line label="Shed here" load={@now.shed}/>
+    <Line label="Held here" load={@now.held}/>
+    <Line label="Passed on" load={@now.out}/>
+    <Line label="Passed on at the start" load={@was.out}/>
   </dl>
   if workspace.valley.basin.sites[cell].place.is_pond() {
-    <small>"All that a pond holds is counted at its outlet."</small>
+    <small>"These figures are for the whole pond."</small>
   }
 }
 

@@ -67,19 +67,19 @@ test "a traced cell's figures follow the paint" {
   expect tab.texts(css(".ledger .water"))[1..3] == ["16 m³", "160 m³"]
 }
 
-test "a traced cell is named for its place, and a pond says where its water is counted" {
+test "a traced cell is named for its place, and a pond says that all of it is counted" {
   tab = open_with("Trace")
   sites = first_valley.basin.sites
   for (found, name, is_pond) in [
     (sites.find_where(site => site.place == :hillside), "Field on a hillside", false),
     (sites.find_where(site => site.place == :pond), "Pond", true),
-    (sites.find_where(site => site.place is :pond_outlet(_)), "Pond's outlet", true),
+    (sites.find_where(site => site.place is :pond_outlet(_)), "Pond", true),
   ] {
     cell = found else panic("the valley has such a place")
     stroke(tab, [cell])
     meters = first_valley.basin.drainage.levels[cell] / 1000
     expect tab.texts(css(".panel h2")) == ["{name}, {meters} m up"]
-    expect tab.is_visible("All that a pond holds is counted at its outlet.") == is_pond
+    expect tab.is_visible("These figures are for the whole pond.") == is_pond
   }
 }
 

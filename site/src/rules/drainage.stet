@@ -117,6 +117,18 @@ pub fn Drainage.catchment(self, outlet: Cell) -> List<Bool> {
   is_inside
 }
 
+// For each cell of a pond, the one where its water leaves that pond. Any other is its own outlet.
+pub fn Drainage.outlets(self) -> List<Cell> {
+  var outlets = @grid.cells()
+  for cell in @order.cells {
+    if @is_pond(cell) and @next[cell] is some(below) and @is_pond(below) {
+      outlets[cell] = outlets[below]
+    }
+  }
+
+  outlets
+}
+
 // The cells that water passes through from `start` to the edge of the map.
 pub fn Drainage.path_from(self, start: Cell) -> List<Cell> {
   claim result.first() == start
