@@ -1,6 +1,6 @@
 import test_tabs { css, open_tab }
 import ../figures { amount_text }
-import ../helpers { drawn, first_valley, outcome, pinned }
+import ../helpers { cell_at, drawn, first_valley, open_with, outcome, pinned, stroke, way_onward }
 import ../rules/land { Rates }
 import ../rules/routing { route }
 import ../rules/runoff { Measure }
@@ -61,4 +61,42 @@ test "Otter Dale's first strip is the five cells of bank that keep back the most
   tab.click("Strips")
   expect tab.texts(css(".choices b"))[0] == amount_text(soil[0] - soil[1], :soil)
   expect drawn(tab, "[data-rank='1'].plot") == bank
+}
+
+test "Show outlines what each of Heron Vale's strips filters, and its row gives that area" {
+  set_time_limit(120s)
+  tab = open_with("Trace")
+  tab.click("Strips")
+  for at, size in [115, 101, 57, 105, 70] {
+    tab.click("Show the land that feeds strip {at + 1}")
+    expect drawn(tab, ".catchment").size == size
+  }
+
+  expect tab.texts(css(".choices small")).map(row => row.cut_text(", filters ").1 else "")
+    == ["4.60 ha", "4.04 ha", "2.28 ha", "4.20 ha", "2.80 ha"]
+  expect tab.texts(css(".choices b"))
+    == ["2,566 kg", "1,863 kg", "1,608 kg", "1,592 kg", "1,297 kg"]
+
+  land = drawn(tab, ".catchment")
+  tab.click("Traced cell")
+  expect tab.texts(css(".fed-by b")) == ["2.80 ha"] and tab.count(css(".ledger")) == 0
+  tab.click("Strips")
+  tab.click("Plant strip 5")
+  expect drawn(tab, ".catchment") == land and way_onward(tab) == [cell_at(59, 20)]
+  stroke(tab, [cell_at(59, 20)])
+  expect drawn(tab, ".catchment").size == 2400 and tab.count(css(".ledger")) == 1
+}
+
+test "a strip with a gap in it leaves out the gap, and the hillside that drains there" {
+  tab = open_with("Forest")
+  gap = cell_at(44, 12)
+  stroke(tab, [gap])
+  tab.click("Strips")
+  expect drawn(tab, "[data-rank='1'].plot")
+    == [cell_at(43, 10), cell_at(44, 11), cell_at(45, 13), cell_at(45, 14)]
+  expect tab.texts(css(".choices b"))[0] == "2,400 kg"
+  tab.click("Show the land that feeds strip 1")
+  land = drawn(tab, ".catchment")
+  expect land.size == 94 and not land.has(gap)
+  expect tab.texts(css(".choices small"))[0].ends_with(", filters 3.76 ha")
 }
