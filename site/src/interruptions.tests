@@ -1,6 +1,6 @@
 // Nothing that a person has made is lost, whatever else happens in this tab or in another.
 import json
-import test_tabs { BrowserTab }
+import test_tabs { BrowserTab, css }
 import ./helpers { drawn, open_with, point_at, stroke }
 import ./plan { Plan }
 import ./rules/grid { Cell }
@@ -75,6 +75,22 @@ test "whatever comes in the middle of a stroke, what it has painted is kept as o
   tab.click("Undo")
   expect strips(tab).is_empty()
   expect drawn(tab, ".cover-wetland").has(70) == (interruption == :their_paint)
+}
+
+test "whatever comes after Show, a strip's outline stays on its land until the valley changes" {
+  set_time_limit(120s)
+  interruption = each(Interruption.all)
+  tab = open_with("Trace")
+  tab.click("Strips")
+  tab.click("Show the land that feeds strip 1")
+  land = drawn(tab, ".catchment")
+  tab.click("Plant strip 1")
+  interrupt(tab, interruption)
+  if interruption is :valley | :their_valley {
+    expect tab.count(css(".catchment")) == 0
+  } else {
+    expect drawn(tab, ".catchment") == land
+  }
 }
 
 type Save = stroke | plant | undo | redo | start_over | storm | rates | valley

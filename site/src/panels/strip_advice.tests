@@ -1,11 +1,14 @@
 import test_tabs { css, open_tab }
 import ../figures { amount_text }
-import ../helpers { cell_at, drawn, first_valley, open_with, outcome, pinned, stroke, way_onward }
-import ../rules/land { Rates }
+import ../helpers {
+  cell_at, drawn, first_valley, open_plan, open_with, outcome, pinned, stroke, way_onward,
+}
+import ../plan { Plan, ValleyName }
+import ../rules/land { Cover, Rates }
 import ../rules/routing { route }
 import ../rules/runoff { Measure }
 import ../rules/strips { rank_strips }
-import ../valley/valley { Valley }
+import ../valley/valley { Valley, map_grid }
 
 with test_tabs
 
@@ -99,4 +102,33 @@ test "a strip with a gap in it leaves out the gap, and the hillside that drains 
   land = drawn(tab, ".catchment")
   expect land.size == 94 and not land.has(gap)
   expect tab.texts(css(".choices small"))[0].ends_with(", filters 3.76 ha")
+}
+
+test "any strip's outline is just the land whose runoff first meets water at that strip" {
+  set_time_limit(120s)
+  name = each(ValleyName.all)
+  basin = Valley.numbered(name.number).basin
+  first_water = map_grid.cells().map(cell => {
+    basin.drainage.path_from(cell).first_where(step => basin.sites[step].place != :hillside)
+  })
+
+  // The scattered forest leaves gaps in the strips.
+  var plan = Plan { valley: name }
+  plan.paintings[name] =
+    List.filled_by(2400, cell => if cell % 7 == 0 { Cover.forest } else { :field })
+  tab = open_plan(plan)
+  for measure in Measure.all {
+    tab.click("Strips")
+    tab.click("Keep back {measure.name}")
+    for rank in 1..=5 {
+      plot = drawn(tab, "[data-rank='{rank}'].plot")
+      land = map_grid.cells().filter(cell => first_water[cell] is some(bank) and plot.has(bank))
+      tab.click("Show the land that feeds strip {rank}")
+      expect drawn(tab, ".catchment") == land
+      expect tab.texts(css(".choices small"))[rank - 1].ends_with(" {area_text(land.size)}")
+      onward = way_onward(tab)
+      expect plot.has(onward[0]) and not onward[1..].any(cell => plot.has(cell))
+      expect onward == basin.drainage.path_from(onward[0])
+    }
+  }
 }
