@@ -13,11 +13,6 @@ It's written in Stet, whose pages are experimental. It has only been tried in Ch
 
 ## Questions for the owner
 
-- **Should an outline leave out land whose water doesn't get there, or isn't treated?** It follows
-  the ground alone. So it includes land behind a pond that doesn't spill in this storm, and a
-  strip's includes the whole stream above it, which the strip doesn't filter.
-- **Should strips be ranked by the hectare?** They're ranked by their totals, so five fields that keep
-  back a little more beat two.
 - **Should Start over ask first?** It can be undone, but not after a reload.
 - **Should the handout list the rates?** It names the valley and the storm, and doesn't say whether
   the rates were edited.
@@ -29,11 +24,17 @@ It's written in Stet, whose pages are experimental. It has only been tried in Ch
 - **Undo** takes back your own last 200 changes in each valley, until the page is reloaded. Tabs
   share the valley, storm, rates and paint, and Undo leaves what another tab has painted.
 - **Wetlands** puts the same small wetland in the best, the median and the worst field.
-- **Strips** ranks the five stretches of bank where a grass strip would keep back the most.
+- **Strips** ranks the five stretches of bank where a grass strip would keep back the most. They're
+  ranked by their totals, and not by the hectare. Show outlines the land that a strip filters: its
+  own cells, and each hillside cell whose water first meets a stream or a pond at one of them. Its
+  row gives that area, and Traced cell its makeup too. The way onward starts at its last cell.
 - **Trace** outlines the land that feeds a cell, and shows where its water goes next. A pond
   is one body of water, so any of its cells gives all that feeds the pond, the way on from its
   outlet, and the whole pond's figures. The rain on it is "Shed here". Each figure is rounded by
   itself, so their sums can look a little apart.
+- **Outlines** follow the ground, whatever the storm, so they include land behind a pond that doesn't
+  spill. One stays on its land, through any planting or new ranking, until it's cleared or replaced,
+  or any tab changes the valley.
 - **All the rain** accounts for every liter, and **Rates** edits how each cover treats rain.
 - The buttons under the map shade it by runoff, soil loss, a wetland's value or what changed, and
   play the storm. Printing the page gives a handout of the map and its results.

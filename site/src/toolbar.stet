@@ -76,10 +76,7 @@ pub view ValleyPicker() {
   <select
     aria-label="Valley"
     value={workspace.valley_name}
-    on.change={
-      viewing.trace_from(none)
-      workspace.open_valley(value)
-    }
+    on.change={workspace.open_valley(value)}
   >
     for valley in ValleyName.all { <option value={valley.name}>{valley.label}</option> }
   </select>

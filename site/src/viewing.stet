@@ -2,7 +2,7 @@
 import ./rules/grid { Cell }
 import ./rules/runoff { Measure }
 import ./rules/strips { rank_strips }
-import ./rules/tracing { land_feeding }
+import ./rules/tracing { land_feeding, land_filtered }
 import ./rules/wetlands { contrasting_spots, wetland_gains }
 import ./workspace
 
@@ -23,13 +23,26 @@ pub table Layer | label: Str {
   changes       | "What changed"
 }
 
+// A strip is known by its cells and not its rank, so that its outline outlasts a new ranking.
+pub type Traced = cell(Cell) | strip(List<Cell>)
+
 pub var layer = Layer.land
 pub var panel = Panel.wetlands
 pub var aim = Measure.soil
 pub var is_raining = false
-pub var traced: Cell? = none
+pub var traced: Traced? = none
 
-pub live catchment = @traced.map(cell => land_feeding(workspace.valley.basin.drainage, cell))
+pub live catchment = @traced.map(traced => match traced {
+  :cell(cell) => land_feeding(workspace.valley.basin.drainage, cell)
+  :strip(cells) => land_filtered(workspace.valley.basin, cells)
+})
+
+// An outline belongs to one valley, and any tab can open another.
+task clear_outline {
+  restart on workspace.valley_name
+
+  @traced = none
+}
 
 // Advice is about the finished map, so that it holds still during a stroke.
 live strip_ranking = rank_strips(
@@ -53,11 +66,11 @@ pub fn aim_at(measure: Measure) { @aim = measure }
 
 pub fn open_panel(opened: Panel) { @panel = opened }
 
-// Outlines the land that feeds a cell, or clears the outline.
-pub fn trace_from(cell: Cell?) { @traced = cell }
+// Outlines the land that feeds a cell or a strip, or clears the outline.
+pub fn trace_from(take place: Traced?) { @traced = place }
 
 // Also brings up the figures for the cell, or for its pond.
 pub fn inspect(cell: Cell) {
-  @traced = cell
+  @traced = :cell(cell)
   @panel = :trace
 }

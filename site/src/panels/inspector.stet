@@ -1,4 +1,4 @@
-// The traced cell or pond: the land that feeds it, and what it does with what arrives.
+// The outlined land, and what the cell or the pond that it feeds does with what arrives.
 import ../figures { amount_text, area_text, share_text }
 import ../hand
 import ../rules/grid { Cell }
@@ -10,10 +10,18 @@ import ../workspace
 import ./balance { Share, ShareBar }
 
 pub view Inspector() {
-  if viewing.traced is some(cell) and viewing.catchment is some(catchment) {
-    <h2>{describe(cell)}</h2>
-    <Makeup is_inside={catchment.is_inside}/>
-    <Figures cell={cell}/>
+  if viewing.traced is some(traced) and viewing.catchment is some(catchment) {
+    match traced {
+      :cell(cell) => {
+        <h2>{describe(cell)}</h2>
+        <Makeup verb="drains" is_inside={catchment.is_inside}/>
+        <Figures cell={cell}/>
+      }
+      :strip(_) => {
+        <h2>"A grass strip on this bank"</h2>
+        <Makeup verb="filters" is_inside={catchment.is_inside}/>
+      }
+    }
   } else {
     <h2>"Whose water comes here?"</h2>
     <p>
@@ -33,12 +41,12 @@ fn describe(cell: Cell) -> Text {
   }
 }
 
-view Makeup(is_inside: [Bool]) {
+view Makeup(verb: Str, is_inside: [Bool]) {
   live size = is_inside.count(it => it)
   live shares = shares_of(is_inside)
 
   <p class="fed-by">
-    "It drains "
+    "It {verb} "
     <b>{area_text(@size)}</b>
     ", which is {share_text(@size, is_inside.size)} of the map."
   </p>

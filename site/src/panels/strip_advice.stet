@@ -1,5 +1,6 @@
 // The best places for a new grass strip.
 import ../figures { area_text, share_text }
+import ../rules/tracing { land_filtered }
 import ../viewing
 import ../workspace
 import ./advice { AimPicker, Choice }
@@ -14,13 +15,14 @@ pub view StripAdvice() {
     </p>
     <ol class="choices strips" tabindex="-1">
       for at, strip in viewing.best_strips key at {
+        filtered = land_filtered(workspace.valley.basin, strip.cells).is_inside.count(it => it)
         <Choice
           mark="{at + 1}"
           name="strip {at + 1}"
-          detail="({share_text(strip.kept, @leaving)}) for {area_text(strip.cells.size)}"
+          detail="({share_text(strip.kept, @leaving)}) for {area_text(strip.cells.size)}, filters {area_text(filtered)}"
           kept={strip.kept}
           most={best.kept}
-          on.show={viewing.trace_from(strip.cells.last())}
+          on.show={viewing.trace_from(:strip(strip.cells))}
           on.plant={workspace.plant(strip.cells, :strip)}
         />
       }

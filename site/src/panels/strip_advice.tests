@@ -24,8 +24,10 @@ test "each strip on the map keeps back what its row says, and they're in order" 
   for at, plot in plots { expect plot.has(pinned(tab, "{at + 1}")) }
   expect kept == kept.sorted().reversed()
   expect tab.texts(css(".choices b")) == kept.map(amount => amount_text(amount, measure))
+  tab.click("Show the land that feeds strip 5")
+  filtered = area_text(drawn(tab, ".catchment").size)
   expect tab.texts(css(".choices small"))[4]
-    == "({share_text(kept[4], leaving)}) for {area_text(plots[4].size)}"
+    == "({share_text(kept[4], leaving)}) for {area_text(plots[4].size)}, filters {filtered}"
 }
 
 test "the page lists the first five of the ranking, from Heron Vale's best strip" {

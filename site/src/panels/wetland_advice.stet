@@ -19,7 +19,7 @@ pub view WetlandAdvice() {
           detail="{spot.standing.name}, fed by {area_text(@sizes[spot.cell])}"
           kept={spot.kept}
           most={best.kept}
-          on.show={viewing.trace_from(spot.cell)}
+          on.show={viewing.trace_from(:cell(spot.cell))}
           on.plant={workspace.plant([spot.cell], :wetland)}
         />
       }
