@@ -1,6 +1,6 @@
 import json
 import test_tabs { css, open_blank_tab, open_tab, role }
-import ./helpers { drawn, open_with, stroke }
+import ./helpers { cell_at, drawn, open_with, stroke }
 import ./valley/valley { map_grid }
 
 with test_tabs
@@ -41,6 +41,28 @@ test "starting over can still be undone after a look at another valley" {
   expect tab.is_enabled("Undo")
   tab.click("Undo")
   expect drawn(tab, ".cover-strip") == [61]
+}
+
+test "Start over asks first, so a slip and a reload lose nothing" {
+  set_time_limit(120s)
+  tab = open_with("Wetland")
+  cell = cell_at(11, 19)
+  stroke(tab, [cell])
+  tab.click("Start over")
+  tab.reload()
+  expect drawn(tab, ".cover-wetland").has(cell)
+
+  tab.click("Start over")
+  expect tab.has_text(css("dialog"), "Heron Vale") and tab.has_text(css("dialog"), " 0.04 ha ")
+  tab.click("Cancel")
+  tab.reload()
+  expect drawn(tab, ".cover-wetland").has(cell)
+
+  tab.click("Start over")
+  tab.click("Clear the paint")
+  expect not drawn(tab, ".cover-wetland").has(cell)
+  tab.click("Undo")
+  expect drawn(tab, ".cover-wetland").has(cell) and tab.is_disabled("Undo")
 }
 
 test "two tabs paint the same map, and one can't undo the other's work" {
