@@ -1,6 +1,7 @@
 // The page's layout.
 import icons { Icon }
 import site
+import widgets/dialog
 import widgets/tabs
 import widgets/tooltips { Tooltips }
 import ./commands { press_shortcut }
@@ -18,6 +19,9 @@ import ./viewing { Panel }
 import ./workspace
 
 const config = site.Config { base: "./" }
+
+// Undo doesn't outlast a reload, so nothing on the page clears a valley without a yes.
+claim before workspace.start_over { dialog.confirm returned true }
 
 view Page() {
   <div class="app" on.keydown={press_shortcut(event)}>
