@@ -13,7 +13,6 @@ It's written in Stet, whose pages are experimental. It has only been tried in Ch
 
 ## Questions for the owner
 
-- **Should Start over ask first?** It can be undone, but not after a reload.
 - **Should the handout list the rates?** It names the valley and the storm, and doesn't say whether
   the rates were edited.
 
@@ -23,6 +22,10 @@ It's written in Stet, whose pages are experimental. It has only been tried in Ch
   with the starting map as you paint. Help lists the keys, which can paint too.
 - **Undo** takes back your own last 200 changes in each valley, until the page is reloaded. Tabs
   share the valley, storm, rates and paint, and Undo leaves what another tab has painted.
+- **Start over** asks first, naming the valley and the area that's repainted, which it keeps up to
+  date if another tab paints. Cancel or Escape changes nothing. A yes clears that valley, even if
+  another tab has opened a different one, as one step that Undo takes back there.
+- **Your work is saved** as you go, but a browser that's killed may lose its last minute of saves.
 - **Wetlands** puts the same small wetland in the best, the median and the worst field.
 - **Strips** ranks the five stretches of bank where a grass strip would keep back the most. They're
   ranked by their totals, and not by the hectare. Show outlines the land that a strip filters: its

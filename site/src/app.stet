@@ -47,6 +47,7 @@ view Page() {
       </aside>
     </main>
     <Tooltips/>
+    <dialog.ConfirmDialog/>
   </div>
 }
 

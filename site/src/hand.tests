@@ -1,6 +1,8 @@
 import random
 import test_tabs { BrowserTab }
-import ./helpers { cell_at, drawn, first_valley, open_with, point_at, stroke, surface }
+import ./helpers {
+  cell_at, clear_valley, drawn, first_valley, open_with, point_at, stroke, surface,
+}
 
 with test_tabs
 
@@ -122,7 +124,7 @@ test "erasing puts back the starting cover" {
 test "starting over can be undone" {
   tab = open_with("Grass strip")
   stroke(tab, [61])
-  tab.click("Start over")
+  clear_valley(tab)
   expect strips(tab).is_empty()
   tab.click("Undo")
   expect strips(tab) == [61]

@@ -67,6 +67,11 @@ pub fn stroke(tab: BrowserTab, cells: [Cell]) {
   tab.pointer_up()
 }
 
+pub fn clear_valley(tab: BrowserTab) {
+  tab.click("Start over")
+  tab.click("Clear the paint")
+}
+
 // Opens the page, and picks up a tool with the finest brush.
 pub fn open_with(tool: Str) -> BrowserTab {
   tab = open_tab("/")

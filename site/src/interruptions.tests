@@ -1,7 +1,7 @@
 // Nothing that a person has made is lost, whatever else happens in this tab or in another.
 import json
 import test_tabs { BrowserTab, css }
-import ./helpers { drawn, open_with, point_at, stroke }
+import ./helpers { clear_valley, drawn, open_with, point_at, stroke }
 import ./plan { Plan }
 import ./rules/grid { Cell }
 
@@ -43,7 +43,7 @@ test "whatever comes between, Undo and Redo go through just this tab's own steps
   tab = open_with("Grass strip")
   stroke(tab, [61])
   stroke(tab, [63])
-  tab.click("Start over")
+  clear_valley(tab)
   interrupt(tab, interruption)
   presses: List<(Text, List<Cell>)> = [
     ("ctrl+z", [61, 63]),
@@ -93,6 +93,58 @@ test "whatever comes after Show, a strip's outline stays on its land until the v
   }
 }
 
+test "while Start over asks, keys do nothing to the page, and nor does saying no" {
+  set_time_limit(120s)
+  tab = open_with("Grass strip")
+  stroke(tab, [61])
+  tab.click("Trace Mill Brook")
+  (plan, land) = (saved_plan(tab), drawn(tab, ".catchment"))
+  tab.click("Start over")
+  for key in ["ctrl+z", "1"] { tab.press(key) }
+
+  // The focus begins on Cancel, so a second Enter is a no as well.
+  tab.press(each("escape", "enter"))
+  expect tab.count(css("dialog")) == 0 and saved_plan(tab) == plan
+  expect tab.count(css(".catchment")) == 1 and drawn(tab, ".catchment") == land
+  expect tab.attribute("Grass strip", "aria-pressed") == "true" and tab.is_disabled("Redo")
+}
+
+test "Start over clears the valley that it named, though another tab has opened a different one" {
+  set_time_limit(120s)
+  tab = open_with("Grass strip")
+  for (name, cell) in [("Otter Dale", 70), ("Heron Vale", 61)] {
+    tab.type("Valley", name)
+    stroke(tab, [cell])
+  }
+
+  tab.click("Start over")
+  save_in_another_tab(tab, is_heard: each(true, false), plan => plan.valley = :otter)
+  expect tab.has_text(css("dialog"), "Heron Vale")
+  tab.click("Clear the paint")
+  expect tab.value("Valley") == "otter" and strips(tab) == [70]
+  tab.type("Valley", "Heron Vale")
+  expect strips(tab).is_empty()
+  tab.click("Undo")
+  expect strips(tab) == [61]
+}
+
+test "Start over's question counts a stroke in progress, and what another tab paints meanwhile" {
+  set_time_limit(120s)
+  tab = open_with("Grass strip")
+  point_at(tab, 61)
+  tab.pointer_down()
+  point_at(tab, 63)
+  tab.press_in("Start over", "enter")
+  tab.pointer_up()
+  expect tab.has_text(css("dialog"), " 0.12 ha ")
+  save_in_another_tab(tab, plan => plan.paintings[:heron][70] = :strip)
+  expect tab.has_text(css("dialog"), " 0.16 ha ")
+  tab.click("Clear the paint")
+  expect strips(tab).is_empty() and tab.count(css("dialog")) == 0
+  tab.click("Undo")
+  expect strips(tab) == [61, 62, 63, 70]
+}
+
 type Save = stroke | plant | undo | redo | start_over | storm | rates | valley
 
 fn save_here(tab: BrowserTab, save: Save) {
@@ -101,7 +153,7 @@ fn save_here(tab: BrowserTab, save: Save) {
     :plant => tab.click("Plant the best place")
     :undo => tab.click("Undo")
     :redo => tab.click("Redo")
-    :start_over => tab.click("Start over")
+    :start_over => clear_valley(tab)
     :storm => tab.click("Shower 12 mm")
     :rates => {
       tab.click("Rates")

@@ -1,5 +1,7 @@
 // The controls round the map.
 import icons { Icon }
+import widgets/dialog
+import ./figures { area_text }
 import ./hand { Tool }
 import ./map/shading { LayerPicker }
 import ./plan { ValleyName }
@@ -111,10 +113,34 @@ pub view HistoryButtons() {
   >
     <Icon name={icons.redo_2}/>
   </button>
+  <StartOver/>
+}
+
+view StartOver() {
+  var asked_about: ValleyName? = none
+  live repainted = @asked_about.map(name => workspace.repainted_in(name))
+
+  // If another tab paints meanwhile, this asks again with the new area.
+  task ask {
+    run while @asked_about is some(name) and @repainted is some(cells)
+
+    is_sure = await dialog.confirm(
+      "Start {name.label} over?",
+      detail: "This clears the {area_text(cells)} that's repainted there. Undo can bring it back, until the page is reloaded.",
+      accept: "Clear the paint",
+      is_destructive: true,
+    )
+    if is_sure { workspace.start_over(name) }
+    @asked_about = none
+  }
+
   <button
     class="ghost"
     disabled={workspace.covers == workspace.valley.start}
-    on.click={workspace.start_over()}
+    on.click={
+      workspace.keep_draft()
+      @asked_about = workspace.valley_name
+    }
   >
     "Start over"
   </button>

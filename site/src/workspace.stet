@@ -5,7 +5,7 @@ import ./rules/grid { Cell }
 import ./rules/land { Cover, Rates, Storm }
 import ./rules/routing { route }
 import ./rules/steps { Step, Steps }
-import ./valley/valley { Valley }
+import ./valley/valley { Valley, map_grid }
 
 // Another tab may have saved since this one last heard, so each change is made to the plan that
 // `change` gives it. It may have opened another valley too, so a stroke ends when it's heard from.
@@ -23,13 +23,7 @@ data Draft { valley: ValleyName, step: Step }
 var draft: Draft? = none
 var steps = Map<ValleyName, Steps>()
 
-// What's saved may have been edited by hand, so it's painted on as a stroke is, which spares ponds.
-pub live finished_covers = @valley.basin.repaint(
-  @valley.start,
-  List.filled(@valley.start.size, true),
-  @saved.value.paintings.get(@valley_name) else @valley.start,
-)
-
+pub live finished_covers = saved_covers(@valley_name, @valley)
 pub live covers = @draft.map(it => it.step.made_on(@finished_covers)) else @finished_covers
 pub live now = route(@valley.basin, @covers, @rates, @storm)
 pub live finished = route(@valley.basin, @finished_covers, @rates, @storm)
@@ -70,7 +64,13 @@ pub fn plant(cells: [Cell], cover: Cover) {
   make(@valley_name, step_to(@valley.basin.plant(@finished_covers, cells, cover)))
 }
 
-pub fn start_over() { make(@valley_name, step_to(@valley.start)) }
+// These two are told the valley, since another tab may open a different one while Start over asks.
+pub fn repainted_in(name: ValleyName) -> Int {
+  step = clearing(name)
+  map_grid.cells().count(cell => step.before[cell] != step.after[cell])
+}
+
+pub fn start_over(name: ValleyName) { make(name, clearing(name)) }
 
 pub fn undo() {
   if @steps.get_or_insert(@valley_name, Steps()).undo() is some(step) { store(@valley_name, step) }
@@ -78,6 +78,17 @@ pub fn undo() {
 
 pub fn redo() {
   if @steps.get_or_insert(@valley_name, Steps()).redo() is some(step) { store(@valley_name, step) }
+}
+
+// What's saved may have been edited by hand, so it's painted on as a stroke is, which spares ponds.
+fn saved_covers(name: ValleyName, named: Valley) -> List<Cover> {
+  painting = @saved.value.paintings.get(name) else named.start
+  named.basin.repaint(named.start, List.filled(named.start.size, true), painting)
+}
+
+fn clearing(name: ValleyName) -> Step {
+  named = Valley.numbered(name.number)
+  Step { before: saved_covers(name, named), after: named.start }
 }
 
 fn step_to(take after: List<Cover>) -> Step { Step { before: @finished_covers, after } }

@@ -1,6 +1,6 @@
 import json
 import test_tabs { css, open_blank_tab, open_tab, role }
-import ./helpers { cell_at, drawn, open_with, stroke }
+import ./helpers { cell_at, clear_valley, drawn, open_with, stroke }
 import ./valley/valley { map_grid }
 
 with test_tabs
@@ -35,7 +35,7 @@ test "each valley keeps its own paint, and neither Undo nor an outline crosses t
 test "starting over can still be undone after a look at another valley" {
   tab = open_with("Grass strip")
   stroke(tab, [61])
-  tab.click("Start over")
+  clear_valley(tab)
   tab.type("Valley", "Otter Dale")
   tab.type("Valley", "Heron Vale")
   expect tab.is_enabled("Undo")
@@ -106,7 +106,7 @@ test "whatever a saved map has under its ponds, only its land counts as repainte
   sites = Valley.numbered(name.number).basin.sites
   expect drawn(tab, ".cover-strip")
     == map_grid.cells().filter(cell => not sites[cell].place.is_pond())
-  tab.click("Start over")
+  clear_valley(tab)
   expect tab.texts(css(".headline .big"))[2] == "0.00 ha" and tab.is_disabled("Start over")
 }
 
