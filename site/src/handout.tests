@@ -1,5 +1,8 @@
 // What's printed.
 import test_tabs { BrowserTab, css, open_tab }
+import ./helpers { open_plan }
+import ./plan { Plan }
+import ./rules/land { Cover, CoverRates, Rates }
 
 with test_tabs
 
@@ -28,4 +31,70 @@ test "the handout says that the rates are the usual ones, or lists those that ar
   tab.click("Use the usual rates")
   tab.click("Apply")
   expect printed_rates(tab) == ["Usual rates"]
+}
+
+// All 27 rates, each with its unit.
+fn spelled_out(rates: Rates) -> List<(Text, Int, Text)> {
+  var lines = List<(Text, Int, Text)>()
+  for cover in Cover.all {
+    CoverRates { soaks, sheds, erodes, holds, traps } = rates.for_cover(cover)
+    lines.append([
+      ("{cover.label} soaks up", soaks, " mm"),
+      ("{cover.label} sheds", sheds, "%"),
+      ("{cover.label} erodes", erodes, " g per m³"),
+      ("{cover.label} holds", holds, " mm"),
+      ("{cover.label} traps", traps, "%"),
+    ])
+  }
+
+  lines.push(("Room left in ponds", rates.pond_room, "%"))
+  lines.push(("Soil that a full pond traps", rates.pond_traps, "%"))
+  lines
+}
+
+test "whatever the rates are, the handout lists just those that differ" (rates: Rates) {
+  set_time_limit(120s)
+  usual = spelled_out(Rates {})
+  var expected = List<Text>()
+  for at, (name, value, unit) in spelled_out(rates) {
+    was = usual[at].1.with_commas() + if unit == "%" { "%" } else { "" }
+    if value != usual[at].1 {
+      expected.push("{name}: {value.with_commas()}{unit} (usually {was})")
+    }
+  }
+
+  heading: Text = if rates == Rates {} { "Usual rates" } else { "Edited rates" }
+  expect printed_rates(open_plan(Plan { rates })) == [heading] + expected
+}
+
+test "with all 27 rates edited, no line is cut off or covered, on narrow paper or wide" {
+  set_time_limit(120s)
+  own = CoverRates { soaks: 2000, sheds: 100, erodes: 50_000, holds: 2000, traps: 100 }
+  tab = open_plan(Plan {
+    rates: Rates {
+      forest: own,
+      field: own,
+      pavement: own,
+      wetland: own,
+      strip: own,
+      pond_room: 100,
+      pond_traps: 100,
+    },
+  })
+
+  tab.set_printing(true)
+  for width in [480, 718, 1047] {
+    tab.resize(width, 700)
+    lines = tab.bounding_boxes(css(".printed-rates li"))
+    others = tab.bounding_boxes(css(".masthead, .map, .sheet"))
+    frame = tab.bounding_box(css(".printed-rates"))
+    expect lines.size == 27
+    expect not ["html", ".printed-rates", ".printed-rates li"].any(
+      part => tab.overflows_horizontally(css(part))
+    )
+    for line in lines {
+      expect line.y >= frame.y and line.y + line.height <= frame.y + frame.height
+      expect (lines + others).count(box => box.overlaps(line)) == 1
+    }
+  }
 }
