@@ -11,11 +11,6 @@ It's written in Stet, whose pages are experimental. It has only been tried in Ch
     stet prove
     stet release        # writes the site to site/dist
 
-## Questions for the owner
-
-- **Should the handout list the rates?** It names the valley and the storm, and doesn't say whether
-  the rates were edited.
-
 ## Using it
 
 - **Pick a valley and a storm, and drag on the map.** The totals and the four gauges are compared
@@ -40,7 +35,10 @@ It's written in Stet, whose pages are experimental. It has only been tried in Ch
   or any tab changes the valley.
 - **All the rain** accounts for every liter, and **Rates** edits how each cover treats rain.
 - The buttons under the map shade it by runoff, soil loss, a wetland's value or what changed, and
-  play the storm. Printing the page gives a handout of the map and its results.
+  play the storm.
+- **Printing** the page gives a handout of the map and its results. At the top it says "Usual
+  rates", or that they were edited. Each rate that differs is then listed after the results, with its
+  unit, its value and the usual value.
 
 ## The model
 

@@ -10,6 +10,7 @@ import ./map/shading { Legend }
 import ./panels/balance { Balance }
 import ./panels/help { Help }
 import ./panels/inspector { Inspector }
+import ./panels/printed_rates { PrintedRates, RatesNote }
 import ./panels/rates_editor { RatesEditor }
 import ./panels/strip_advice { StripAdvice }
 import ./panels/summary { Gauges, Headline }
@@ -46,6 +47,7 @@ view Page() {
         <div class="sheet"><Panels/></div>
       </aside>
     </main>
+    <PrintedRates/>
     <Tooltips/>
     <dialog.ConfirmDialog/>
   </div>
@@ -59,6 +61,7 @@ view Masthead() {
     <h1>"Paint the Watershed"</h1>
     <ValleyPicker/>
     <StormPicker/>
+    <RatesNote/>
     <div class="actions">
       <HistoryButtons/>
       <button class="ghost" on.click={@is_editing_rates = true}>

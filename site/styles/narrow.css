@@ -20,7 +20,14 @@
   .comparison :is(b, .change) { white-space: nowrap }
 }
 
+.rates-note, .printed-rates { display: none }
+.printed-rates { padding-inline: 20px; break-inside: avoid }
+.printed-rates h2 { margin: 0; font: 600 1em var(--font-sans) }
+.printed-rates ul { columns: 22em; margin: 2px 0 0; padding: 0; list-style: none; font-size: 0.92em }
+.printed-rates li { margin: 0; break-inside: avoid }
+
 @media print {
+  .rates-note, .printed-rates { display: block }
   .app { background: none; print-color-adjust: exact }
   .toolbar, .lead, .actions, .choices button, .storms [aria-pressed="false"] { display: none }
 }

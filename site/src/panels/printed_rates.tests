@@ -1,20 +1,18 @@
-// What's printed.
 import test_tabs { BrowserTab, css, open_tab }
-import ./helpers { open_plan }
-import ./plan { Plan }
-import ./rules/land { Cover, CoverRates, Rates }
-
-with test_tabs
+import ../helpers { open_plan }
+import ../plan { Plan }
+import ../rules/land { Cover, CoverRates }
 
 fn printed_rates(tab: BrowserTab) -> List<Text> {
   tab.set_printing(true)
-  lines = tab.texts(css(".printed-rates :is(h2, li)"))
+  lines = tab.texts(css(".rates-note, .printed-rates li"))
   expect lines.all(line => tab.is_visible(line))
   tab.set_printing(false)
   lines
 }
 
-test "the handout says that the rates are the usual ones, or lists those that aren't" {
+test "the handout says that the rates are the usual ones, or lists those that aren't"
+    with test_tabs {
   set_time_limit(120s)
   tab = open_tab("/")
   expect printed_rates(tab) == ["Usual rates"] and not tab.is_visible("Usual rates")
@@ -23,7 +21,7 @@ test "the handout says that the rates are the usual ones, or lists those that ar
   tab.type("Room left in ponds (%)", "25")
   tab.click("Apply")
   expect printed_rates(tab) == [
-    "Edited rates",
+    "Edited rates, listed below",
     "Field erodes: 6,000 g per m³ (usually 3,000)",
     "Room left in ponds: 25% (usually 10%)",
   ]
@@ -52,36 +50,39 @@ fn spelled_out(rates: Rates) -> List<(Text, Int, Text)> {
   lines
 }
 
-test "whatever the rates are, the handout lists just those that differ" (rates: Rates) {
-  set_time_limit(120s)
+fn expected_lines(rates: Rates) -> List<Text> {
   usual = spelled_out(Rates {})
-  var expected = List<Text>()
+  var lines = List<Text>()
   for at, (name, value, unit) in spelled_out(rates) {
     was = usual[at].1.with_commas() + if unit == "%" { "%" } else { "" }
     if value != usual[at].1 {
-      expected.push("{name}: {value.with_commas()}{unit} (usually {was})")
+      lines.push("{name}: {value.with_commas()}{unit} (usually {was})")
     }
   }
 
-  heading: Text = if rates == Rates {} { "Usual rates" } else { "Edited rates" }
-  expect printed_rates(open_plan(Plan { rates })) == [heading] + expected
+  lines
 }
 
-test "with all 27 rates edited, no line is cut off or covered, on narrow paper or wide" {
+test "whatever the rates are, just those that differ are listed" (rates: Rates) {
+  expect edited_rates(rates).map(name => describe(name, rates)) == expected_lines(rates)
+}
+
+test "with all 27 rates edited, no line is cut off or covered, on narrow paper or wide"
+    with test_tabs {
   set_time_limit(120s)
   own = CoverRates { soaks: 2000, sheds: 100, erodes: 50_000, holds: 2000, traps: 100 }
-  tab = open_plan(Plan {
-    rates: Rates {
-      forest: own,
-      field: own,
-      pavement: own,
-      wetland: own,
-      strip: own,
-      pond_room: 100,
-      pond_traps: 100,
-    },
-  })
+  rates = Rates {
+    forest: own,
+    field: own,
+    pavement: own,
+    wetland: own,
+    strip: own,
+    pond_room: 100,
+    pond_traps: 100,
+  }
 
+  tab = open_plan(Plan { rates })
+  expect printed_rates(tab)[1..] == expected_lines(rates)
   tab.set_printing(true)
   for width in [480, 718, 1047] {
     tab.resize(width, 700)

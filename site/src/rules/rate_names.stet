@@ -1,0 +1,31 @@
+// Names each of the rates, so that those which were edited can be listed.
+import ./land { Cover, Rates }
+
+pub table Treatment | label: Str | unit: Str {
+  soaks | "soaks up" | "mm"
+  sheds | "sheds" | "%"
+  erodes | "erodes" | "g per m³"
+  holds | "holds" | "mm"
+  traps | "traps" | "%"
+}
+
+pub type RateName = land(Cover, Treatment) | pond_room | pond_traps
+
+pub fn RateName.value_in(self, rates: Rates) -> Int {
+  match self {
+    :land(cover, :soaks) => rates.for_cover(cover).soaks
+    :land(cover, :sheds) => rates.for_cover(cover).sheds
+    :land(cover, :erodes) => rates.for_cover(cover).erodes
+    :land(cover, :holds) => rates.for_cover(cover).holds
+    :land(cover, :traps) => rates.for_cover(cover).traps
+    :pond_room => rates.pond_room
+    :pond_traps => rates.pond_traps
+  }
+}
+
+// The rates that aren't the usual ones, in the order of the rates editor.
+pub fn edited_rates(rates: Rates) -> List<RateName> {
+  of_land = Cover.all.flat_map(cover => Treatment.all.map(it => RateName.land(cover, it)))
+  (of_land + [:pond_room, :pond_traps])
+    .filter(name => name.value_in(rates) != name.value_in(Rates {}))
+}
