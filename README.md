@@ -86,6 +86,9 @@ not about how the page asks for it or draws it.
 These are only tested too:
 
 - Making the valleys, and that the harshest rates in a cloudburst don't overflow in any of the four.
+- That a listed strip can be planted. The proof of its figure assumes that the storm can then be
+  routed. A test plants each of the five in all four valleys, for soil and for water, in a cloudburst
+  at the harshest rates, and gets just its figure.
 - All that the page draws and does, including the outlines, the gauges, the rates editor, painting,
   undo and saving, and that the advice is for the valley, paint, storm and rates that are chosen.
 

@@ -1,10 +1,10 @@
-import test_tabs { css, open_tab }
+import test_tabs { BrowserTab, css, open_tab }
 import ../figures { amount_text }
 import ../helpers {
   cell_at, drawn, first_valley, open_plan, open_with, outcome, pinned, stroke, way_onward,
 }
 import ../plan { Plan, ValleyName }
-import ../rules/land { Cover, Rates }
+import ../rules/land { Cover, CoverRates, Rates }
 import ../rules/routing { route }
 import ../rules/runoff { Measure }
 import ../rules/strips { rank_strips }
@@ -133,4 +133,47 @@ test "any strip's outline is just the land whose runoff first meets water at tha
       expect onward == basin.drainage.path_from(onward[0])
     }
   }
+}
+
+// The claim on a strip's figure takes it that the planted map can be routed, so this tries that
+// where the sums are largest.
+test "at the harshest rates, each listed strip can be planted, and keeps back just its figure" {
+  set_time_limit(120s)
+  (name, measure) = (each(ValleyName.all), each(Measure.all))
+  usual = Rates {}
+  rates = Rates {
+    forest: harshest(usual.forest),
+    field: harshest(usual.field),
+    pavement: harshest(usual.pavement),
+    wetland: harshest(usual.wetland),
+    strip: CoverRates { ..harshest(usual.strip), holds: 2000, traps: 100 },
+    pond_room: 0,
+    pond_traps: 0,
+  }
+
+  valley = Valley.numbered(name.number)
+  strips = rank_strips(valley.basin, valley.start, rates, :cloudburst, measure)[..5]
+
+  tab = open_plan(Plan { valley: name, storm: :cloudburst, rates })
+  was = exactly_leaving(tab, measure)
+  tab.click("Strips")
+  tab.click("Keep back {measure.name}")
+  expect tab.texts(css(".choices b")) == strips.map(strip => amount_text(strip.kept, measure))
+  for at, strip in strips {
+    tab.click("Strips")
+    tab.click("Plant strip {at + 1}")
+    expect was - exactly_leaving(tab, measure) == strip.kept
+    tab.click("Undo")
+  }
+}
+
+fn harshest(rates: CoverRates) -> CoverRates {
+  CoverRates { ..rates, soaks: 0, sheds: 100, erodes: 50_000 }
+}
+
+// The liters or grams that leave the map, from the one panel that doesn't round them.
+fn exactly_leaving(tab: BrowserTab, measure: Measure) -> Int {
+  tab.click("All the rain")
+  figure = tab.texts(css(".account dd"))[if measure == :water { 2 } else { 4 }]
+  figure.cut(' ').0.replace(",", "").to_int() else panic("that's a number")
 }
