@@ -117,10 +117,30 @@ pub fn Drainage.catchment(self, outlet: Cell) -> List<Bool> {
   is_inside
 }
 
-// For each cell of a pond, the one where its water leaves that pond. Any other is its own outlet.
+// The cell from which water leaves the pond that it's in. A cell of land is its own outlet.
+pub spec fn Drainage.outlet_of(self, cell: Cell) -> Cell {
+  require cell < @next.size
+  claim result < @next.size and @reaches(cell, result) and @is_pond(result) == @is_pond(cell)
+  claim not (@is_pond(result) and @next[result] is some(below) and @is_pond(below))
+  claim @order.ranks[result] <= @order.ranks[cell]
+  decreases @order.ranks[cell]
+
+  if @is_pond(cell) and @next[cell] is some(below) and @is_pond(below) {
+    @outlet_of(below)
+  } else {
+    cell
+  }
+}
+
 pub fn Drainage.outlets(self) -> List<Cell> {
+  claim result.size == @next.size and every cell, outlet in result { outlet == @outlet_of(cell) }
+
   var outlets = @grid.cells()
-  for cell in @order.cells {
+  for rank, cell in @order.cells {
+    invariant every c, outlet in outlets {
+      outlet == if @order.ranks[c] < rank { @outlet_of(c) } else { c }
+    }
+
     if @is_pond(cell) and @next[cell] is some(below) and @is_pond(below) {
       outlets[cell] = outlets[below]
     }

@@ -2,11 +2,11 @@
 import ./land { Cover, Rates }
 
 pub table Treatment | label: Str | unit: Str {
-  soaks | "soaks up" | "mm"
-  sheds | "sheds" | "%"
-  erodes | "erodes" | "g per m³"
-  holds | "holds" | "mm"
-  traps | "traps" | "%"
+  soaks             | "soaks up" | "mm"
+  sheds             | "sheds"    | "%"
+  erodes            | "erodes"   | "g per m³"
+  holds             | "holds"    | "mm"
+  traps             | "traps"    | "%"
 }
 
 pub type RateName = land(Cover, Treatment) | pond_room | pond_traps
@@ -25,7 +25,29 @@ pub fn RateName.value_in(self, rates: Rates) -> Int {
 
 // The rates that aren't the usual ones, in the order of the rates editor.
 pub fn edited_rates(rates: Rates) -> List<RateName> {
+  claim every name: RateName {
+    result.has(name) == (name.value_in(rates) != name.value_in(Rates {}))
+  }
+
+  claim result.is_empty() == (rates == Rates {})
+
   of_land = Cover.all.flat_map(cover => Treatment.all.map(it => RateName.land(cover, it)))
-  (of_land + [:pond_room, :pond_traps])
-    .filter(name => name.value_in(rates) != name.value_in(Rates {}))
+  (of_land + [:pond_room, :pond_traps]).filter(
+    name => name.value_in(rates) != name.value_in(Rates {})
+  )
+}
+
+// No rate goes without a name, so two handouts that list the same values had the same rates.
+pub proof fn names_every_rate(a: Rates, b: Rates) {
+  require every name: RateName { name.value_in(a) == name.value_in(b) }
+  claim a == b
+
+  prove every cover: Cover { a.for_cover(cover) == b.for_cover(cover) } by {
+    prove Treatment.all.all(
+      it => RateName.land(cover, it).value_in(a) == RateName.land(cover, it).value_in(b)
+    )
+  }
+
+  prove RateName.pond_room.value_in(a) == RateName.pond_room.value_in(b)
+  prove RateName.pond_traps.value_in(a) == RateName.pond_traps.value_in(b)
 }
