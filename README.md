@@ -66,8 +66,8 @@ river. The brief left these things open:
 ## The rules that it keeps
 
 These are proved for any terrain, paint, rates and storm. As in all of Stet, a sum that overflowed
-would stop with an error, and not give a wrong answer. The proofs are about what's worked out, and
-not about how the page asks for it or draws it.
+would stop with an error, and not give a wrong answer. Apart from the one on Start over, the proofs
+are about what's worked out, and not about how the page asks for it or draws it.
 
 | Proved | Where that stops, and tests take over | In site/src |
 |-|-|-|
@@ -79,8 +79,13 @@ not about how the page asks for it or draws it.
 | Painting or planting changes just the chosen cells, and never a pond. | Which cells a brush or a button chooses. The page tests also check after every event that no pond has been painted. | rules/basin.stet |
 | Saving a change, or undoing one, leaves each cell that another tab has repainted meanwhile. | That every button saves that way, the order of Undo's steps, and that the Rates form saves only what was edited. | rules/steps.stet |
 | The land that feeds a cell is just the cells whose water reaches it. Its way onward follows its water off the map. | The areas given for that land. | rules/drainage.stet |
-| The first strip keeps back at least as much as the fields of any run of up to five stream cells. The rest follow in order, and no two share a field. A run is left out only if it wouldn't help, or overlaps one that does as much. Each figure is what routing the storm again gives. | That the smaller of two equal strips wins, and that the page lists the first five. | rules/strips.stet |
+| A pond's cells give the outline and the figures of the outlet that their water leaves by. The outline is just the land whose water gets there, by way of any of those cells. | That all of a pond has the same outlet, so that it doesn't matter where it's traced. That's tried on generated ground, and on the page for every cell of every pond in the four valleys. | rules/tracing.stet |
+| A traced pond's or cell's figures are what arrives from outside it, what all of it sheds and holds, and what its outlet passes on. The first two add up to the last two, to the liter and the gram. | Their rounding in the panel. | rules/ledger.stet |
+| A strip's outline is just the cells whose water first meets a stream or a pond at that strip. | That this is the land whose soil the strip catches in a storm, its area, and how long the outline stays. | rules/tracing.stet |
+| The first strip keeps back at least as much as the fields of any run of up to five stream cells. The rest follow in order, and no two share a field. A run is left out only if it wouldn't help, or overlaps one that does as much. Each figure is what routing the storm again gives, if that doesn't overflow. | That it doesn't (see below), that the smaller of two equal strips wins, and that the page lists the first five. | rules/strips.stet |
 | A wetland's figure is what routing the storm again gives. Three places are advised whenever one would help, and all are fields outside ponds. No such field beats the best, or does less than the worst, and the typical one is their median. | | rules/wetlands.stet |
+| Start over runs only after a question has been answered yes. | What the question says, which valley is cleared, and that Undo takes it back. | app.stet |
+| The handout's list has just the rates that differ from the usual ones, and is empty only if none does. | Each line's words and unit, and that all 27 fit across the paper. | rules/rate_names.stet |
 | Each pin gets a label that's wholly on the map, and clear of every other label and every pin's foot. | That a label is near its pin, and that there's room for all nine. Running out of room would stop with an error. | map/labels.stet |
 
 These are only tested too:
@@ -95,7 +100,8 @@ These are only tested too:
 The range of each rate and the size of a saved map are checked at run time, as they're entered or
 read back.
 
-The hill shading, the thin rills, the look of the drops and the printout were only checked by eye.
+The hill shading, the thin rills, the look of the drops and how the handout breaks into sheets were
+only checked by eye.
 
 ## The code
 
@@ -106,4 +112,4 @@ map/ and panels/ draw them, with the styles in site/styles.
 It uses Stet's look, data_table, undo, perlin, icons, tabs, dialog, tooltips and shortcuts. It leaves
 out zoomable, since a drag on the map has to paint and not pan, and panes, since the map's fixed
 shape sets the layout. The advice and the accounts are lists and not data tables, since their order
-is their meaning. Nothing needed a menu or a toast.
+is their meaning, and so are the handout's rates, since paper can't be sorted. Nothing needed a menu or a toast.

@@ -277,3 +277,47 @@ pub proof fn repainting_is_local(
 
   gathers_the_same(basin, was, now, cell, was[cell].inflow, now[cell].inflow)
 }
+
+// In any result of `route`, each cell holds or passes on all that it sheds or that drains to it.
+pub proof fn routing_conserves(
+  basin: Basin,
+  covers: [Cover],
+  rates: Rates,
+  storm: Storm,
+  flows: [Flow],
+) {
+  require is_routed(basin, covers, rates, storm, flows)
+  claim is_conserved(basin.drainage, flows)
+
+  prove every cell in 0..flows.size {
+    every measure: Measure {
+      drained_to(basin.drainage, flows, cell, measure) == all_of(flows[cell].inflow, measure)
+    }
+  } by {
+    drains_either_way(basin, flows, cell, measure, flows.size)
+  }
+}
+
+pub spec fn is_conserved(drainage: Drainage, flows: [Flow]) -> Bool {
+  flows.size == drainage.next.size and every cell, flow in flows {
+    every measure: Measure {
+      drained_to(drainage, flows, cell, measure) + flow.shed.of(measure)
+        == flow.held.of(measure) + flow.out.of(measure)
+    }
+  }
+}
+
+pub spec fn drained_to(drainage: Drainage, flows: [Flow], to: Int, measure: Measure) -> Int {
+  range_list(0, flows.size).sum(from => sent(drainage, flows, from, to, measure))
+}
+
+pub spec fn sent(drainage: Drainage, flows: [Flow], from: Int, to: Int, measure: Measure) -> Int {
+  if 0 <= from < flows.size
+      and from < drainage.next.size
+      and drainage.next[from] is some(below)
+      and below == to {
+    flows[from].out.of(measure)
+  } else {
+    0
+  }
+}

@@ -189,3 +189,17 @@ proof fn change_takes_one_path(
 
   one_feeder_changes(basin, was, now, cell, to)
 }
+
+// All that drains to a cell comes either across the ground or by stream.
+proof fn drains_either_way(basin: Basin, flows: [Flow], to: Cell, measure: Measure, count: Int) {
+  require flows.size == basin.sites.size and 0 <= count
+
+  spec cells = range_list(0, count)
+  claim cells.sum(from => sent(basin.drainage, flows, from, to, measure))
+    == cells.sum(from => passed(basin, flows, from, to, false, measure))
+      + cells.sum(from => passed(basin, flows, from, to, true, measure))
+
+  decreases count
+
+  if count > 0 { drains_either_way(basin, flows, to, measure, count - 1) }
+}
