@@ -83,7 +83,7 @@ are about what's worked out, and not about how the page asks for it or draws it.
 | A traced pond's or cell's figures are what arrives from outside it, what all of it sheds and holds, and what its outlet passes on. The first two add up to the last two, to the liter and the gram. | Their rounding in the panel. | rules/ledger.stet |
 | A strip's outline is just the cells whose water first meets a stream or a pond at that strip. | That this is the land whose soil the strip catches in a storm, its area, and how long the outline stays. | rules/tracing.stet |
 | The first strip keeps back at least as much as the fields of any run of up to five stream cells. The rest follow in order, and no two share a field. A run is left out only if it wouldn't help, or overlaps one that does as much. Each figure is what routing the storm again gives, if that doesn't overflow. | That it doesn't (see below), that the smaller of two equal strips wins, and that the page lists the first five. | rules/strips.stet |
-| A wetland's figure is what routing the storm again gives. Three places are advised whenever one would help, and all are fields outside ponds. No such field beats the best, or does less than the worst, and the typical one is their median. | | rules/wetlands.stet |
+| A wetland's figure is what routing the storm again gives, if that doesn't overflow. Three places are advised whenever one would help, and all are fields outside ponds. No such field beats the best, or does less than the worst, and the typical one is their median. | | rules/wetlands.stet |
 | Start over runs only after a question has been answered yes. | What the question says, which valley is cleared, and that Undo takes it back. | app.stet |
 | The handout's list has just the rates that differ from the usual ones, and is empty only if none does. | Each line's words and unit, and that all 27 fit across the paper. | rules/rate_names.stet |
 | Each pin gets a label that's wholly on the map, and clear of every other label and every pin's foot. | That a label is near its pin, and that there's room for all nine. Running out of room would stop with an error. | map/labels.stet |
@@ -94,8 +94,9 @@ These are only tested too:
 - That a listed strip can be planted. The proof of its figure assumes that the storm can then be
   routed. A test plants each of the five in all four valleys, for soil and for water, in a cloudburst
   at the harshest rates, and gets just its figure.
-- All that the page draws and does, including the outlines, the gauges, the rates editor, painting,
-  undo and saving, and that the advice is for the valley, paint, storm and rates that are chosen.
+- All else that the page draws and does, including the drawn outlines, the gauges, the rates editor,
+  painting, undo and saving, and that the advice is for the valley, paint, storm and rates that are
+  chosen.
 
 The range of each rate and the size of a saved map are checked at run time, as they're entered or
 read back.
@@ -112,4 +113,5 @@ map/ and panels/ draw them, with the styles in site/styles.
 It uses Stet's look, data_table, undo, perlin, icons, tabs, dialog, tooltips and shortcuts. It leaves
 out zoomable, since a drag on the map has to paint and not pan, and panes, since the map's fixed
 shape sets the layout. The advice and the accounts are lists and not data tables, since their order
-is their meaning, and so are the handout's rates, since paper can't be sorted. Nothing needed a menu or a toast.
+is their meaning, and so are the handout's rates, since paper can't be sorted. Nothing needed a
+menu or a toast.
