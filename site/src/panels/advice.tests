@@ -5,6 +5,7 @@ import ../rules/grid { Cell }
 import ../rules/land { Cover, CoverRates, Rates }
 import ../rules/routing { route }
 import ../rules/strips { rank_strips }
+import ../rules/tracing { land_filtered }
 import ../rules/wetlands { contrasting_spots, wetland_gains }
 import ../valley/valley { Valley }
 
@@ -58,7 +59,8 @@ test "the advice follows the valley, the paint, the storm, the rates and the aim
   strips = rank_strips(basin, covers, rates, :steady_rain, :water)
   leaving = route(basin, covers, rates, :steady_rain).totals.leaving.water
   expect tab.texts(css(".choices b")) == strips[..5].map(strip => amount_text(strip.kept, :water))
-  expect tab.texts(css(".choices small")) == strips[..5].map(
-    strip => "({share_text(strip.kept, leaving)}) for {area_text(strip.cells.size)}"
-  )
+  expect tab.texts(css(".choices small")) == strips[..5].map(strip => {
+    filtered = area_text(land_filtered(basin, strip.cells).is_inside.count(it => it))
+    "({share_text(strip.kept, leaving)}) for {area_text(strip.cells.size)}, filters {filtered}"
+  })
 }
