@@ -16,7 +16,8 @@ It's written in Stet, whose pages are experimental. It has only been tried in Ch
 - **Pick a valley and a storm, and drag on the map.** The totals and the four gauges are compared
   with the starting map as you paint. Help lists the keys, which can paint too.
 - **Undo** takes back your own last 200 changes in each valley, until the page is reloaded. Tabs
-  share the valley, storm, rates and paint, and Undo leaves what another tab has painted.
+  share the valley, storm, rates, paint and farms, and Undo leaves what another tab has painted or
+  marked.
 - **Start over** asks first, naming the valley and the area that's repainted, which it keeps up to
   date if another tab paints. Cancel or Escape changes nothing. A yes clears that valley, even if
   another tab has opened a different one, as one step that Undo takes back there.
@@ -38,7 +39,35 @@ It's written in Stet, whose pages are experimental. It has only been tried in Ch
   play the storm.
 - **Printing** the page gives a handout of the map and its results. At the top it says "Usual
   rates", or that they were edited. Each rate that differs is then listed after the results, with its
-  unit, its value and the usual value.
+  unit, its value and the usual value. It names the chosen farm, with its boundary and figures,
+  whichever panel is open.
+
+### Advising one landowner
+
+- **Each valley has six farms,** which are empty at first. Choose one, or "Whole valley". That choice
+  isn't saved or shared, and goes back to "Whole valley" when any tab changes the valley. The chosen
+  farm's boundary is a bold dashed line, and the others are faint.
+- **Mark** gives the brushed cells to the chosen farm, taking them from any other, and **Unmark**
+  frees only its own. Both skip ponds, and each stroke is one step for Undo, in order with the
+  painting. With "Whole valley" they do nothing, even if one is still held. Painting works anywhere,
+  and it, Erase and Start over leave farms alone. Marking changes no total or gauge.
+- **Rename** takes up to 30 characters, counted as Unicode code points, and drops the spaces at
+  either end. A blank name restores the first one. It isn't a step for Undo. Two farms may share a
+  name.
+- **A farm's figures** are its area, what its own cells shed now and at the start, and what its paint
+  keeps back. That's how much more would leave the map if this farm alone went back to its starting
+  covers, so different farms' figures needn't add up. Paint that does harm "adds", and soil and water
+  are judged apart. The figures follow a stroke as it's made, as the totals do.
+- **Wetlands and Strips give up only the chosen farm's fields.** Any other cell in a run of bank is a
+  gap, as forest is. Advice is still judged by what leaves the map, and Show includes the neighbors'
+  land. The totals, the gauges and the shaded layers are always for the whole valley.
+- **Offer** says where 1 to 25 cells of wetland or grass strip should go, among the fields of the farm
+  or of the whole valley, on a bank or not. It picks one cell at a time, each the one that keeps back
+  the most given those before it. A tie goes to the topmost, and then the leftmost. It stops early
+  when no field would help. **This needn't find the best possible set,** since cells that are each
+  second best may do more together. Plant paints them all as one step for Undo.
+- All advice holds still during a stroke. A panel that has none says why: the farm is empty, or no
+  field would help.
 
 ## The model
 
