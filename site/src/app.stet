@@ -15,7 +15,7 @@ import ./panels/rates_editor { RatesEditor }
 import ./panels/strip_advice { StripAdvice }
 import ./panels/summary { Gauges, Headline }
 import ./panels/wetland_advice { WetlandAdvice }
-import ./toolbar { HistoryButtons, StormPicker, Toolbar, ValleyPicker, ViewBar }
+import ./toolbar { FarmBar, HistoryButtons, StormPicker, Toolbar, ValleyPicker, ViewBar }
 import ./viewing { Panel }
 import ./workspace
 
@@ -38,6 +38,7 @@ view Page() {
           "Drag on the map to repaint the land, and watch the gauges. Try a wetland on a hilltop, and then on a stream."
         </p>
         <Toolbar/>
+        <FarmBar/>
         <ValleyMap/>
         <ViewBar/>
         <Legend/>

@@ -14,6 +14,8 @@ pub const commands: List<Command<Action>> = [
   Command { id: :pick(:paint(:strip)), label: "Paint grass strips", keys: "5" },
   Command { id: :pick(:erase), label: "Erase", keys: "e" },
   Command { id: :pick(:trace), label: "Trace", keys: "t" },
+  Command { id: :pick(:mark), label: "Mark the farm's land", keys: "m" },
+  Command { id: :pick(:unmark), label: "Unmark it", keys: "u" },
   Command { id: :undo, label: "Undo", keys: "mod+z" },
   Command { id: :redo, label: "Redo", keys: "mod+shift+z" },
   Command { id: :cancel, label: "Cancel a stroke or a trace", keys: "escape" },

@@ -8,7 +8,7 @@ import ./valley/valley { map_grid }
 import ./viewing
 import ./workspace
 
-pub type Tool = paint(Cover) | erase | trace
+pub type Tool = paint(Cover) | erase | trace | mark | unmark
 
 pub var tool = Tool.paint(:wetland)
 pub var brush = Brush.medium
@@ -22,11 +22,15 @@ var painter = 0
 // Where that stroke has got to, which may be off the map.
 var tip = Point { x: 0.0, y: 0.0 }
 
-pub fn pick_tool(picked: Tool) { @tool = picked }
+pub fn can_use(wanted: Tool) -> Bool { viewing.farm is not none or wanted is not :mark | :unmark }
+
+pub fn pick_tool(picked: Tool) {
+  if can_use(picked) { @tool = picked }
+}
 
 pub fn pick_brush(picked: Brush) { @brush = picked }
 
-// The cells that the tool would paint or outline, if it were used here.
+// The cells that the tool would paint, mark or outline, if it were used here.
 pub fn reach_at(cell: Cell) -> List<Bool> {
   if @tool == :trace {
     land_feeding(workspace.valley.basin.drainage, cell).is_inside
@@ -98,9 +102,11 @@ fn begin_stroke(cell: Cell) {
 fn use_tool(to: Point) {
   swept = @brush.sweep(map_grid, replace(edit @tip, to), to)
   match @tool {
-    :paint(cover) => workspace.add_to_draft(swept, List.filled(swept.size, cover))
-    :erase => workspace.add_to_draft(swept, workspace.valley.start)
+    :paint(cover) => workspace.draft_paint(swept, List.filled(swept.size, cover))
+    :erase => workspace.draft_paint(swept, workspace.valley.start)
     :trace => if to.cell(map_grid) is some(cell) { viewing.inspect(cell) }
+    :mark => if viewing.farm is some(farm) { workspace.draft_mark(swept, farm) }
+    :unmark => if viewing.farm is some(farm) { workspace.draft_unmark(swept, farm) }
   }
 }
 

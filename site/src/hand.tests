@@ -47,9 +47,9 @@ test "a stroke that leaves the map and comes back doesn't cut across it" {
   tab = open_with("Grass strip")
   point_at(tab, cell_at(0, 5))
   tab.pointer_down()
-  tab.point_at(surface, -1.0, 7.0)
+  tab.point_at(surface, -0.5, 6.5)
   point_at(tab, cell_at(0, 9))
-  tab.point_at(surface, -1.0, 9.0)
+  tab.point_at(surface, -0.5, 9.5)
   tab.pointer_up()
   expect strips(tab) == [cell_at(0, 5), cell_at(0, 8), cell_at(0, 9)] and tab.is_enabled("Undo")
 }

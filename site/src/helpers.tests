@@ -3,6 +3,7 @@ import json
 import test_tabs { BrowserTab, css, open_blank_tab, open_tab }
 import ./map/shapes { cells_inside }
 import ./plan { Plan }
+import ./rules/farms { Farm }
 import ./rules/grid { Cell }
 import ./rules/land { Cover, Rates, Storm }
 import ./rules/routing { Outcome, route }
@@ -86,6 +87,48 @@ pub fn open_plan(plan: Plan) -> BrowserTab {
   tab.store(:local, "watershed", json.encode(plan))
   tab.visit("/")
   tab
+}
+
+// The cells of a rectangle. Both ends of each range are in it.
+pub fn block(columns: (Size, Size), rows: (Size, Size)) -> List<Cell> {
+  map_grid.cells()
+    .filter(cell => columns.0 <= cell % 60 <= columns.1 and rows.0 <= cell / 60 <= rows.1)
+}
+
+pub const first_farm = block((45, 54), (5, 17))
+
+// Heron Vale at the start, with those cells marked for Farm 1.
+pub fn farmed_plan() -> Plan {
+  var plan = Plan {}
+  plan.markings[:heron] =
+    map_grid.cells().map(cell => if first_farm.has(cell) { some(Farm.one) } else { none })
+  plan
+}
+
+// Opens that plan, with Farm 1 chosen and the finest brush.
+pub fn open_farm() -> BrowserTab {
+  tab = open_plan(farmed_plan())
+  tab.click("One cell")
+  tab.type("Farm", "Farm 1")
+  tab
+}
+
+// Chooses a farm and marks a rectangle for it, in one stroke of the finest brush.
+pub fn mark_block(tab: BrowserTab, farm: Str, columns: (Size, Size), rows: (Size, Size)) {
+  tab.type("Farm", farm)
+  tab.click("Mark")
+  var turns = List<Cell>()
+  for row in rows.0..=rows.1 {
+    ends: List<Cell> = [cell_at(columns.0, row), cell_at(columns.1, row)]
+    turns.append(if row % 2 == 0 { ends } else { ends.reversed() })
+  }
+
+  stroke(tab, turns)
+}
+
+// The cells inside a farm's boundary on the map.
+pub fn farm_land(tab: BrowserTab, farm: Farm) -> List<Cell> {
+  drawn(tab, ".boundary[data-farm='{farm.name}']")
 }
 
 // The length of one of the panels' bars, in percent.

@@ -1,5 +1,6 @@
 // All that's saved in the browser.
 import json { Json }
+import ./rules/farms { Farm }
 import ./rules/land { Cover, Rates, Storm }
 import ./valley/valley { map_grid }
 
@@ -14,11 +15,15 @@ pub ValleyName is Json
 
 pub type Painting = List<Cover> where it.size == map_grid.columns * map_grid.rows
 
+// The farm that each cell belongs to, if any.
+pub type Marking = List<Farm?> where it.size == map_grid.columns * map_grid.rows
+
 pub data Plan {
   valley: ValleyName = :heron,
   storm: Storm = :thunderstorm,
   rates: Rates = Rates {},
   paintings: Map<ValleyName, Painting> = Map(),
+  markings: Map<ValleyName, Marking> = Map(),
 }
 
 pub Plan is Json

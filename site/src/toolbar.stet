@@ -6,6 +6,7 @@ import ./hand { Tool }
 import ./map/shading { LayerPicker }
 import ./plan { ValleyName }
 import ./rules/brush { Brush }
+import ./rules/farms { Farm }
 import ./rules/land { Cover, Storm }
 import ./viewing
 import ./workspace
@@ -56,7 +57,32 @@ table advice_on(cover: Cover) -> Literal {
 }
 
 view ToolButton(tool: Tool, children: view(), ...button) {
-  <button aria-pressed={tool == hand.tool} on.click={hand.pick_tool(tool)} ...>children()</button>
+  <button
+    aria-pressed={tool == hand.tool}
+    disabled={not hand.can_use(tool)}
+    on.click={hand.pick_tool(tool)}
+    ...
+  >
+    children()
+  </button>
+}
+
+pub view FarmBar() {
+  <div class="tools farm-bar" role="group" aria-label="Farms">
+    <select aria-label="Farm" value={viewing.farm} on.change={viewing.choose_farm(value)}>
+      <option value="">"Whole valley"</option>
+      for farm in Farm.all { <option value={farm.name}>{farm.first_name}</option> }
+    </select>
+    <ToolButton tool={:mark} data-tip="Gives cells to this farm" data-tip-keys="M">
+      <Icon name={icons.square_plus}/>"Mark"
+    </ToolButton>
+    <ToolButton tool={:unmark} data-tip="Frees this farm's cells" data-tip-keys="U">
+      <Icon name={icons.square_minus}/>"Unmark"
+    </ToolButton>
+    if viewing.farm is none {
+      <span class="muted">"Choose a farm to mark its land."</span>
+    }
+  </div>
 }
 
 pub view ViewBar() {

@@ -1,4 +1,5 @@
 // What the person is looking at. None of it changes the results, and none of it is saved.
+import ./rules/farms { Farm }
 import ./rules/grid { Cell }
 import ./rules/runoff { Measure }
 import ./rules/strips { rank_strips }
@@ -32,16 +33,20 @@ pub var aim = Measure.soil
 pub var is_raining = false
 pub var traced: Traced? = none
 
+// None is the whole valley.
+pub var farm: Farm? = none
+
 pub live catchment = @traced.map(traced => match traced {
   :cell(cell) => land_feeding(workspace.valley.basin.drainage, cell)
   :strip(cells) => land_filtered(workspace.valley.basin, cells)
 })
 
-// An outline belongs to one valley, and any tab can open another.
-task clear_outline {
+// An outline or a farm belongs to one valley, and any tab can open another.
+task leave_valley {
   restart on workspace.valley_name
 
   @traced = none
+  @farm = none
 }
 
 // Advice is about the finished map, so that it holds still during a stroke.
@@ -63,6 +68,8 @@ pub fn show_layer(shown: Layer) { @layer = shown }
 pub fn set_raining(is_on: Bool) { @is_raining = is_on }
 
 pub fn aim_at(measure: Measure) { @aim = measure }
+
+pub fn choose_farm(chosen: Farm?) { @farm = chosen }
 
 pub fn open_panel(opened: Panel) { @panel = opened }
 

@@ -1,10 +1,11 @@
-// The valley that's open, how it's painted, and what the storm does to it.
+// The valley that's open, how it's painted and farmed, and what the storm does to it.
 import storage
 import ./plan { Plan, ValleyName }
+import ./rules/farms { Farm }
 import ./rules/grid { Cell }
 import ./rules/land { Cover, Rates, Storm }
 import ./rules/routing { route }
-import ./rules/steps { Step, Steps }
+import ./rules/steps { Change, Step, Steps }
 import ./valley/valley { Valley, map_grid }
 
 // Another tab may have saved since this one last heard, so each change is made to the plan that
@@ -24,7 +25,9 @@ var draft: Draft? = none
 var steps = Map<ValleyName, Steps>()
 
 pub live finished_covers = saved_covers(@valley_name, @valley)
-pub live covers = @draft.map(it => it.step.made_on(@finished_covers)) else @finished_covers
+pub live covers = @draft.map(it => it.step.paint.made_on(@finished_covers)) else @finished_covers
+pub live finished_owners = saved_owners(@valley_name, @valley)
+pub live owners = @draft.map(it => it.step.marks.made_on(@finished_owners)) else @finished_owners
 pub live now = route(@valley.basin, @covers, @rates, @storm)
 pub live finished = route(@valley.basin, @finished_covers, @rates, @storm)
 pub live was = route(@valley.basin, @valley.start, @rates, @storm)
@@ -33,9 +36,9 @@ pub live is_drafting = @draft is not none
 pub live can_undo = @steps.get(@valley_name) is some(own) and own.can_undo()
 pub live can_redo = @steps.get(@valley_name) is some(own) and own.can_redo()
 
-// Nothing paints a pond. The page tests check this after every event.
+// Nothing paints or marks a pond. The page tests check this after every event.
 tested claim every cell, site in @valley.basin.sites {
-  if site.place.is_pond() { not @is_repainted[cell] }
+  if site.place.is_pond() { not @is_repainted[cell] and @owners[cell] is none }
 }
 
 pub fn open_valley(name: ValleyName) {
@@ -49,9 +52,16 @@ pub fn edit_rates(was: Rates, now: Rates) {
   @saved.change(it => it.rates = it.rates.with_edits(was, now))
 }
 
-pub fn add_to_draft(is_chosen: [Bool], paint: [Cover]) {
-  step = step_to(@valley.basin.repaint(@covers, is_chosen, paint))
-  @draft = Draft { valley: @valley_name, step }
+pub fn draft_paint(is_chosen: [Bool], paint: [Cover]) {
+  draft_to(@valley.basin.repaint(@covers, is_chosen, paint), @owners)
+}
+
+pub fn draft_mark(is_chosen: [Bool], farm: Farm) {
+  draft_to(@covers, farm.mark(@valley.basin, @owners, is_chosen))
+}
+
+pub fn draft_unmark(is_chosen: [Bool], farm: Farm) {
+  draft_to(@covers, farm.unmark(@owners, is_chosen))
 }
 
 pub fn drop_draft() { @draft = none }
@@ -61,13 +71,13 @@ pub fn keep_draft() {
 }
 
 pub fn plant(cells: [Cell], cover: Cover) {
-  make(@valley_name, step_to(@valley.basin.plant(@finished_covers, cells, cover)))
+  make(@valley_name, step_to(@valley.basin.plant(@finished_covers, cells, cover), @finished_owners))
 }
 
 // These two are told the valley, since another tab may open a different one while Start over asks.
 pub fn repainted_in(name: ValleyName) -> Int {
-  step = clearing(name)
-  map_grid.cells().count(cell => step.before[cell] != step.after[cell])
+  paint = clearing(name).paint
+  map_grid.cells().count(cell => paint.before[cell] != paint.after[cell])
 }
 
 pub fn start_over(name: ValleyName) { make(name, clearing(name)) }
@@ -86,20 +96,50 @@ fn saved_covers(name: ValleyName, named: Valley) -> List<Cover> {
   named.basin.repaint(named.start, List.filled(named.start.size, true), painting)
 }
 
-fn clearing(name: ValleyName) -> Step {
-  named = Valley.numbered(name.number)
-  Step { before: saved_covers(name, named), after: named.start }
+fn saved_owners(name: ValleyName, named: Valley) -> List<Farm?> {
+  marking = @saved.value.markings.get(name) else return List<Farm?>.filled(named.start.size, none)
+  List.filled_by(marking.size, cell => {
+    if named.basin.sites[cell].place.is_pond() { none } else { marking[cell] }
+  })
 }
 
-fn step_to(take after: List<Cover>) -> Step { Step { before: @finished_covers, after } }
+fn clearing(name: ValleyName) -> Step {
+  named = Valley.numbered(name.number)
+  marking = saved_owners(name, named)
+  Step {
+    paint: Change { before: saved_covers(name, named), after: named.start },
+    marks: Change { before: marking, after: marking },
+  }
+}
+
+fn draft_to(take painting: List<Cover>, take marking: List<Farm?>) {
+  @draft = Draft { valley: @valley_name, step: step_to(painting, marking) }
+}
+
+fn step_to(take painting: List<Cover>, take marking: List<Farm?>) -> Step {
+  Step {
+    paint: Change { before: @finished_covers, after: painting },
+    marks: Change { before: @finished_owners, after: marking },
+  }
+}
 
 fn make(name: ValleyName, step: Step) {
-  if step.after == step.before { return }
+  if step.paint.is_empty() and step.marks.is_empty() { return }
   @steps.get_or_insert(name, Steps()).record(step)
   store(name, step)
 }
 
-// A valley has no painting saved until its first step, which begins from the starting map.
+// A valley has no painting or marking saved until the first step that changes it, which begins from
+// the starting map.
 fn store(name: ValleyName, step: Step) {
-  @saved.change(it => it.paintings[name] = step.made_on(it.paintings.get(name) else step.before))
+  (paint, marks) = (step.paint, step.marks)
+  @saved.change(it => {
+    if not paint.is_empty() {
+      it.paintings[name] = paint.made_on(it.paintings.get(name) else paint.before)
+    }
+
+    if not marks.is_empty() {
+      it.markings[name] = marks.made_on(it.markings.get(name) else marks.before)
+    }
+  })
 }

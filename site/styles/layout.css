@@ -1,7 +1,7 @@
 .app {
   /* The map is as large as it can be while the controls above and below it stay in the window,
      but no narrower than the toolbar. */
-  --map-width: max(55em, (100dvh - 15.5em) * 1.5);
+  --map-width: max(55em, (100dvh - 18.5em) * 1.5);
   --paper: light-dark(#f6f3ea, #161a1b);
   --water: light-dark(#1f74bd, #6ab4f2);
   --soil: light-dark(#96531a, #dda064);
@@ -34,6 +34,8 @@
 }
 .tools button[aria-pressed="true"] svg { color: inherit }
 .tools .swatch { width: 20px; height: 20px; border-radius: 5px; box-shadow: 0 0 0 1px rgb(255 255 255 / 0.6) }
+.farm-bar select { max-width: 100% }
+.farm-bar .muted { margin-inline-start: 5px }
 .brushes button { width: 30px; padding: 0 }
 .dot { display: block; aspect-ratio: 1; border-radius: 50%; background: currentColor }
 .dot-small { width: 5px }

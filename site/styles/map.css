@@ -57,6 +57,11 @@
 .onward { fill: none; stroke: white; stroke-width: 0.22; stroke-linecap: round; stroke-dasharray: 0 0.5 }
 .traced { fill: none; stroke: #d81b60; stroke-width: 0.24 }
 
+.boundary { fill: none; stroke: #24150a }
+.boundary.faint { stroke-width: 0.1; stroke-dasharray: 0.4 0.3; opacity: 0.5 }
+.boundary.casing { stroke: #ffd83d; stroke-width: 0.4 }
+.boundary.chosen { stroke-width: 0.2; stroke-dasharray: 0.55 0.45 }
+
 .strips { --pin: #b4480e }
 .wetlands { --pin: #8a2d96 }
 :is(.strips, .wetlands) rect { rx: 0.85px }

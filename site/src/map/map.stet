@@ -5,7 +5,7 @@ import ../viewing
 import ../workspace
 import ./contours { contours }
 import ./ground { Hills, Land, Sheet }
-import ./marks { Pins, StripPlots, TraceMarks }
+import ./marks { Boundaries, Pins, StripPlots, TraceMarks }
 import ./outline { outline }
 import ./rain { Rain }
 import ./shading { Shades }
@@ -25,6 +25,7 @@ pub view ValleyMap() {
     }
     <Sheet>
       <TraceMarks/>
+      <Boundaries/>
       if viewing.panel == :strips { <StripPlots/> }
       <Pins/>
     </Sheet>
@@ -46,7 +47,7 @@ view Surface() {
     on.pointerleave={hand.leave(event)}
     on.keydown={hand.press_key(event)}
   >
-    if hand.cursor is some(cell) {
+    if hand.cursor is some(cell) and hand.can_use(hand.tool) {
       <path class="cursor" d={outline(map_grid, hand.reach_at(cell))}/>
     }
   </svg>

@@ -1,4 +1,5 @@
 // The labels and outlines that stand on top of the map.
+import ../rules/farms { Farm }
 import ../rules/grid { Cell }
 import ../rules/point { Point }
 import ../valley/valley { map_grid }
@@ -57,6 +58,19 @@ pub view StripPlots() {
   for at, strip in viewing.best_strips key at {
     is_inside = map_grid.cells().map(cell => strip.cells.has(cell))
     <path class="plot strips" data-rank={at + 1} d={outline(map_grid, is_inside)}/>
+  }
+}
+
+// The chosen farm is drawn last, over a pale line that sets it off from any cover.
+pub view Boundaries() {
+  live edges = Farm.all.map(farm => outline(map_grid, workspace.owners.map(it => it == farm)))
+
+  for farm in Farm.all.filter(it => it != viewing.farm) {
+    <path class="boundary faint" data-farm={farm.name} d={@edges[Int(farm)]}/>
+  }
+  if viewing.farm is some(farm) {
+    <path class="boundary casing" d={@edges[Int(farm)]}/>
+    <path class="boundary chosen" data-farm={farm.name} d={@edges[Int(farm)]}/>
   }
 }
 

@@ -1,22 +1,31 @@
-// Changes to a map's paint, which can be made or taken back while other changes stay.
+// Changes to a map's paint and farms, which can be made or taken back while other changes stay.
 import extra/undo { History }
+import ./farms { Farm }
 import ./land { Cover }
 
-pub data Step { before: List<Cover>, after: List<Cover> } where before.size == after.size
+// A change to one thing that each cell has, such as its cover.
+pub data Change<T> { before: List<T>, after: List<T> } where before.size == after.size
 
-// The map may have changed since the step was worked out, as it does when another tab paints.
-pub fn Step.made_on(self, covers: [Cover]) -> List<Cover> {
-  require covers.size == @before.size
-  claim result.size == covers.size
-  claim every cell, cover in covers { cover != @before[cell] or result[cell] == @after[cell] }
+// The map may have changed since this was worked out, as it does when another tab paints or marks.
+pub fn Change.made_on<T: Equal + Copy>(self, cells: [T]) -> List<T> {
+  require cells.size == @before.size
+  claim result.size == cells.size
+  claim every cell, found in cells { found != @before[cell] or result[cell] == @after[cell] }
 
-  // It never wipes out paint that it didn't know of.
-  claim every cell, cover in covers { cover == @before[cell] or result[cell] == cover }
+  // It never wipes out work that it didn't know of.
+  claim every cell, found in cells { found == @before[cell] or result[cell] == found }
 
-  List.filled_by(covers.size, cell => {
-    if covers[cell] == @before[cell] { @after[cell] } else { covers[cell] }
+  List.filled_by(cells.size, cell => {
+    if cells[cell] == @before[cell] { @after[cell] } else { cells[cell] }
   })
 }
+
+pub fn Change.is_empty<T: Equal>(self) -> Bool { @after == @before }
+
+fn Change.reversed<T: Copy>(self) -> Change<T> { Change { before: @after, after: @before } }
+
+// One stroke can change both, since a key can pick another tool in the middle of it.
+pub data Step { paint: Change<Cover>, marks: Change<Farm?> }
 
 // The steps that Undo and Redo go through. `latest` is the one that Undo would take back.
 pub type Steps { latest: Step? = none, others: History<Step?> = History.new(max_steps: 200) }
@@ -33,7 +42,7 @@ pub fn Steps.record(edit self, take step: Step) { @others.record(replace(edit @l
 pub fn Steps.undo(edit self) -> Step? {
   undone = copy try @latest
   if @others.undo(edit @latest) {
-    Step { before: undone.after, after: undone.before }
+    Step { paint: undone.paint.reversed(), marks: undone.marks.reversed() }
   } else {
     none
   }

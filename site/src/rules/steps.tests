@@ -1,14 +1,24 @@
-test "Undo leaves a cell that someone else has painted since, even one of its own" {
+test "Undo leaves a cell that someone else has painted or marked since, even one of its own" {
   var steps = Steps()
-  steps.record(Step { before: [:field, :field, :field], after: [:strip, :strip, :field] })
+  steps.record(Step {
+    paint: Change { before: [:field, :field, :field], after: [:strip, :strip, :field] },
+    marks: Change { before: [none, none, none], after: [Farm.two, Farm.two, none] },
+  })
+
   undoing = steps.undo() else panic("there's a step")
-  expect undoing.made_on([:strip, :forest, :wetland]) == [:field, :forest, :wetland]
+  expect undoing.paint.made_on([:strip, :forest, :wetland]) == [:field, :forest, :wetland]
+  expect undoing.marks.made_on([Farm.two, Farm.three, Farm.six]) == [none, Farm.three, Farm.six]
   expect steps.undo() is none and steps.can_redo()
 }
 
 test "Undo goes back 200 steps, and no further" {
   var steps = Steps()
-  for _ in 0..201 { steps.record(Step { before: [:field], after: [:strip] }) }
+  step = Step {
+    paint: Change { before: [:field], after: [:strip] },
+    marks: Change { before: [none], after: [none] },
+  }
+
+  for _ in 0..201 { steps.record(step) }
   for _ in 0..200 { expect steps.undo() is not none }
   expect steps.undo() is none and not steps.can_undo()
 }

@@ -1,0 +1,164 @@
+// Choosing a farm, and marking its land.
+import json
+import test_tabs { BrowserTab, css, open_blank_tab }
+import ./helpers {
+  block, cell_at, clear_valley, drawn, farm_land, farmed_plan, first_farm, first_valley, mark_block,
+  open_farm, open_plan, open_with, point_at, stroke, surface,
+}
+import ./plan { Plan }
+import ./rules/farms { Farm }
+import ./valley/valley { map_grid }
+
+with test_tabs
+
+fn results(tab: BrowserTab) -> List<Text> {
+  tab.texts(css(".headline dd, .gauges td, .account dd"))
+}
+
+test "Mark takes a neighbor's cells and skips ponds, and changes no total or gauge" {
+  set_time_limit(120s)
+  tab = open_with("All the rain")
+  was = results(tab)
+  expect Farm.all.all(farm => farm_land(tab, farm).is_empty())
+  mark_block(tab, "Farm 1", (45, 54), (5, 17))
+  expect farm_land(tab, :one) == first_farm
+  mark_block(tab, "Farm 2", (40, 45), (5, 13))
+  expect farm_land(tab, :two) == block((40, 45), (5, 13)) and farm_land(tab, :one).size == 121
+  mark_block(tab, "Farm 3", (44, 50), (31, 36))
+  expect farm_land(tab, :three).size == 26
+  expect not farm_land(tab, :three).any(cell => first_valley.basin.drainage.is_pond(cell))
+  expect results(tab) == was and tab.is_disabled("Start over")
+
+  expect drawn(tab, ".boundary.chosen") == farm_land(tab, :three) and tab.count(css(".faint")) == 5
+  tab.type("Farm", "Whole valley")
+  expect tab.count(css(".chosen")) == 0 and tab.count(css(".faint")) == 6
+}
+
+test "Unmark frees only the chosen farm's cells, and both tools work by the keys and the brushes" {
+  set_time_limit(120s)
+  tab = open_farm()
+  tab.type("Farm", "Farm 2")
+  tab.click("Unmark")
+  stroke(tab, [cell_at(45, 10)])
+  expect farm_land(tab, :one) == first_farm and tab.is_disabled("Undo")
+
+  tab.click("Three cells wide")
+  point_at(tab, cell_at(44, 10))
+  tab.focus(surface)
+  for key in ["m", "enter", "right", "u", "space"] { tab.press(key) }
+  expect farm_land(tab, :two) == block((43, 43), (9, 11))
+  expect farm_land(tab, :one) == first_farm.filter(cell => not block((45, 45), (9, 11)).has(cell))
+}
+
+test "marking and painting are undone in order, and neither changes the other" {
+  set_time_limit(120s)
+  tab = open_farm()
+  tab.click("Grass strip")
+  stroke(tab, [61])
+  mark_block(tab, "Farm 2", (1, 2), (1, 1))
+  tab.click("Erase")
+  stroke(tab, [61])
+  tab.click("Grass strip")
+  stroke(tab, [62])
+  clear_valley(tab)
+  states: List<(List<Size>, List<Size>)> = [
+    ([], []),
+    ([61], []),
+    ([61], [61, 62]),
+    ([], [61, 62]),
+    ([62], [61, 62]),
+    ([], [61, 62]),
+  ]
+  for state in reverse states {
+    expect (drawn(tab, ".cover-strip"), farm_land(tab, :two)) == state
+    tab.press("ctrl+z")
+  }
+
+  for state in states[1..] {
+    tab.press("ctrl+shift+z")
+    expect (drawn(tab, ".cover-strip"), farm_land(tab, :two)) == state
+  }
+}
+
+test "a stroke that marks and then paints is one step, and Escape cancels all of it" {
+  set_time_limit(120s)
+  tab = open_farm()
+  tab.type("Farm", "Farm 2")
+  tab.click("Mark")
+  point_at(tab, 61)
+  tab.pointer_down()
+  tab.press("5")
+  point_at(tab, 62)
+  expect farm_land(tab, :two) == [61] and drawn(tab, ".cover-strip") == [61, 62]
+  if each(true, false) {
+    tab.press("escape")
+    tab.pointer_up()
+  } else {
+    tab.pointer_up()
+    tab.click("Undo")
+  }
+
+  expect farm_land(tab, :two).is_empty() and drawn(tab, ".cover-strip").is_empty()
+  expect tab.is_disabled("Undo")
+}
+
+test "any tab's change of valley goes back to the whole valley, where Mark does nothing" {
+  set_time_limit(120s)
+  tab = open_farm()
+  tab.click("Mark")
+  if each(true, false) {
+    tab.type("Valley", "Otter Dale")
+  } else {
+    tab.store(:local, "watershed", json.encode(Plan { ..farmed_plan(), valley: :otter }))
+  }
+
+  expect tab.value("Farm") == "" and tab.is_disabled("Mark") and tab.is_disabled("Unmark")
+  stroke(tab, [61])
+  expect Farm.all.all(farm => farm_land(tab, farm).is_empty()) and tab.is_disabled("Undo")
+  for key in ["5", "m"] { tab.press(key) }
+  expect tab.attribute("Grass strip", "aria-pressed") == "true"
+  tab.type("Valley", "Heron Vale")
+  expect tab.value("Farm") == "" and farm_land(tab, :one) == first_farm
+}
+
+test "two tabs share their farms but not their choice, and Undo leaves what the other marked" {
+  set_time_limit(120s)
+  (first, second) = (open_with("Trace"), open_with("Trace"))
+  mark_block(first, "Farm 2", (10, 11), (22, 22))
+  expect second.value("Farm") == "" and farm_land(second, :two) == block((10, 11), (22, 22))
+  mark_block(second, "Farm 3", (11, 11), (22, 22))
+  first.click("Undo")
+  for tab in [first, second] {
+    expect farm_land(tab, :two).is_empty() and farm_land(tab, :three) == [cell_at(11, 22)]
+  }
+
+  expect first.value("Farm") == "two" and second.value("Farm") == "three"
+}
+
+test "a tab that slept through a valley's first marks doesn't wipe them out" {
+  tab = open_with("Grass strip")
+  tab.store(:local, "watershed", json.encode(farmed_plan()), is_heard: false)
+  if each(true, false) { stroke(tab, [61]) } else { mark_block(tab, "Farm 2", (1, 1), (1, 1)) }
+  expect farm_land(tab, :one) == first_farm
+}
+
+test "work that was saved before there were farms still opens" {
+  covers = json.encode(first_valley.basin.plant(first_valley.start, [61], :strip))
+  tab = open_blank_tab()
+  tab.store(
+    :local,
+    "watershed",
+    `{"valley":"heron","storm":"shower","paintings":[["heron",` + covers + `]]}`,
+  )
+  tab.visit("/")
+  expect drawn(tab, ".cover-strip") == [61] and tab.count(css(".alert")) == 0
+  expect tab.attribute("Shower 12 mm", "aria-pressed") == "true"
+  expect Farm.all.all(farm => farm_land(tab, farm).is_empty())
+}
+
+test "whatever a saved map says of its ponds, they're nobody's" {
+  var plan = Plan {}
+  plan.markings[:heron] = List<Farm?>.filled(2400, Farm.six)
+  expect farm_land(open_plan(plan), :six)
+    == map_grid.cells().filter(cell => not first_valley.basin.drainage.is_pond(cell))
+}
