@@ -126,6 +126,13 @@ pub fn mark_block(tab: BrowserTab, farm: Str, columns: (Size, Size), rows: (Size
   stroke(tab, turns)
 }
 
+// Renames the chosen farm.
+pub fn rename(tab: BrowserTab, name: Str) {
+  tab.click("Rename")
+  tab.type("Name", name)
+  tab.click("Save the name")
+}
+
 // The cells inside a farm's boundary on the map.
 pub fn farm_land(tab: BrowserTab, farm: Farm) -> List<Cell> {
   drawn(tab, ".boundary[data-farm='{farm.name}']")

@@ -18,12 +18,23 @@ pub type Painting = List<Cover> where it.size == map_grid.columns * map_grid.row
 // The farm that each cell belongs to, if any.
 pub type Marking = List<Farm?> where it.size == map_grid.columns * map_grid.rows
 
+pub type FarmName = Text where it.char_count() <= 30, "Use up to 30 characters."
+
 pub data Plan {
   valley: ValleyName = :heron,
   storm: Storm = :thunderstorm,
   rates: Rates = Rates {},
   paintings: Map<ValleyName, Painting> = Map(),
   markings: Map<ValleyName, Marking> = Map(),
+  farm_names: Map<(ValleyName, Farm), FarmName> = Map(),
 }
 
 pub Plan is Json
+
+pub fn Plan.name_of(self, valley: ValleyName, farm: Farm) -> FarmName {
+  if @farm_names.get((valley, farm)) is some(name) and not name.is_blank() {
+    name
+  } else {
+    farm.first_name
+  }
+}

@@ -4,6 +4,7 @@ import widgets/dialog
 import ./figures { area_text }
 import ./hand { Tool }
 import ./map/shading { LayerPicker }
+import ./panels/rename_farm { RenameFarm }
 import ./plan { ValleyName }
 import ./rules/brush { Brush }
 import ./rules/farms { Farm }
@@ -68,10 +69,14 @@ view ToolButton(tool: Tool, children: view(), ...button) {
 }
 
 pub view FarmBar() {
+  var renaming: Farm? = none
+
   <div class="tools farm-bar" role="group" aria-label="Farms">
     <select aria-label="Farm" value={viewing.farm} on.change={viewing.choose_farm(value)}>
       <option value="">"Whole valley"</option>
-      for farm in Farm.all { <option value={farm.name}>{farm.first_name}</option> }
+      for farm in Farm.all {
+        <option value={farm.name}>{workspace.name_of(farm)}</option>
+      }
     </select>
     <ToolButton tool={:mark} data-tip="Gives cells to this farm" data-tip-keys="M">
       <Icon name={icons.square_plus}/>"Mark"
@@ -81,8 +86,11 @@ pub view FarmBar() {
     </ToolButton>
     if viewing.farm is none {
       <span class="muted">"Choose a farm to mark its land."</span>
+    } else {
+      <button class="ghost" on.click={@renaming = viewing.farm}>"Rename"</button>
     }
   </div>
+  if @renaming is some(farm) { <RenameFarm farm={farm} on.close={@renaming = none}/> }
 }
 
 pub view ViewBar() {

@@ -1,6 +1,6 @@
 // The valley that's open, how it's painted and farmed, and what the storm does to it.
 import storage
-import ./plan { Plan, ValleyName }
+import ./plan { FarmName, Plan, ValleyName }
 import ./rules/farms { Farm }
 import ./rules/grid { Cell }
 import ./rules/land { Cover, Rates, Storm }
@@ -16,6 +16,7 @@ pub live valley_name = @saved.value.valley
 pub live valley = Valley.numbered(@valley_name.number)
 pub live storm = @saved.value.storm
 pub live rates = @saved.value.rates
+live farm_names = Farm.all.map(farm => @saved.value.name_of(@valley_name, farm))
 pub live is_unreadable = @saved.is_unreadable
 
 // A stroke so far, which isn't saved or a step for Undo until it's finished.
@@ -50,6 +51,13 @@ pub fn choose_storm(chosen: Storm) { @saved.change(it => it.storm = chosen) }
 
 pub fn edit_rates(was: Rates, now: Rates) {
   @saved.change(it => it.rates = it.rates.with_edits(was, now))
+}
+
+pub fn name_of(farm: Farm) -> FarmName { @farm_names[Int(farm)] }
+
+// This is told the valley, since another tab may open a different one while the name is typed.
+pub fn rename(in_valley: ValleyName, farm: Farm, name: FarmName) {
+  @saved.change(it => it.farm_names[(in_valley, farm)] = name.trim())
 }
 
 pub fn draft_paint(is_chosen: [Bool], paint: [Cover]) {
