@@ -8,6 +8,7 @@ import ./commands { press_shortcut }
 import ./map/map { ValleyMap }
 import ./map/shading { Legend }
 import ./panels/balance { Balance }
+import ./panels/farm_figures { FarmFigures }
 import ./panels/help { Help }
 import ./panels/inspector { Inspector }
 import ./panels/printed_rates { PrintedRates, RatesNote }
@@ -45,6 +46,7 @@ view Page() {
       </section>
       <aside class="results" aria-label="Results">
         <div class="sheet"><Headline/><Gauges/></div>
+        if viewing.farm is some(farm) { <FarmFigures farm={farm}/> }
         <div class="sheet"><Panels/></div>
       </aside>
     </main>

@@ -31,6 +31,8 @@ pub fn area_text(cells: Int) -> Text {
   "{(F64(cells * cell_square_meters) / 10_000.0).to_fixed(2)} ha"
 }
 
+pub fn cells_text(cells: Int) -> Text { "{cells.with_noun("cell", "cells")}, {area_text(cells)}" }
+
 fn rounded(amount: Int, unit: Int) -> Int { (2 * amount + unit) / (2 * unit) }
 
 fn tenths_text(tenths: Int) -> Text { "{(tenths / 10).with_commas()}.{tenths % 10}" }

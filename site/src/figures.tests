@@ -9,3 +9,4 @@ expect change_text(10_000, 9999) == "↓ <0.1%"
 
 expect share_text(1, 3) == "33.3%"
 expect area_text(1) == "0.04 ha" and area_text(2400) == "96.00 ha"
+expect cells_text(1) == "1 cell, 0.04 ha" and cells_text(2400) == "2,400 cells, 96.00 ha"

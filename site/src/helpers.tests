@@ -7,6 +7,7 @@ import ./rules/farms { Farm }
 import ./rules/grid { Cell }
 import ./rules/land { Cover, Rates, Storm }
 import ./rules/routing { Outcome, route }
+import ./rules/runoff { Measure }
 import ./valley/valley { Valley, map_grid }
 
 // The cells that one of the map's shapes covers.
@@ -142,4 +143,11 @@ pub fn farm_land(tab: BrowserTab, farm: Farm) -> List<Cell> {
 pub fn bar_length(tab: BrowserTab, selector: Str) -> F64 {
   style = tab.attribute(css(selector), "style") else panic("a bar has a width")
   style.cut('%').0.replace("width:", "").trim().to_float() else panic("that's a number")
+}
+
+// The liters or grams that leave the map, from the one panel that doesn't round them.
+pub fn exactly_leaving(tab: BrowserTab, measure: Measure) -> Int {
+  tab.click("All the rain")
+  figure = tab.texts(css(".account dd"))[if measure == :water { 2 } else { 4 }]
+  figure.cut(' ').0.replace(",", "").to_int() else panic("that's a number")
 }

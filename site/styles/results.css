@@ -57,6 +57,11 @@
 .results [role="tablist"] { padding-inline: 14px }
 .ledger > div { display: grid; grid-template-columns: 1fr 5.8em 5.8em }
 
+.farm { gap: 6px }
+.farm h2 { overflow-wrap: anywhere }
+.farm b { font-weight: 600 }
+.farm small { display: block }
+
 .verdict { font: 1.25em / 1.3 var(--font-heading) }
 .choices { display: grid; gap: 8px; margin: 0; padding: 0; list-style: none }
 .choices li { display: flex; align-items: center; gap: 4px; margin: 0 }

@@ -5,6 +5,8 @@
 .legend .key:not(.line) { background: currentColor; box-shadow: 0 0 0 1px rgb(128 128 128 / 0.5) }
 .legend { color: var(--muted-foreground) }
 .key.line { width: 18px; height: 5px; vertical-align: middle }
+.key.boundary { background: repeating-linear-gradient(90deg, #24150a 0 4px, #ffd83d 4px 7px) }
+.legend li:has(.boundary) { white-space: normal; overflow-wrap: anywhere }
 .key.contour { height: 1px; background: #9a8560 }
 
 .layer-runoff { --faint: #dcebf7; --strong: #0b4a91 }

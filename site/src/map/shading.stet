@@ -94,5 +94,8 @@ pub view Legend() {
       <li><span class="key line fill-soil"></span>"The brown in them is soil"</li>
       <li><span class="key line contour"></span>"Contours are {contour_meters} m apart"</li>
     }
+    if viewing.farm is some(farm) {
+      <li><span class="key line boundary"></span>{workspace.name_of(farm)}</li>
+    }
   </ul>
 }

@@ -88,7 +88,7 @@ view Figures(cell: Cell) {
   }
 }
 
-view Line(label: Str, load: Load) {
+pub view Line(label: Str, load: Load) {
   <div>
     <dt>{label}</dt>
     <dd class="soil">{amount_text(load.soil, :soil)}</dd>

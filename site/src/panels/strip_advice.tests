@@ -1,7 +1,8 @@
-import test_tabs { BrowserTab, css, open_tab }
+import test_tabs { css, open_tab }
 import ../figures { amount_text }
 import ../helpers {
-  cell_at, drawn, first_valley, open_plan, open_with, outcome, pinned, stroke, way_onward,
+  cell_at, drawn, exactly_leaving, first_valley, open_plan, open_with, outcome, pinned, stroke,
+  way_onward,
 }
 import ../plan { Plan, ValleyName }
 import ../rules/land { Cover, CoverRates, Rates }
@@ -169,11 +170,4 @@ test "at the harshest rates, each listed strip can be planted, and keeps back ju
 
 fn harshest(rates: CoverRates) -> CoverRates {
   CoverRates { ..rates, soaks: 0, sheds: 100, erodes: 50_000 }
-}
-
-// The liters or grams that leave the map, from the one panel that doesn't round them.
-fn exactly_leaving(tab: BrowserTab, measure: Measure) -> Int {
-  tab.click("All the rain")
-  figure = tab.texts(css(".account dd"))[if measure == :water { 2 } else { 4 }]
-  figure.cut(' ').0.replace(",", "").to_int() else panic("that's a number")
 }
