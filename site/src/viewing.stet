@@ -1,5 +1,5 @@
 // What the person is looking at. None of it changes the results, and none of it is saved.
-import ./rules/farms { Farm }
+import ./rules/farms { Farm, land_of }
 import ./rules/grid { Cell }
 import ./rules/runoff { Measure }
 import ./rules/strips { rank_strips }
@@ -50,8 +50,11 @@ task leave_valley {
 }
 
 // Advice is about the finished map, so that it holds still during a stroke.
+pub live is_advised = land_of(workspace.finished_owners, @farm)
+
 live strip_ranking = rank_strips(
-  workspace.valley.basin, workspace.finished_covers, workspace.rates, workspace.storm, @aim,
+  workspace.valley.basin, workspace.finished_covers, @is_advised, workspace.rates, workspace.storm,
+  @aim,
 )
 
 pub live best_strips = copy @strip_ranking[..min(@strip_ranking.size, strips_listed)]
@@ -61,7 +64,7 @@ pub live gains = wetland_gains(
 )
 
 pub live wetland_spots =
-  contrasting_spots(workspace.valley.basin, workspace.finished_covers, @gains)
+  contrasting_spots(workspace.valley.basin, workspace.finished_covers, @is_advised, @gains)
 
 pub fn show_layer(shown: Layer) { @layer = shown }
 

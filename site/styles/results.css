@@ -62,6 +62,7 @@
 .farm b { font-weight: 600 }
 .farm small { display: block }
 
+.no-advice, .scope { overflow-wrap: anywhere }
 .verdict { font: 1.25em / 1.3 var(--font-heading) }
 .choices { display: grid; gap: 8px; margin: 0; padding: 0; list-style: none }
 .choices li { display: flex; align-items: center; gap: 4px; margin: 0 }

@@ -1,7 +1,8 @@
-// The parts that the advice on strips and on wetlands share.
+// The parts that the panels of advice share.
 import ../figures { amount_text }
 import ../rules/runoff { Measure }
 import ../viewing
+import ../workspace
 
 pub view AimPicker() {
   <div class="segmented" role="group" aria-label="What to keep back">
@@ -16,6 +17,31 @@ pub view AimPicker() {
       </button>
     }
   </div>
+}
+
+// Says why there's nothing to plant. `fields` says which were tried, and `planted` what they were
+// tried as.
+pub view NoAdvice(fields: Str, planted: Str) {
+  live gain = "keep back more {viewing.aim.name} as a {planted}, in this storm and at these rates"
+
+  <p class="no-advice">
+    if viewing.farm is some(farm) {
+      if viewing.is_advised.has(true) {
+        "On {workspace.name_of(farm)}, no {fields} would help. None would {@gain}."
+      } else {
+        "{workspace.name_of(farm)} is empty. Mark its land on the map, to get advice for it."
+      }
+    } else {
+      "No {fields} would {@gain}."
+    }
+  </p>
+}
+
+// Says whose fields the advice is about.
+pub view Scope() {
+  if viewing.farm is some(farm) {
+    <small class="scope">"Only the fields of {workspace.name_of(farm)} are given up."</small>
+  }
 }
 
 // One place to plant, with a bar that compares what it would keep back with the `most` that any

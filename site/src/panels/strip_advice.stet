@@ -3,7 +3,7 @@ import ../figures { area_text, share_text }
 import ../rules/tracing { land_filtered }
 import ../viewing
 import ../workspace
-import ./advice { AimPicker, Choice }
+import ./advice { AimPicker, Choice, NoAdvice, Scope }
 
 pub view StripAdvice() {
   live leaving = workspace.finished.totals.leaving.of(viewing.aim)
@@ -28,9 +28,8 @@ pub view StripAdvice() {
       }
     </ol>
     <small>"Each figure is for that strip alone. Plant one, and the rest are ranked again."</small>
+    <Scope/>
   } else {
-    <p>
-      "No field on a bank would keep back more {viewing.aim.name} as a strip, in this storm and at these rates."
-    </p>
+    <NoAdvice fields="field on a bank" planted="strip"/>
   }
 }

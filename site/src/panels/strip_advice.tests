@@ -8,6 +8,7 @@ import ../plan { Plan, ValleyName }
 import ../rules/land { Cover, CoverRates, Rates }
 import ../rules/routing { route }
 import ../rules/runoff { Measure }
+import ../rules/samples { all_of }
 import ../rules/strips { rank_strips }
 import ../valley/valley { Valley, map_grid }
 
@@ -34,7 +35,14 @@ test "each strip on the map keeps back what its row says, and they're in order" 
 test "the page lists the first five of the ranking, from Heron Vale's best strip" {
   tab = open_tab("/")
   tab.click("Strips")
-  ranking = rank_strips(first_valley.basin, first_valley.start, Rates {}, :thunderstorm, :soil)
+  ranking = rank_strips(
+    first_valley.basin,
+    first_valley.start,
+    all_of(first_valley.basin),
+    Rates {},
+    :thunderstorm,
+    :soil,
+  )
   expect List.filled_by(tab.count(css(".plot")), at => drawn(tab, "[data-rank='{at + 1}'].plot"))
     == ranking[..5].map(strip => strip.cells.sorted())
 
@@ -153,7 +161,8 @@ test "at the harshest rates, each listed strip can be planted, and keeps back ju
   }
 
   valley = Valley.numbered(name.number)
-  strips = rank_strips(valley.basin, valley.start, rates, :cloudburst, measure)[..5]
+  strips =
+    rank_strips(valley.basin, valley.start, all_of(valley.basin), rates, :cloudburst, measure)[..5]
 
   tab = open_plan(Plan { valley: name, storm: :cloudburst, rates })
   was = exactly_leaving(tab, measure)

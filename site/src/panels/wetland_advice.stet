@@ -3,7 +3,7 @@ import ../figures { area_text }
 import ../rules/runoff { cell_meters }
 import ../viewing
 import ../workspace
-import ./advice { AimPicker, Choice }
+import ./advice { AimPicker, Choice, NoAdvice, Scope }
 
 pub view WetlandAdvice() {
   live sizes = workspace.valley.basin.drainage.catchment_sizes()
@@ -27,10 +27,9 @@ pub view WetlandAdvice() {
     <p>
       "Each gives up the same {cell_meters} by {cell_meters} m of field. But a wetland can only work on the water that reaches it, so press Show to see whose that is."
     </p>
+    <Scope/>
   } else {
-    <p>
-      "No field would keep back more {viewing.aim.name} as a wetland, in this storm and at these rates."
-    </p>
+    <NoAdvice fields="field" planted="wetland"/>
   }
 }
 

@@ -1,6 +1,7 @@
 // Who farms each cell, and what a storm does on one farm.
 import json { Json }
 import ./basin { Basin }
+import ./grid { Cell }
 import ./land { Cover, Rates, Storm }
 import ./routing { route }
 import ./runoff { Flow, Load, Measure }
@@ -57,6 +58,28 @@ pub fn land_of(owners: [Farm?], farm: Farm?) -> List<Bool> {
   claim every cell, is_own in result { is_own == (farm is none or owners[cell] == farm) }
 
   owners.map(owner => farm is none or owner == farm)
+}
+
+// The cells that advice may give up, from the top left.
+pub fn own_fields(basin: Basin, covers: [Cover], is_own: [Bool]) -> List<Cell> {
+  require covers.size == basin.sites.size and is_own.size == covers.size
+  claim every cell: Cell {
+    result.has(cell) == is_own_field(basin, covers, is_own, cell)
+  }
+
+  claim every at in 1..result.size { result[at - 1] < result[at] }
+
+  basin.drainage.grid.cells().filter(
+    cell => is_own[cell] and covers[cell] == :field and not basin.sites[cell].place.is_pond()
+  )
+}
+
+// The map has a cover under each pond too, and that's often a field.
+pub spec fn is_own_field(basin: Basin, covers: [Cover], is_own: [Bool], cell: Cell) -> Bool {
+  cell < basin.sites.size
+    and is_own.get(cell) == true
+    and covers.get(cell) == Cover.field
+    and not basin.sites[cell].place.is_pond()
 }
 
 // What a farm's own cells shed, whatever becomes of it.

@@ -26,6 +26,15 @@ pub fn random_covers(seed: Int, count: Size) -> List<Cover> {
   List.filled_by(count, _ => Cover.all[rng.below(Cover.all.size)])
 }
 
+// The whole of a basin, as the land to advise on.
+pub fn all_of(basin: Basin) -> List<Bool> { List.filled(basin.sites.size, true) }
+
+// About two cells in three.
+pub fn random_farm(seed: Int, count: Size) -> List<Bool> {
+  var rng = random.new(seed +% 1)
+  List.filled_by(count, _ => rng.below(3) > 0)
+}
+
 // Five cells by three. Cells 6 and 7 are a pond, whose stream runs east through 8 and 9.
 pub fn hollow() -> Basin {
   Basin.of(drainage_of(5, [9, 9, 9, 9, 9] + [9, 2, 1, 5, 3] + [9, 9, 9, 9, 9]), 99)

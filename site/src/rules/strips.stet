@@ -13,24 +13,35 @@ const stretch_size = 5
 pub data Proposal { cells: List<Cell>, kept: Int }
 
 // Returns the best stretch for a strip, then the best that's clear of that one, and so on while any
-// would help. Only fields are given up.
+// would help. Only fields that `is_own` marks are given up, and any other cell is a gap.
 pub fn rank_strips(
   basin: Basin,
   covers: [Cover],
+  is_own: [Bool],
   rates: Rates,
   storm: Storm,
   measure: Measure,
 ) -> List<Proposal> {
+  require is_own.size == covers.size
   claim is_ranked(result)
 
-  // Each is all the fields of one stretch, and its figure is what the storm gives.
-  claim every proposal in result { is_sound(basin, covers, rates, storm, measure, proposal) }
+  // No neighbor's land is given up, and nothing but a field.
+  claim every proposal in result {
+    every cell in proposal.cells {
+      cell < covers.size and is_own[cell] and covers[cell] == :field
+    }
+  }
+
+  // Each is all the farm's fields of one stretch, and its figure is what the storm gives.
+  claim every proposal in result {
+    is_sound(basin, covers, is_own, rates, storm, measure, proposal)
+  }
 
   // Wherever a stretch begins, it's left out only if it wouldn't help, or if it overlaps one that
   // does at least as much. So none beats the first.
   claim every stretch: List<Cell> {
     if is_stretch(basin, stretch) {
-      is_matched(basin, covers, rates, storm, measure, fields_of(stretch, covers), result)
+      is_matched(basin, covers, rates, storm, measure, fields_of(stretch, covers, is_own), result)
     }
   }
 
@@ -40,11 +51,11 @@ pub fn rank_strips(
   for at, stretch in candidates {
     invariant tried.size == at
     invariant every done, proposal in tried {
-      proposal.cells == fields_of(candidates[done], covers)
+      proposal.cells == fields_of(candidates[done], covers, is_own)
         and keeps_back(basin, covers, rates, storm, measure, proposal.cells, proposal.kept)
     }
 
-    cells = stretch.filter(cell => covers.get(cell) == Cover.field)
+    cells = stretch.filter(cell => covers.get(cell) == Cover.field and is_own.get(cell) == true)
     proof runs_downstream(basin, stretch)
     kept =
       kept_by_repainting(basin, covers, rates, storm, flows, stretch[0], cells, :strip, measure)
@@ -150,6 +161,7 @@ spec fn is_ranked(proposals: [Proposal]) -> Bool {
 spec fn is_sound(
   basin: Basin,
   covers: [Cover],
+  is_own: [Bool],
   rates: Rates,
   storm: Storm,
   measure: Measure,
@@ -158,7 +170,7 @@ spec fn is_sound(
   proposal.kept > 0
     and keeps_back(basin, covers, rates, storm, measure, proposal.cells, proposal.kept)
     and any stretch: List<Cell> {
-      is_stretch(basin, stretch) and proposal.cells == fields_of(stretch, covers)
+      is_stretch(basin, stretch) and proposal.cells == fields_of(stretch, covers, is_own)
     }
 }
 
@@ -183,8 +195,8 @@ spec fn is_beaten(cells: [Cell], kept: Int, proposals: [Proposal]) -> Bool {
   }
 }
 
-spec fn fields_of(stretch: [Cell], covers: [Cover]) -> [Cell] {
-  stretch.filter(cell => covers.get(cell) == Cover.field)
+spec fn fields_of(stretch: [Cell], covers: [Cover], is_own: [Bool]) -> [Cell] {
+  stretch.filter(cell => covers.get(cell) == Cover.field and is_own.get(cell) == true)
 }
 
 spec fn keeps_back(

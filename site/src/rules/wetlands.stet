@@ -1,5 +1,6 @@
 // Tries a wetland of one cell in every place on the map.
 import ./basin { Basin }
+import ./farms { is_own_field, own_fields }
 import ./grid { Cell }
 import ./land { Cover, Rates, Storm }
 import ./routing { kept_by_repainting, route }
@@ -41,33 +42,42 @@ pub table Standing | mark: Str {
 
 pub data Spot { key standing: Standing, cell: Cell, kept: Int }
 
-// The fields where a wetland would do the most, the median and the least. If it would help in no
-// field, there are none.
-pub fn contrasting_spots(basin: Basin, covers: [Cover], gains: [Int]) -> List<Spot> {
-  require covers.size == basin.sites.size and gains.size == covers.size
+// Of the fields that `is_own` marks, those where a wetland would do the most, the median and the
+// least. If it would help in none of them, there are none.
+pub fn contrasting_spots(
+  basin: Basin,
+  covers: [Cover],
+  is_own: [Bool],
+  gains: [Int],
+) -> List<Spot> {
+  require covers.size == basin.sites.size
+    and is_own.size == covers.size
+    and gains.size == covers.size
   claim result.is_empty() == every cell in 0..basin.sites.size {
-    if is_dry_field(basin, covers, cell) { gains[cell] <= 0 }
+    if is_own_field(basin, covers, is_own, cell) { gains[cell] <= 0 }
   }
 
   claim result.is_empty() or result.map(spot => spot.standing) == [:best, :typical, :worst]
   claim every spot in result {
-    is_dry_field(basin, covers, spot.cell) and spot.kept == gains[spot.cell]
+    is_own_field(basin, covers, is_own, spot.cell) and spot.kept == gains[spot.cell]
   }
 
   claim if result is [best, _, worst] {
     every cell in 0..basin.sites.size {
-      if is_dry_field(basin, covers, cell) { worst.kept <= gains[cell] <= best.kept }
+      if is_own_field(basin, covers, is_own, cell) { worst.kept <= gains[cell] <= best.kept }
     }
   }
 
-  claim if result is [_, typical, _] { is_median(dry_fields(basin, covers), gains, typical.kept) }
+  claim if result is [_, typical, _] {
+    is_median(own_fields(basin, covers, is_own), gains, typical.kept)
+  }
 
-  fields = dry_fields(basin, covers)
+  fields = own_fields(basin, covers, is_own)
   if not fields.any(cell => gains[cell] > 0) { return [] }
   ranked = fields.sorted_by(cell => -gains[cell])
-  proof middle_is_median(dry_fields(basin, covers), ranked, gains)
+  proof middle_is_median(own_fields(basin, covers, is_own), ranked, gains)
   prove every cell in 0..basin.sites.size {
-    if is_dry_field(basin, covers, cell) { ranked.has(cell) }
+    if is_own_field(basin, covers, is_own, cell) { ranked.has(cell) }
   }
 
   Standing.all.map(standing => {
@@ -79,15 +89,6 @@ pub fn contrasting_spots(basin: Basin, covers: [Cover], gains: [Int]) -> List<Sp
 
     Spot { standing, cell, kept: gains[cell] }
   })
-}
-
-fn dry_fields(basin: Basin, covers: [Cover]) -> List<Cell> {
-  require covers.size == basin.sites.size
-  claim every cell: Cell { result.has(cell) == is_dry_field(basin, covers, cell) }
-  claim every at in 1..result.size { result[at - 1] < result[at] }
-
-  basin.drainage.grid.cells()
-    .filter(cell => covers[cell] == :field and not basin.sites[cell].place.is_pond())
 }
 
 // At most half of the cells gain more than this, and at most half gain less.
@@ -114,11 +115,4 @@ proof fn middle_is_median(cells: [Cell], ranked: [Cell], gains: [Int]) {
   proof count_join(ranked[..half], ranked[half..], cell => gains[cell] > middle)
   prove ranked[..half + 1].count(cell => gains[cell] < middle) == 0
   proof count_join(ranked[..half + 1], ranked[half + 1..], cell => gains[cell] < middle)
-}
-
-// The map has a cover under each pond too, and that's often a field.
-spec fn is_dry_field(basin: Basin, covers: [Cover], cell: Cell) -> Bool {
-  cell < basin.sites.size
-    and covers.get(cell) == Cover.field
-    and not basin.sites[cell].place.is_pond()
 }
