@@ -11,6 +11,7 @@ import ./panels/balance { Balance }
 import ./panels/farm_figures { FarmFigures }
 import ./panels/help { Help }
 import ./panels/inspector { Inspector }
+import ./panels/offer_advice { OfferAdvice }
 import ./panels/printed_rates { PrintedRates, RatesNote }
 import ./panels/rates_editor { RatesEditor }
 import ./panels/strip_advice { StripAdvice }
@@ -98,6 +99,7 @@ view Panels() {
     match viewing.panel {
       :wetlands => <WetlandAdvice/>
       :strips => <StripAdvice/>
+      :offer => <OfferAdvice/>
       :trace => <Inspector/>
       :balance => <Balance/>
     }

@@ -1,6 +1,7 @@
 // What the person is looking at. None of it changes the results, and none of it is saved.
 import ./rules/farms { Farm, land_of }
 import ./rules/grid { Cell }
+import ./rules/offer { Planting, Spared, Terms, make_offer }
 import ./rules/runoff { Measure }
 import ./rules/strips { rank_strips }
 import ./rules/tracing { land_feeding, land_filtered }
@@ -12,6 +13,7 @@ const strips_listed = 5
 pub table Panel | label: Str {
   wetlands      | "Wetlands"
   strips        | "Strips"
+  offer         | "Offer"
   trace         | "Traced cell"
   balance       | "All the rain"
 }
@@ -30,6 +32,8 @@ pub type Traced = cell(Cell) | strip(List<Cell>)
 pub var layer = Layer.land
 pub var panel = Panel.wetlands
 pub var aim = Measure.soil
+pub var planting = Planting.wetland
+pub var spared: Spared = 5
 pub var is_raining = false
 pub var traced: Traced? = none
 
@@ -66,11 +70,29 @@ pub live gains = wetland_gains(
 pub live wetland_spots =
   contrasting_spots(workspace.valley.basin, workspace.finished_covers, @is_advised, @gains)
 
+// This is slow, so nothing may read it unless its panel is open.
+pub live offer = make_offer(
+  workspace.valley.basin,
+  workspace.finished_covers,
+  Terms {
+    is_own: @is_advised,
+    planting: @planting,
+    rates: workspace.rates,
+    storm: workspace.storm,
+    measure: @aim,
+  },
+  @spared,
+)
+
 pub fn show_layer(shown: Layer) { @layer = shown }
 
 pub fn set_raining(is_on: Bool) { @is_raining = is_on }
 
 pub fn aim_at(measure: Measure) { @aim = measure }
+
+pub fn choose_planting(chosen: Planting) { @planting = chosen }
+
+pub fn spare(cells: Spared) { @spared = cells }
 
 pub fn choose_farm(chosen: Farm?) { @farm = chosen }
 

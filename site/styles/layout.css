@@ -22,6 +22,11 @@
 .app > main { display: flex; justify-content: center; align-items: start; gap: 20px; padding: 0 20px 12px }
 .easel { flex: 0 1 var(--map-width); min-width: 0; display: grid; grid-template-columns: minmax(0, 1fr); gap: 10px }
 
+/* The results can be longer than the window, and the map stays in sight beside them. */
+@media screen and (min-width: 961px) {
+  .easel { position: sticky; top: 8px }
+}
+
 .lead { margin: 0; max-width: none; color: var(--muted-foreground) }
 
 .toolbar, .tools { display: flex; flex-wrap: wrap; align-items: center; gap: 5px }

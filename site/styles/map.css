@@ -64,5 +64,8 @@
 
 .strips { --pin: #b4480e }
 .wetlands { --pin: #8a2d96 }
-:is(.strips, .wetlands) rect { rx: 0.85px }
+.offer { --pin: #b0175c }
+:is(.strips, .wetlands, .pin.offer) rect { rx: 0.85px }
 .plot { fill: rgb(255 255 255 / 0.45); stroke: var(--pin); stroke-width: 0.14 }
+.pick rect { rx: 0.15px; fill: var(--pin); stroke: white; stroke-width: 0.06 }
+.pick text { fill: white; font: 700 0.76px var(--font-sans); text-anchor: middle; dominant-baseline: central }

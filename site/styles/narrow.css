@@ -29,5 +29,5 @@
 @media print {
   .rates-note, .printed-rates { display: block }
   .app { background: none; print-color-adjust: exact }
-  .toolbar, .farm-bar, .lead, .actions, .choices button, .storms [aria-pressed="false"] { display: none }
+  .toolbar, .farm-bar, .lead, .actions, .choices button, .offer-total button, .on-screen, .storms [aria-pressed="false"] { display: none }
 }

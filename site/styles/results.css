@@ -67,5 +67,10 @@
 .choices { display: grid; gap: 8px; margin: 0; padding: 0; list-style: none }
 .choices li { display: flex; align-items: center; gap: 4px; margin: 0 }
 .choices li > div { flex: 1; min-width: 0; margin-inline: 4px }
-.choices .tag { border-radius: 50%; background: var(--pin) }
+:is(.choices, .picks) .tag { border-radius: 50%; background: var(--pin) }
 .choices .bar { height: 6px; min-width: 2px; margin-top: 2px; border-radius: 3px }
+
+.offer-total { display: flex; justify-content: space-between; align-items: start; gap: 12px }
+.offer-total button { flex: none }
+.picks { display: grid; grid-template-columns: repeat(auto-fill, minmax(7.6em, 1fr)); gap: 6px 4px; margin: 0; padding: 0; list-style: none }
+.picks li { margin: 0; white-space: nowrap; font-variant-numeric: tabular-nums }

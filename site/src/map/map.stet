@@ -5,7 +5,7 @@ import ../viewing
 import ../workspace
 import ./contours { contours }
 import ./ground { Hills, Land, Sheet }
-import ./marks { Boundaries, Pins, StripPlots, TraceMarks }
+import ./marks { Boundaries, OfferPlots, Pins, StripPlots, TraceMarks }
 import ./outline { outline }
 import ./rain { Rain }
 import ./shading { Shades }
@@ -28,6 +28,7 @@ pub view ValleyMap() {
       <Boundaries/>
       if viewing.panel == :strips { <StripPlots/> }
       <Pins/>
+      <OfferPlots/>
     </Sheet>
     <Surface/>
   </div>

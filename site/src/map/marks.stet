@@ -3,15 +3,25 @@ import ../rules/farms { Farm }
 import ../rules/grid { Cell }
 import ../rules/point { Point }
 import ../valley/valley { map_grid }
-import ../viewing
+import ../viewing { Traced }
 import ../workspace
 import ./labels { label_size, place_labels }
 import ./outline { outline }
+
+// An offer's cells are often side by side, where more pins than this would be a tangle. So each
+// cell carries its own number, and a later one gets a pin only while it's traced.
+const picks_pinned = 5
 
 data Pin { key label: Text, kind: Literal, cell: Cell }
 
 live gauge_pins =
   workspace.valley.gauges.map(gauge => Pin { label: gauge.letter, kind: "gauge", cell: gauge.cell })
+
+live picked: List<Cell> = if viewing.panel == :offer {
+  viewing.offer.map(pick => pick.cell)
+} else {
+  []
+}
 
 live advice_pins: List<Pin> = match viewing.panel {
   :wetlands => viewing.wetland_spots.map(spot => Pin {
@@ -23,6 +33,12 @@ live advice_pins: List<Pin> = match viewing.panel {
     cells = viewing.best_strips[at].cells
     Pin { label: "{at + 1}", kind: "strips", cell: cells.min() else panic("a strip has cells") }
   })
+  :offer => List
+    .filled_by(@picked.size, at => Pin { label: "{at + 1}", kind: "offer", cell: @picked[at] })
+    .filter(
+      pin => @picked[..min(@picked.size, picks_pinned)].has(pin.cell)
+        or viewing.traced == Traced.cell(pin.cell)
+    )
   :trace | :balance => []
 }
 
@@ -30,8 +46,10 @@ live advice_pins: List<Pin> = match viewing.panel {
 // the labels, so that none strikes one through.
 pub view Pins() {
   live pins = @gauge_pins + @advice_pins
-  live heads =
-    place_labels(map_grid, @pins.map(pin => pin.cell)).map(cell => Point.center_of(map_grid, cell))
+
+  // No label may hide a picked cell, even one that has no pin.
+  live feet = @pins.map(pin => pin.cell) + @picked
+  live heads = place_labels(map_grid, @feet).map(cell => Point.center_of(map_grid, cell))
 
   for at, pin in @pins {
     foot = Point.center_of(map_grid, pin.cell)
@@ -58,6 +76,16 @@ pub view StripPlots() {
   for at, strip in viewing.best_strips key at {
     is_inside = map_grid.cells().map(cell => strip.cells.has(cell))
     <path class="plot strips" data-rank={at + 1} d={outline(map_grid, is_inside)}/>
+  }
+}
+
+pub view OfferPlots() {
+  for at, cell in @picked key at {
+    middle = Point.center_of(map_grid, cell)
+    <g class="pick offer">
+      <rect x={map_grid.column_of(cell)} y={map_grid.row_of(cell)} width="1" height="1"/>
+      <text x={middle.x} y={middle.y}>"{at + 1}"</text>
+    </g>
   }
 }
 

@@ -18,7 +18,7 @@ pub view FarmFigures(farm: Farm) {
     </header>
     <dl class="facts ledger">
       <Line label="Its cells shed" load={shed_on(@is_own, workspace.now.flows)}/>
-      <Line label="They shed at the start" load={shed_on(@is_own, workspace.was.flows)}/>
+      <Line label="At the start" load={shed_on(@is_own, workspace.was.flows)}/>
     </dl>
     <p>
       <b class="kept">"Its paint {effect_text(@kept)}."</b>

@@ -1,0 +1,69 @@
+// Where the land that someone can spare should go, and what it would do there.
+import ../figures { amount_text, cells_text }
+import ../rules/offer { Planting, most_spared }
+import ../viewing
+import ../workspace
+import ./advice { AimPicker, NoAdvice, Scope }
+
+pub view OfferAdvice() {
+  live cells = viewing.offer.map(pick => pick.cell)
+  live total = viewing.offer.sum(pick => pick.kept)
+  live planted = viewing.planting.cover.label
+
+  <header><h2>"Where should the spare land go?"</h2><AimPicker/></header>
+  <Choices/>
+  if @cells.is_empty() {
+    <NoAdvice fields="field" planted={@planted.lower_ascii()}/>
+    return
+  }
+  <div class="offer-total">
+    <p class="verdict">
+      "{@planted} on {cells_text(@cells.size)}, would keep back {amount_text(@total, viewing.aim)} of {viewing.aim.name}."
+    </p>
+    // Planting brings up the next offer, which a double click would plant too.
+    <button
+      aria-label="Plant the offer"
+      on.click={if event.click_count <= 1 { workspace.plant(@cells, viewing.planting.cover) }}
+    >
+      "Plant"
+    </button>
+  </div>
+  if @cells.size < viewing.spared {
+    <p class="stopped">"It stops early, since no other field would help."</p>
+  }
+  <ol class="picks offer" tabindex="-1">
+    for at, pick in viewing.offer key at {
+      <li>
+        <button
+          class="plain"
+          title="Show the land that feeds it"
+          on.click={viewing.trace_from(:cell(pick.cell))}
+        >
+          <span class="tag">"{at + 1}"</span>" +{amount_text(pick.kept, viewing.aim)}"
+        </button>
+      </li>
+    }
+  </ol>
+  <small>
+    "Each figure is what that cell adds to those before it."
+    <span class="on-screen">" Press one to find it on the map."</span>
+  </small>
+  <Scope/>
+}
+
+view Choices() {
+  <div class="row">
+    <select
+      aria-label="What to plant"
+      value={viewing.planting}
+      on.change={viewing.choose_planting(value)}
+    >
+      for planting in Planting.all {
+        <option value={planting.name}>{planting.cover.label}</option>
+      }
+    </select>
+    <select aria-label="Land to spare" value={viewing.spared} on.change={viewing.spare(value)}>
+      for cells in 1..=most_spared { <option value={cells}>"Spare {cells_text(cells)}"</option> }
+    </select>
+  </div>
+}
