@@ -1,5 +1,5 @@
 import test_tabs { BrowserTab, css, open_tab }
-import ./helpers { cell_at, first_valley, stroke }
+import ./helpers { cell_at, first_valley, open_farm, rename, stroke }
 
 with test_tabs
 
@@ -36,9 +36,39 @@ test "the page fits a phone, a tablet and a laptop" {
   }
 }
 
+test "so does a farm with the widest name, with the largest offer and its help" {
+  set_time_limit(120s)
+  tab = open_farm()
+  tab.resize(each(360, 820, 1024), 800)
+  rename(tab, "W".repeat(30))
+  tab.click("Cloudburst 100 mm")
+  tab.click("Offer")
+  tab.click("Plant the offer")
+  tab.type("Land to spare", "Spare 25 cells, 1.00 ha")
+  expect not tab.overflows_horizontally(css(".picks li"))
+  for panel in Panel.all {
+    tab.click(panel.label)
+    expect ["html", ".sheet", ".farm-bar", ".legend", "[role='tablist']"].filter(
+      part => tab.overflows_horizontally(css(part))
+    ) == []
+  }
+
+  tab.click("Help")
+  expect tab.is_visible("To advise one landowner") and not tab.overflows_horizontally(css("dialog"))
+}
+
 test "random use never breaks the page" {
   set_time_limit(120s)
   tab = open_tab("/")
   tab.set_frame_rate(4)
   tab.run_random_steps(60)
+}
+
+test "nor does random use of a farm and its offer" {
+  set_time_limit(120s)
+  tab = open_farm()
+  tab.click("Mark")
+  tab.click("Offer")
+  tab.set_frame_rate(4)
+  tab.run_random_steps(40)
 }

@@ -1,8 +1,9 @@
 // Nothing that a person has made is lost, whatever else happens in this tab or in another.
 import json
 import test_tabs { BrowserTab, css }
-import ./helpers { clear_valley, drawn, open_with, point_at, stroke }
+import ./helpers { clear_valley, drawn, farm_land, mark_block, open_with, point_at, rename, stroke }
 import ./plan { Plan }
+import ./rules/farms { Farm }
 import ./rules/grid { Cell }
 
 with test_tabs
@@ -77,6 +78,23 @@ test "whatever comes in the middle of a stroke, what it has painted is kept as o
   expect drawn(tab, ".cover-wetland").has(70) == (interruption == :their_paint)
 }
 
+test "whatever comes in the middle of marking, that's kept as one step too" {
+  set_time_limit(120s)
+  interruption = each(Interruption.all)
+  tab = open_with("Grass strip")
+  stroke(tab, [200])
+  mark_block(tab, "Farm 2", (1, 1), (1, 1))
+  point_at(tab, 62)
+  tab.pointer_down()
+  point_at(tab, 64)
+  interrupt(tab, interruption)
+  tab.pointer_up()
+  expect farm_land(tab, :two) == [61, 62, 63, 64] and saved_plan(tab).markings.keys() == [:heron]
+  tab.click("Undo")
+  expect farm_land(tab, :two) == [61] and strips(tab) == [200]
+  expect drawn(tab, ".cover-wetland").has(70) == (interruption == :their_paint)
+}
+
 test "whatever comes after Show, a strip's outline stays on its land until the valley changes" {
   set_time_limit(120s)
   interruption = each(Interruption.all)
@@ -145,12 +163,26 @@ test "Start over's question counts a stroke in progress, and what another tab pa
   expect strips(tab) == [61, 62, 63, 70]
 }
 
-type Save = stroke | plant | undo | redo | start_over | storm | rates | valley
+type Save =
+  | stroke
+  | plant
+  | offer
+  | mark
+  | rename
+  | undo
+  | redo
+  | start_over
+  | storm
+  | rates
+  | valley
 
 fn save_here(tab: BrowserTab, save: Save) {
   match save {
     :stroke => stroke(tab, [63])
     :plant => tab.click("Plant the best place")
+    :offer => for button in ["Offer", "Plant the offer"] { tab.click(button) }
+    :mark => mark_block(tab, "Farm 2", (5, 5), (5, 5))
+    :rename => rename(tab, "Alder Farm")
     :undo => tab.click("Undo")
     :redo => tab.click("Redo")
     :start_over => clear_valley(tab)
@@ -171,6 +203,8 @@ test "every way of saving makes its own change, and keeps what it hadn't heard o
   for at, save in Save.all {
     save_in_another_tab(tab, is_heard: false, plan => {
       plan.paintings[:heron][70 + at] = :strip
+      plan.markings.get_or_insert(:heron, List<Farm?>.filled(2400, none))[70 + at] = Farm.six
+      plan.farm_names[(:heron, :six)] = "Theirs {at}"
       plan.rates.field.sheds = at
       plan.rates.pond_room = at
     })
@@ -179,6 +213,7 @@ test "every way of saving makes its own change, and keeps what it hadn't heard o
     save_here(tab, save)
     now = saved_plan(tab)
     expect now != was and now.paintings[:heron][70 + at] == :strip
+    expect now.markings[:heron][70 + at] == Farm.six and now.name_of(:heron, :six) == "Theirs {at}"
     expect now.rates.field.sheds == at and now.rates.pond_room == at
   }
 }

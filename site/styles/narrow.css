@@ -28,6 +28,7 @@
 
 @media print {
   .rates-note, .printed-rates { display: block }
+  .farm { break-inside: avoid }
   .app { background: none; print-color-adjust: exact }
   .toolbar, .farm-bar, .lead, .actions, .choices button, .offer-total button, .on-screen, .storms [aria-pressed="false"] { display: none }
 }

@@ -19,6 +19,23 @@ pub view Help(on.close) {
           <li>"Trace it, to see how much land now drains through it."</li>
           <li>"Play the storm, and then try a heavier one."</li>
         </ol>
+        <h3>"To advise one landowner"</h3>
+        <ol>
+          <li>"Choose one of the six farms above the map, and rename it if you like."</li>
+          <li>
+            "Brush over its land with Mark, which takes cells from any other farm. Unmark frees its own. Painting, Erase and Start over leave farms alone."
+          </li>
+          <li>
+            "Read the farm's figures. What its paint keeps back is how much more would leave the map if that farm alone went back to its starting covers."
+          </li>
+          <li>
+            "Wetlands and Strips now give up only its fields. The totals, gauges and shading are still for the whole valley."
+          </li>
+          <li>
+            "In Offer, say how much land can be spared. It picks the best cell, then the best given that one, and so on, which may miss a better set. Plant paints them all."
+          </li>
+          <li>"Print the page, for a handout with the farm's name, boundary and figures."</li>
+        </ol>
         <h3>"The model"</h3>
         <ul>
           <li>
@@ -32,7 +49,7 @@ pub view Help(on.close) {
             "The valleys and the usual rates are made up, so this shows the idea and can't predict a real river."
           </li>
         </ul>
-        <p class="muted">"Your paint and your rates are saved in this browser."</p>
+        <p class="muted">"Your paint, farms and rates are saved in this browser."</p>
       </div>
       <div class="stack">
         <h3>"Keys"</h3>
