@@ -30,8 +30,32 @@ pub data Pick { cell: Cell, kept: Int }
 
 // Each pick is the best given those before it, which needn't make the best set.
 pub fn make_offer(basin: Basin, covers: [Cover], terms: Terms, spared: Spared) -> List<Pick> {
+  require covers.size == basin.sites.size and terms.is_own.size == covers.size
+
+  // It takes no more than was spared, nothing but the farm's fields, and none of them twice.
+  claim result.size <= spared
+  claim every pick in result { is_own_field(basin, covers, terms.is_own, pick.cell) }
+  claim every later in 0..result.size {
+    every earlier in 0..later { result[earlier].cell != result[later].cell }
+  }
+
+  // Planting all of it lowers what leaves the map by just its total.
+  claim every painted: List<Cover> {
+    if painted == with_picks(covers, terms, result) {
+      keeps_back(basin, covers, painted, terms, result.sum(pick => pick.kept))
+    }
+  }
+
+  // Each pick is the best once those before it are planted, and it stops early only if none helps.
+  claim every at, pick in result { is_next(basin, covers, terms, result[..at], pick) }
+  claim result.size == spared or is_next(basin, covers, terms, result, none)
+
   var picks = List<Pick>(), planted: List<Cover> = copy covers
   while picks.size < spared and best_pick(basin, planted, terms) is some(pick) {
+    invariant planted == with_picks(covers, terms, picks)
+    invariant keeps_back(basin, covers, planted, terms, picks.sum(it => it.kept))
+    invariant every at, done in picks { is_next(basin, covers, terms, picks[..at], done) }
+
     planted[pick.cell] = terms.planting.cover
     picks.push(pick)
   }
@@ -40,14 +64,93 @@ pub fn make_offer(basin: Basin, covers: [Cover], terms: Terms, spared: Spared) -
 }
 
 fn best_pick(basin: Basin, covers: [Cover], terms: Terms) -> Pick? {
+  require covers.size == basin.sites.size and terms.is_own.size == covers.size
+  claim is_best(basin, covers, terms, result)
+  claim route(basin, covers, terms.rates, terms.storm) returns _
+  claim if result is some(pick) {
+    is_own_field(basin, covers, terms.is_own, pick.cell)
+      and adds(basin, covers, terms, pick.cell, pick.kept)
+  }
+
   Terms { is_own, planting, rates, storm, measure } = terms
   flows = route(basin, covers, rates, storm).flows
+  fields = own_fields(basin, covers, is_own)
   var best: Pick? = none
-  for cell in own_fields(basin, covers, is_own) {
+  for at, cell in fields {
+    invariant if best is some(pick) {
+      fields[..at].has(pick.cell)
+        and pick.kept > 0
+        and adds(basin, covers, terms, pick.cell, pick.kept)
+    }
+
+    invariant every done in fields[..at] { is_no_better(basin, covers, terms, done, best) }
+
     kept =
       kept_by_repainting(basin, covers, rates, storm, flows, cell, [cell], planting.cover, measure)
+    prove adds(basin, covers, terms, cell, kept)
     if kept > (best?.kept else 0) { best = Pick { cell, kept } }
   }
 
   best
+}
+
+spec fn with_picks(covers: [Cover], terms: Terms, picks: [Pick]) -> [Cover] {
+  with_cover(covers, picks.map(pick => pick.cell), terms.planting.cover)
+}
+
+spec fn is_next(basin: Basin, covers: [Cover], terms: Terms, earlier: [Pick], pick: Pick?) -> Bool {
+  every painted: List<Cover> {
+    if painted == with_picks(covers, terms, earlier) { is_best(basin, painted, terms, pick) }
+  }
+}
+
+// A pick has to help, and none stands for a map where no field would.
+spec fn is_best(basin: Basin, covers: [Cover], terms: Terms, best: Pick?) -> Bool {
+  opaque
+
+  (if best is some(pick) {
+    pick.kept > 0 and adds(basin, covers, terms, pick.cell, pick.kept)
+  })
+    and every cell in 0..covers.size {
+      if is_own_field(basin, covers, terms.is_own, cell) {
+        is_no_better(basin, covers, terms, cell, best)
+      }
+    }
+}
+
+// Cells are numbered row by row, so a tie goes to the topmost and then the leftmost.
+spec fn is_no_better(basin: Basin, covers: [Cover], terms: Terms, cell: Cell, best: Pick?) -> Bool {
+  any kept: Int {
+    adds(basin, covers, terms, cell, kept) and match best {
+      some(pick) => kept < pick.kept or (kept == pick.kept and pick.cell <= cell)
+      none => kept <= 0
+    }
+  }
+}
+
+// Whether planting this one cell keeps back that much.
+spec fn adds(basin: Basin, covers: [Cover], terms: Terms, cell: Cell, kept: Int) -> Bool {
+  opaque
+
+  every painted: List<Cover> {
+    if painted == with_cover(covers, [cell], terms.planting.cover) {
+      keeps_back(basin, covers, painted, terms, kept)
+    }
+  }
+}
+
+// Whether routing the storm over `painted` lets that much less leave the map.
+spec fn keeps_back(
+  basin: Basin,
+  covers: [Cover],
+  painted: [Cover],
+  terms: Terms,
+  kept: Int,
+) -> Bool {
+  if route(basin, painted, terms.rates, terms.storm) returns now {
+    route(basin, covers, terms.rates, terms.storm) returns _
+      and kept
+        == route(basin, covers, terms.rates, terms.storm).totals.leaving.of(terms.measure)
+          - now.totals.leaving.of(terms.measure)
+  }
 }
