@@ -65,7 +65,9 @@ It's written in Stet, whose pages are experimental. It has only been tried in Ch
   or of the whole valley, on a bank or not. It picks one cell at a time, each the one that keeps back
   the most given those before it. A tie goes to the topmost, and then the leftmost. It stops early
   when no field would help. **This needn't find the best possible set,** since cells that are each
-  second best may do more together. Plant paints them all as one step for Undo.
+  second best may do more together. Plant paints them all as one step for Undo. Each cell has its
+  number on the map. The first five have pins too, and pressing any pick pins it and outlines the
+  land that feeds it. What to plant and how much to spare aren't saved.
 - All advice holds still during a stroke. A panel that has none says why: the farm is empty, or no
   field would help.
 
@@ -106,29 +108,39 @@ are about what's worked out, and not about how the page asks for it or draws it.
 | The rain equals what soaks in, is held and leaves the map, to the liter. The soil that's washed off equals what's held and leaves, to the gram. Each cell takes in just what its neighbors pass to it. | | rules/routing.stet |
 | Repainting any cells changes what cells soak up, shed, hold and pass on only there and downstream. | | rules/routing.stet |
 | Painting or planting changes just the chosen cells, and never a pond. | Which cells a brush or a button chooses. The page tests also check after every event that no pond has been painted. | rules/basin.stet |
-| Saving a change, or undoing one, leaves each cell that another tab has repainted meanwhile. | That every button saves that way, the order of Undo's steps, and that the Rates form saves only what was edited. | rules/steps.stet |
+| Mark gives a farm just the brushed cells, and never a pond. Unmark frees just the brushed cells that are that farm's. | Which cells a brush chooses, and that marking changes no total or gauge. The page tests also check after every event that no pond has been marked. | rules/farms.stet |
+| Saving a change, or undoing one, leaves each cell that another tab has given a different cover or farm meanwhile. | That every button saves that way, the order of Undo's steps, and that the Rates form saves only what was edited. | rules/steps.stet |
 | The land that feeds a cell is just the cells whose water reaches it. Its way onward follows its water off the map. | The areas given for that land. | rules/drainage.stet |
 | A pond's cells give the outline and the figures of the outlet that their water leaves by. The outline is just the land whose water gets there, by way of any of those cells. | That all of a pond has the same outlet, so that it doesn't matter where it's traced. That's tried on generated ground, and on the page for every cell of every pond in the four valleys. | rules/tracing.stet |
 | A traced pond's or cell's figures are what arrives from outside it, what all of it sheds and holds, and what its outlet passes on. The first two add up to the last two, to the liter and the gram. | Their rounding in the panel. | rules/ledger.stet |
 | A strip's outline is just the cells whose water first meets a stream or a pond at that strip. | That this is the land whose soil the strip catches in a storm, its area, and how long the outline stays. | rules/tracing.stet |
-| The first strip keeps back at least as much as the fields of any run of up to five stream cells. The rest follow in order, and no two share a field. A run is left out only if it wouldn't help, or overlaps one that does as much. Each figure is what routing the storm again gives, if that doesn't overflow. | That it doesn't (see below), that the smaller of two equal strips wins, and that the page lists the first five. | rules/strips.stet |
-| A wetland's figure is what routing the storm again gives, if that doesn't overflow. Three places are advised whenever one would help, and all are fields outside ponds. No such field beats the best, or does less than the worst, and the typical one is their median. | | rules/wetlands.stet |
+| What a farm sheds is the sum over just its own cells. What its paint keeps back is what routing the storm again gives, with just its cells put back to their starting covers. That's nothing if none of them is repainted. | Its area, and the words "keeps back" and "adds". | rules/farms.stet |
+| Strips give up only the farm's fields, or any field for the whole valley. The first keeps back at least as much as those fields in any run of up to five stream cells. The rest follow in order, and no two share a field. A run is left out only if it wouldn't help, or overlaps one that does as much. Each figure is what routing the storm again gives, if that doesn't overflow. | That it doesn't (see below), that the smaller of two equal strips wins, and that the page lists the first five. | rules/strips.stet |
+| A wetland's figure is what routing the storm again gives, if that doesn't overflow. Three places are advised whenever one would help, and all are the farm's fields, or any for the whole valley, outside ponds. No such field beats the best, or does less than the worst, and the typical one is their median. | | rules/wetlands.stet |
+| An offer takes no more cells than were spared, only the farm's fields outside ponds, and none twice. Planting it lowers what leaves the map by just the sum of its picks, if routing that doesn't overflow. Each pick helps, and keeps back the most given those before it, with a tie going to the top left. It stops early only if no field would help. | That it doesn't overflow (see below), and that Plant paints those cells, once. | rules/offer.stet |
 | Start over runs only after a question has been answered yes. | What the question says, which valley is cleared, and that Undo takes it back. | app.stet |
 | The handout's list has just the rates that differ from the usual ones, and is empty only if none does. | Each line's words and unit, and that all 27 fit across the paper. | rules/rate_names.stet |
-| Each pin gets a label that's wholly on the map, and clear of every other label and every pin's foot. | That a label is near its pin, and that there's room for all nine. Running out of room would stop with an error. | map/labels.stet |
+| Each pin gets a label that's wholly on the map, and clear of every other label and every pin's foot. | That a label is near its pin, that it keeps off an offer's cells, and that there's room for them all. Running out of room would stop with an error. | map/labels.stet |
 
 These are only tested too:
 
 - Making the valleys, and that the harshest rates in a cloudburst don't overflow in any of the four.
 - That a listed strip can be planted. The proof of its figure assumes that the storm can then be
   routed. A test plants each of the five in all four valleys, for soil and for water, in a cloudburst
-  at the harshest rates, and gets just its figure.
+  at the harshest rates, and gets just its figure. Another does so for an offer of 25 cells in each
+  valley.
+- That work which was saved before there were farms still opens, and that the whole valley's advice
+  is as it was.
 - All else that the page draws and does, including the drawn outlines, the gauges, the rates editor,
-  painting, undo and saving, and that the advice is for the valley, paint, storm and rates that are
-  chosen.
+  painting, renaming, undo and saving, and that the advice is for the valley, farm, paint, storm and
+  rates that are chosen.
 
-The range of each rate and the size of a saved map are checked at run time, as they're entered or
-read back.
+The range of each rate, the length of a farm's name and the size of a saved map are checked at run
+time, as they're entered or read back.
+
+The offer's speed was measured by hand with `stet profile`, and no test times it. The largest took
+about 0.6 s in Chromium, with every cell a field, at the harshest rates. It isn't worked out while
+its panel is closed.
 
 The hill shading, the thin rills, the look of the drops and how the handout breaks into sheets were
 only checked by eye.
@@ -136,11 +148,11 @@ only checked by eye.
 ## The code
 
 In site/src, rules/ has the model and valley/ makes the valleys. Neither has any vars or views.
-workspace.stet holds the painted map, hand.stet the tool, and viewing.stet what's being looked at.
+workspace.stet holds the painted map and its farms, hand.stet the tool, and viewing.stet what's being looked at.
 map/ and panels/ draw them, with the styles in site/styles.
 
 It uses Stet's look, data_table, undo, perlin, icons, tabs, dialog, tooltips and shortcuts. It leaves
 out zoomable, since a drag on the map has to paint and not pan, and panes, since the map's fixed
-shape sets the layout. The advice and the accounts are lists and not data tables, since their order
-is their meaning, and so are the handout's rates, since paper can't be sorted. Nothing needed a
-menu or a toast.
+shape sets the layout. The advice, an offer's picks and the accounts are lists and not data
+tables, since their order is their meaning, and so are the handout's rates, since paper can't be
+sorted. Nothing needed a menu or a toast.

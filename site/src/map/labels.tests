@@ -16,3 +16,9 @@ test "four gauges and five strips on one cell all find room near it, even in a c
     expect (label % 60 - foot % 60).abs() <= 7 and (label / 60 - foot / 60).abs() <= 7
   }
 }
+
+// The page passes each picked cell as a foot, and up to six of them a second time.
+test "four gauges and the largest offer find room, though none of their cells are near another" {
+  feet: List<Cell> = List.filled_by(35, at => (2 + 5 * (at / 7)) * 60 + 2 + 5 * (at % 7))
+  expect place_labels(map_grid, feet).size == 35
+}
