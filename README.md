@@ -40,7 +40,8 @@ It's written in Stet, whose pages are experimental. It has only been tried in Ch
 - **Printing** the page gives a handout of the map and its results. At the top it says "Usual
   rates", or that they were edited. Each rate that differs is then listed after the results, with its
   unit, its value and the usual value. It names the chosen farm, with its boundary and figures,
-  whichever panel is open.
+  whichever panel is open. That panel goes in the right half, under the farm's figures, unless the
+  paper is too narrow for two columns. An offer's handout shows whether "Leave no slivers" is ticked.
 
 ### Advising one landowner
 
@@ -68,6 +69,14 @@ It's written in Stet, whose pages are experimental. It has only been tried in Ch
   second best may do more together. Plant paints them all as one step for Undo. Each cell has its
   number on the map. The first five have pins too, and pressing any pick pins it and outlines the
   land that feeds it. What to plant and how much to spare aren't saved.
+- **Leave no slivers** starts unticked, and isn't saved or shared. A sliver is a field with this
+  offer's cells directly left and right of it, or above and below. Earlier paint doesn't make one,
+  and a pond isn't one. With the box ticked, the offer takes a sliver before any other pick, whatever
+  it keeps back. Of all that there are by then, it takes the topmost, and then the leftmost. A sliver
+  is numbered, counted and planted like any pick, and the list marks it. Its figure may be nothing or
+  less, and an offer whose total is below zero "would add" that much.
+- **A ticked offer can still leave a sliver, and then says so.** It never takes more than was spared,
+  so a sliver stays if the land runs out first. Nor does it take one that isn't the chosen farm's.
 - All advice holds still during a stroke. A panel that has none says why: the farm is empty, or no
   field would help.
 
