@@ -5,6 +5,7 @@ import ./grid { Cell }
 import ./land { Cover, Rates, Storm }
 import ./routing { kept_by_repainting, route, with_cover }
 import ./runoff { Measure }
+import ./slivers { slivers_between }
 
 pub const most_spared = 25
 
@@ -23,12 +24,15 @@ pub data Terms {
   rates: Rates,
   storm: Storm,
   measure: Measure,
+  takes_slivers: Bool = false,
 }
 
-// `kept` is how much less leaves the map for this cell, once those before it are planted.
-pub data Pick { cell: Cell, kept: Int }
+// `kept` is how much less leaves the map for this cell, once those before it are planted. Only a
+// sliver's can be zero or less.
+pub data Pick { cell: Cell, kept: Int, is_sliver: Bool = false }
 
-// Each pick is the best given those before it, which needn't make the best set.
+// Each pick is a sliver or the best given those before it, which needn't make the best set. A
+// sliver is left if it isn't the farm's, or if all the spared land is used first.
 pub fn make_offer(basin: Basin, covers: [Cover], terms: Terms, spared: Spared) -> List<Pick> {
   require covers.size == basin.sites.size and terms.is_own.size == covers.size
 
@@ -51,7 +55,7 @@ pub fn make_offer(basin: Basin, covers: [Cover], terms: Terms, spared: Spared) -
   claim result.size == spared or is_next(basin, covers, terms, result, none)
 
   var picks = List<Pick>(), planted: List<Cover> = copy covers
-  while picks.size < spared and best_pick(basin, planted, terms) is some(pick) {
+  while picks.size < spared and next_pick(basin, planted, terms, picks) is some(pick) {
     invariant planted == with_picks(covers, terms, picks)
     invariant keeps_back(basin, covers, planted, terms, picks.sum(it => it.kept))
     invariant every at, done in picks { is_next(basin, covers, terms, picks[..at], done) }
@@ -63,6 +67,33 @@ pub fn make_offer(basin: Basin, covers: [Cover], terms: Terms, spared: Spared) -
   picks
 }
 
+// `covers` has the earlier picks planted.
+fn next_pick(basin: Basin, covers: [Cover], terms: Terms, earlier: [Pick]) -> Pick? {
+  require covers.size == basin.sites.size and terms.is_own.size == covers.size
+
+  Terms { is_own, planting, rates, storm, measure, takes_slivers } = terms
+  if takes_slivers {
+    slivers = slivers_between(basin, covers, earlier.map(pick => pick.cell))
+    if slivers.first_where(it => is_own[it]) is some(cell) {
+      flows = route(basin, covers, rates, storm).flows
+      kept = kept_by_repainting(
+        basin,
+        covers,
+        rates,
+        storm,
+        flows,
+        cell,
+        [cell],
+        planting.cover,
+        measure,
+      )
+      return Pick { cell, kept, is_sliver: true }
+    }
+  }
+
+  best_pick(basin, covers, terms)
+}
+
 fn best_pick(basin: Basin, covers: [Cover], terms: Terms) -> Pick? {
   require covers.size == basin.sites.size and terms.is_own.size == covers.size
   claim is_best(basin, covers, terms, result)
@@ -72,7 +103,7 @@ fn best_pick(basin: Basin, covers: [Cover], terms: Terms) -> Pick? {
       and adds(basin, covers, terms, pick.cell, pick.kept)
   }
 
-  Terms { is_own, planting, rates, storm, measure } = terms
+  Terms { is_own, planting, rates, storm, measure, .. } = terms
   flows = route(basin, covers, rates, storm).flows
   fields = own_fields(basin, covers, is_own)
   var best: Pick? = none
