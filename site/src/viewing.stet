@@ -34,6 +34,7 @@ pub var panel = Panel.wetlands
 pub var aim = Measure.soil
 pub var planting = Planting.wetland
 pub var spared: Spared = 5
+pub var takes_slivers = false
 pub var is_raining = false
 pub var traced: Traced? = none
 
@@ -80,6 +81,7 @@ pub live offer = make_offer(
     rates: workspace.rates,
     storm: workspace.storm,
     measure: @aim,
+    takes_slivers: @takes_slivers,
   },
   @spared,
 )
@@ -93,6 +95,8 @@ pub fn aim_at(measure: Measure) { @aim = measure }
 pub fn choose_planting(chosen: Planting) { @planting = chosen }
 
 pub fn spare(cells: Spared) { @spared = cells }
+
+pub fn set_taking_slivers(is_on: Bool) { @takes_slivers = is_on }
 
 pub fn choose_farm(chosen: Farm?) { @farm = chosen }
 

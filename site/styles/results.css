@@ -74,3 +74,4 @@
 .offer-total button { flex: none }
 .picks { display: grid; grid-template-columns: repeat(auto-fill, minmax(7.6em, 1fr)); gap: 6px 4px; margin: 0; padding: 0; list-style: none }
 .picks li { margin: 0; white-space: nowrap; font-variant-numeric: tabular-nums }
+.picks .sliver { display: block; margin-inline-start: 24px; line-height: 1.1 }

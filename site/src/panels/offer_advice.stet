@@ -9,6 +9,7 @@ pub view OfferAdvice() {
   live cells = viewing.offer.map(pick => pick.cell)
   live total = viewing.offer.sum(pick => pick.kept)
   live planted = viewing.planting.cover.label
+  live effect = if @total < 0 { "add" } else { "keep back" }
 
   <header><h2>"Where should the spare land go?"</h2><AimPicker/></header>
   <Choices/>
@@ -18,7 +19,7 @@ pub view OfferAdvice() {
   }
   <div class="offer-total">
     <p class="verdict">
-      "{@planted} on {cells_text(@cells.size)}, would keep back {amount_text(@total, viewing.aim)} of {viewing.aim.name}."
+      "{@planted} on {cells_text(@cells.size)}, would {@effect} {amount_text(@total.abs(), viewing.aim)} of {viewing.aim.name}."
     </p>
     // Planting brings up the next offer, which a double click would plant too.
     <button
@@ -33,13 +34,16 @@ pub view OfferAdvice() {
   }
   <ol class="picks offer" tabindex="-1">
     for at, pick in viewing.offer key at {
+      // An amount below zero has its own sign.
+      sign = if pick.kept < 0 { "" } else { "+" }
       <li>
         <button
           class="plain"
           title="Show the land that feeds it"
           on.click={viewing.trace_from(:cell(pick.cell))}
         >
-          <span class="tag">"{at + 1}"</span>" +{amount_text(pick.kept, viewing.aim)}"
+          <span class="tag">"{at + 1}"</span>" {sign}{amount_text(pick.kept, viewing.aim)}"
+          if pick.is_sliver { <small class="sliver">" sliver"</small> }
         </button>
       </li>
     }
@@ -65,5 +69,13 @@ view Choices() {
     <select aria-label="Land to spare" value={viewing.spared} on.change={viewing.spare(value)}>
       for cells in 1..=most_spared { <option value={cells}>"Spare {cells_text(cells)}"</option> }
     </select>
+    <label>
+      <input
+        type="checkbox"
+        checked={viewing.takes_slivers}
+        on.change={viewing.set_taking_slivers(checked)}
+      />
+      "Leave no slivers"
+    </label>
   </div>
 }

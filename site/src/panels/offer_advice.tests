@@ -1,7 +1,7 @@
-import test_tabs { BrowserTab, css }
+import test_tabs { BrowserTab, css, open_tab }
 import ../helpers {
   cell_at, drawn, exactly_leaving, first_farm, first_valley, mark_block, open_farm, open_plan,
-  outcome, pinned, point_at, way_onward,
+  outcome, pinned, point_at, stroke, way_onward,
 }
 import ../plan { Plan, ValleyName }
 import ../rules/land { Cover, CoverRates, Rates }
@@ -12,6 +12,8 @@ import ../rules/wetlands { wetland_gains }
 import ../valley/valley { Valley }
 
 with test_tabs
+
+const box = "Leave no slivers"
 
 fn ask_for(tab: BrowserTab, cells: Int, planting: Str) {
   tab.click("Offer")
@@ -145,13 +147,22 @@ test "the largest offer in the harshest storm can be planted, and keeps back jus
     (ValleyName.curlew, Planting.wetland, Measure.water),
     (ValleyName.teal, Planting.strip, Measure.water),
   )
+  takes_slivers = each(false, true)
   field = CoverRates { soaks: 0, sheds: 100, erodes: 50_000, holds: 0, traps: 0 }
   planted = CoverRates { ..field, holds: 2000, traps: 100 }
   rates = Rates { field, wetland: planted, strip: planted, pond_room: 0, pond_traps: 0 }
   var plan = Plan { valley: name, storm: :cloudburst, rates }
   plan.paintings[name] = List.filled(2400, Cover.field)
   basin = Valley.numbered(name.number).basin
-  terms = Terms { is_own: all_of(basin), planting, rates, storm: :cloudburst, measure }
+  terms = Terms {
+    is_own: all_of(basin),
+    planting,
+    rates,
+    storm: :cloudburst,
+    measure,
+    takes_slivers,
+  }
+
   offer = make_offer(basin, plan.paintings[name], terms, 25)
   total = offer.sum(pick => pick.kept)
 
@@ -159,8 +170,136 @@ test "the largest offer in the harshest storm can be planted, and keeps back jus
   was = exactly_leaving(tab, measure)
   ask_for(tab, 25, planting.cover.label)
   tab.click("Keep back {measure.name}")
+  if takes_slivers { tab.click(box) }
   expect verdict(tab).contains(" 25 cells, 1.00 ha, would keep back {amount_text(total, measure)} ")
   tab.click("Plant the offer")
   expect drawn(tab, ".cover-{planting.name}") == offer.map(pick => pick.cell).sorted()
   expect was - exactly_leaving(tab, measure) == total
+}
+
+fn ask_without_slivers(tab: BrowserTab, cells: Int, planting: Str) {
+  ask_for(tab, cells, planting)
+  tab.click(box)
+}
+
+fn listed(tab: BrowserTab) -> List<Text> { tab.texts(css(".picks li")) }
+
+fn listed_slivers(tab: BrowserTab) -> List<Text> { listed(tab).filter(it => it.contains("sliver")) }
+
+fn set_rate(tab: BrowserTab, name: Str, rate: Int) {
+  tab.click("Rates")
+  tab.type(name, "{rate}")
+  tab.click("Apply")
+}
+
+const first_six: List<(Int, Int)> = [(45, 13), (45, 9), (45, 14), (45, 8), (45, 17), (45, 16)]
+
+test "with the box ticked a sliver is the next pick, and is planted and undone with the rest" {
+  set_time_limit(120s)
+  tab = open_farm()
+  ask_without_slivers(tab, 7, "Grass strip")
+  expect picks(tab) == first_six + [(45, 15)] and listed_slivers(tab) == ["7 +233 kg sliver"]
+  expect verdict(tab) == "Grass strip on 7 cells, 0.28 ha, would keep back 2,759 kg of soil."
+  tab.click(box)
+  expect picks(tab) == first_six + [(46, 8)] and listed_slivers(tab) == []
+  expect verdict(tab) == "Grass strip on 7 cells, 0.28 ha, would keep back 2,765 kg of soil."
+
+  tab.click(box)
+  tab.click("Plant the offer")
+  expect drawn(tab, ".cover-strip") == [8, 9, 13, 14, 15, 16, 17].map(row => cell_at(45, row))
+  expect exactly_leaving(tab, :soil) == 36_255_133
+
+  // The keys still work from the box, as they wouldn't from a text field.
+  tab.click("Offer")
+  tab.press_in(box, "ctrl+z")
+  expect exactly_leaving(tab, :soil) == 39_014_200 and tab.is_disabled("Undo")
+}
+
+test "of two slivers the topmost comes first, and then picking goes on" {
+  set_time_limit(120s)
+  tab = open_farm()
+  ask_without_slivers(tab, 16, "Grass strip")
+  expect picks(tab)[..7] == first_six + [(45, 15)]
+  expect picks(tab)[12..] == [(45, 11), (45, 10), (45, 12), (46, 13)]
+  expect listed(tab)[13..] == ["14 +135 kg sliver", "15 +144 kg sliver", "16 +147 kg"]
+  expect verdict(tab) == "Grass strip on 16 cells, 0.64 ha, would keep back 4,306 kg of soil."
+}
+
+test "forest isn't a sliver, and earlier paint doesn't make one" {
+  set_time_limit(120s)
+  tab = open_farm()
+  tab.click("Forest")
+  stroke(tab, [cell_at(45, 15)])
+  ask_without_slivers(tab, 7, "Grass strip")
+  expect picks(tab)[5..] == [(45, 16), (46, 8)] and listed_slivers(tab) == []
+  expect verdict(tab) == "Grass strip on 7 cells, 0.28 ha, would keep back 2,765 kg of soil."
+
+  tab.click("Grass strip")
+  stroke(tab, [cell_at(45, 15)])
+  ask_for(tab, 2, "Grass strip")
+  expect picks(tab) == [(45, 13), (45, 9)] and listed_slivers(tab) == []
+  expect verdict(tab) == "Grass strip on 2 cells, 0.08 ha, would keep back 1,381 kg of soil."
+}
+
+test "a sliver is taken though it adds nothing" {
+  set_time_limit(120s)
+  tab = open_farm()
+  mark_block(tab, "Farm 2", (45, 45), (15, 17))
+  tab.click("Shower 12 mm")
+  ask_without_slivers(tab, 5, "Wetland")
+  expect picks(tab) == [(45, 17), (45, 15), (45, 16)]
+  expect listed(tab) == ["1 +701 kg", "2 +44 kg", "3 +0 kg sliver"]
+  expect verdict(tab) == "Wetland on 3 cells, 0.12 ha, would keep back 745 kg of soil."
+  expect tab.count(css(".stopped")) == 1
+  tab.click(box)
+  expect verdict(tab) == "Wetland on 2 cells, 0.08 ha, would keep back 745 kg of soil."
+  expect tab.count(css(".stopped")) == 1
+}
+
+test "a sliver that does harm has a minus sign" {
+  set_time_limit(120s)
+  tab = open_farm()
+  mark_block(tab, "Farm 2", (27, 29), (15, 15))
+  set_rate(tab, "Grass strip erodes", 50_000)
+  ask_without_slivers(tab, 5, "Grass strip")
+  expect picks(tab) == [(29, 15), (27, 15), (28, 15)]
+  expect listed(tab) == ["1 +106 kg", "2 +31 kg", "3 −20 kg sliver"]
+  expect verdict(tab) == "Grass strip on 3 cells, 0.12 ha, would keep back 118 kg of soil."
+  expect tab.count(css(".stopped")) == 1
+}
+
+test "an offer whose total is below zero would add that much, and planting it does" {
+  set_time_limit(120s)
+  tab = open_farm()
+  mark_block(tab, "Farm 2", (28, 30), (15, 15))
+  set_rate(tab, "Wetland erodes", 50_000)
+  tab.click("Cloudburst 100 mm")
+  was = exactly_leaving(tab, :soil)
+  ask_without_slivers(tab, 5, "Wetland")
+  expect listed(tab) == ["1 +63 kg", "2 +43 kg", "3 −223 kg sliver"]
+  expect verdict(tab) == "Wetland on 3 cells, 0.12 ha, would add 116 kg of soil."
+  tab.click("Plant the offer")
+  expect exactly_leaving(tab, :soil) - was == 116_323
+}
+
+test "a gap of two fields is left, and the box isn't saved or shared" {
+  set_time_limit(120s)
+  tab = open_farm()
+  tab.type("Farm", "Whole valley")
+  saved = tab.stored(:local, "watershed")
+  ask_for(tab, 12, "Wetland")
+  for is_ticked in [false, true] {
+    if is_ticked { tab.click(box) }
+    expect tab.is_checked(box) == is_ticked
+    expect verdict(tab) == "Wetland on 12 cells, 0.48 ha, would keep back 15,397 kg of soil."
+    taken = picks(tab)
+    expect [14, 15, 16, 17].filter(row => taken.has((45, row))) == [14, 17]
+  }
+
+  other = open_tab("/")
+  other.click("Offer")
+  expect not other.is_checked(box) and tab.stored(:local, "watershed") == saved
+  tab.reload()
+  tab.click("Offer")
+  expect not tab.is_checked(box)
 }
