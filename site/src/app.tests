@@ -46,6 +46,9 @@ test "so does a farm with the widest name, with the largest offer and its help" 
   tab.click("Plant the offer")
   tab.type("Land to spare", "Spare 25 cells, 1.00 ha")
   expect not tab.overflows_horizontally(css(".picks li"))
+  tab.click("Leave no slivers")
+  expect tab.count(css(".picks .sliver")) > 0
+  expect not tab.overflows_horizontally(css(".picks li"))
   for panel in Panel.all {
     tab.click(panel.label)
     expect ["html", ".sheet", ".farm-bar", ".legend", "[role='tablist']"].filter(
@@ -54,6 +57,7 @@ test "so does a farm with the widest name, with the largest offer and its help" 
   }
 
   tab.click("Help")
+  expect tab.has_text(css("dialog"), "Tick “Leave no slivers”")
   expect tab.is_visible("To advise one landowner") and not tab.overflows_horizontally(css("dialog"))
 }
 

@@ -34,6 +34,9 @@ pub view Help(on.close) {
           <li>
             "In Offer, say how much land can be spared. It picks the best cell, then the best given that one, and so on, which may miss a better set. Plant paints them all."
           </li>
+          <li>
+            "Tick “Leave no slivers” if no tractor would come in for one field with the offer's cells on both sides, left and right or above and below. The offer then takes each such sliver next, even if it keeps back nothing or does harm. It still takes only this farm's fields, and no more than was spared, and says if that leaves a sliver."
+          </li>
           <li>"Print the page, for a handout with the farm's name, boundary and figures."</li>
         </ol>
         <h3>"The model"</h3>

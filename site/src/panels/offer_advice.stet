@@ -1,6 +1,8 @@
 // Where the land that someone can spare should go, and what it would do there.
 import ../figures { amount_text, cells_text }
+import ../rules/grid { Cell }
 import ../rules/offer { Planting, most_spared }
+import ../rules/slivers { slivers_between }
 import ../viewing
 import ../workspace
 import ./advice { AimPicker, NoAdvice, Scope }
@@ -32,6 +34,7 @@ pub view OfferAdvice() {
   if @cells.size < viewing.spared {
     <p class="stopped">"It stops early, since no other field would help."</p>
   }
+  if viewing.takes_slivers { <SliversLeft taken={@cells}/> }
   <ol class="picks offer" tabindex="-1">
     for at, pick in viewing.offer key at {
       // An amount below zero has its own sign.
@@ -53,6 +56,22 @@ pub view OfferAdvice() {
     <span class="on-screen">" Press one to find it on the map."</span>
   </small>
   <Scope/>
+}
+
+// The box promises no slivers, so this owns up to any that the offer couldn't take.
+view SliversLeft(taken: [Cell]) {
+  live left = slivers_between(workspace.valley.basin, workspace.finished_covers, taken)
+  live own = @left.count(cell => viewing.is_advised[cell])
+  live others = @left.size - @own
+
+  if @own > 0 {
+    <p class="left">
+      "It leaves {@own.with_noun("sliver", "slivers")}, since no more land is spared."
+    </p>
+  }
+  if @others > 0 {
+    <p class="left">"It leaves {@others.with_noun("sliver", "slivers")} outside this farm."</p>
+  }
 }
 
 view Choices() {

@@ -303,3 +303,32 @@ test "a gap of two fields is left, and the box isn't saved or shared" {
   tab.click("Offer")
   expect not tab.is_checked(box)
 }
+
+test "slivers never take more land than was spared, and the panel says how many that leaves" {
+  set_time_limit(120s)
+  tab = open_farm()
+  ask_for(tab, 6, "Grass strip")
+  expect picks(tab) == first_six and tab.count(css(".left")) == 0
+  tab.click(box)
+  expect picks(tab) == first_six
+  expect tab.texts(css(".left")) == ["It leaves 1 sliver, since no more land is spared."]
+  ask_for(tab, 13, "Grass strip")
+  expect tab.texts(css(".left")) == ["It leaves 2 slivers, since no more land is spared."]
+  ask_for(tab, 14, "Grass strip")
+  expect picks(tab)[12..] == [(45, 11), (45, 10)]
+  expect tab.texts(css(".left")) == ["It leaves 1 sliver, since no more land is spared."]
+  ask_for(tab, 15, "Grass strip")
+  expect tab.count(css(".left")) == 0
+}
+
+test "a sliver that's a neighbor's or nobody's is left, and the panel says so" {
+  set_time_limit(120s)
+  tab = open_farm()
+  tab.click("Unmark")
+  stroke(tab, [cell_at(45, 15)])
+  if each(false, true) { mark_block(tab, "Farm 2", (45, 45), (15, 15)) }
+  tab.type("Farm", "Farm 1")
+  ask_without_slivers(tab, 7, "Grass strip")
+  expect picks(tab) == first_six + [(46, 8)]
+  expect tab.texts(css(".left")) == ["It leaves 1 sliver outside this farm."]
+}
