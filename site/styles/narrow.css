@@ -32,3 +32,19 @@
   .app { background: none; print-color-adjust: exact }
   .toolbar, .farm-bar, .lead, .actions, .choices button, .offer-total button, .on-screen, .storms [aria-pressed="false"] { display: none }
 }
+
+/* On a farm's handout, the advice goes in the right half, under the farm's figures. Half of an A4
+   sheet is about as narrow as a phone. */
+@media print and (min-width: 690px) {
+  .results:has(> .farm) {
+    grid-template-columns: repeat(2, minmax(0, 1fr));
+    grid-template-rows: auto 1fr;
+
+    > :first-child { grid-row: span 2 }
+    .headline .big { font-size: 1.25em }
+    .gauges table, [role="tab"] { font-size: 0.86em }
+    .comparison { white-space: normal }
+    .comparison :is(b, .change) { white-space: nowrap }
+    [role="tablist"] { gap: 12px }
+  }
+}

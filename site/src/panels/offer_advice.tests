@@ -332,3 +332,15 @@ test "a sliver that's a neighbor's or nobody's is left, and the panel says so" {
   expect picks(tab) == first_six + [(46, 8)]
   expect tab.texts(css(".left")) == ["It leaves 1 sliver outside this farm."]
 }
+
+test "the handout shows whether the box is ticked, and which cell is a sliver" {
+  set_time_limit(120s)
+  tab = open_farm()
+  ask_for(tab, 7, "Grass strip")
+  is_ticked = each(false, true)
+  if is_ticked { tab.click(box) }
+  tab.set_printing(true)
+  expect tab.is_visible(css(".panel input")) and tab.is_checked(box) == is_ticked
+  expect tab.has_text(css(".panel label"), box)
+  expect tab.is_visible(css(".picks li:nth-child(7) .sliver")) == is_ticked
+}
