@@ -5,7 +5,7 @@ import ./grid { Cell }
 import ./land { Cover, Rates, Storm }
 import ./routing { kept_by_repainting, route, with_cover }
 import ./runoff { Measure }
-import ./slivers { slivers_between }
+import ./slivers { is_sliver, slivers_between }
 
 pub const most_spared = 25
 
@@ -50,9 +50,22 @@ pub fn make_offer(basin: Basin, covers: [Cover], terms: Terms, spared: Spared) -
     }
   }
 
-  // Each pick is the best once those before it are planted, and it stops early only if none helps.
+  // Once those before it are planted, each pick is the first sliver that's due, or else the best
+  // field. It stops early only if there's no such sliver, and no field helps.
   claim every at, pick in result { is_next(basin, covers, terms, result[..at], pick) }
   claim result.size == spared or is_next(basin, covers, terms, result, none)
+
+  // Nobody gives up land for nothing unless they asked to. If they did, they're left with a sliver
+  // only when all that they spared is used.
+  claim every pick in result {
+    if pick.is_sliver { terms.takes_slivers } else { pick.kept > 0 }
+  }
+
+  claim if terms.takes_slivers and result.size < spared {
+    every cell in 0..covers.size {
+      not (terms.is_own[cell] and is_sliver(basin, covers, result.map(pick => pick.cell), cell))
+    }
+  }
 
   var picks = List<Pick>(), planted: List<Cover> = copy covers
   while picks.size < spared and next_pick(basin, planted, terms, picks) is some(pick) {
@@ -60,8 +73,10 @@ pub fn make_offer(basin: Basin, covers: [Cover], terms: Terms, spared: Spared) -
     invariant keeps_back(basin, covers, planted, terms, picks.sum(it => it.kept))
     invariant every at, done in picks { is_next(basin, covers, terms, picks[..at], done) }
 
+    spec earlier = picks
     planted[pick.cell] = terms.planting.cover
     picks.push(pick)
+    prove picks.map(it => it.cell) == earlier.map(it => it.cell) + [pick.cell]
   }
 
   picks
@@ -70,6 +85,12 @@ pub fn make_offer(basin: Basin, covers: [Cover], terms: Terms, spared: Spared) -
 // `covers` has the earlier picks planted.
 fn next_pick(basin: Basin, covers: [Cover], terms: Terms, earlier: [Pick]) -> Pick? {
   require covers.size == basin.sites.size and terms.is_own.size == covers.size
+  claim is_sliver_or_best(basin, covers, terms, earlier, result)
+  claim route(basin, covers, terms.rates, terms.storm) returns _
+  claim if result is some(pick) {
+    is_own_field(basin, covers, terms.is_own, pick.cell)
+      and adds(basin, covers, terms, pick.cell, pick.kept)
+  }
 
   Terms { is_own, planting, rates, storm, measure, takes_slivers } = terms
   if takes_slivers {
@@ -96,7 +117,7 @@ fn next_pick(basin: Basin, covers: [Cover], terms: Terms, earlier: [Pick]) -> Pi
 
 fn best_pick(basin: Basin, covers: [Cover], terms: Terms) -> Pick? {
   require covers.size == basin.sites.size and terms.is_own.size == covers.size
-  claim is_best(basin, covers, terms, result)
+  claim is_best(basin, covers, terms, result) and not (result?.is_sliver else false)
   claim route(basin, covers, terms.rates, terms.storm) returns _
   claim if result is some(pick) {
     is_own_field(basin, covers, terms.is_own, pick.cell)
@@ -131,8 +152,37 @@ spec fn with_picks(covers: [Cover], terms: Terms, picks: [Pick]) -> [Cover] {
 
 spec fn is_next(basin: Basin, covers: [Cover], terms: Terms, earlier: [Pick], pick: Pick?) -> Bool {
   every painted: List<Cover> {
-    if painted == with_picks(covers, terms, earlier) { is_best(basin, painted, terms, pick) }
+    if painted == with_picks(covers, terms, earlier) {
+      is_sliver_or_best(basin, painted, terms, earlier, pick)
+    }
   }
+}
+
+// A sliver that's due comes before any other pick, and before any that's lower or further right.
+spec fn is_sliver_or_best(
+  basin: Basin,
+  covers: [Cover],
+  terms: Terms,
+  earlier: [Pick],
+  next: Pick?,
+) -> Bool {
+  opaque
+
+  if next is some(pick) and pick.is_sliver {
+    is_due(basin, covers, terms, earlier, pick.cell)
+      and adds(basin, covers, terms, pick.cell, pick.kept)
+      and every cell in 0..pick.cell { not is_due(basin, covers, terms, earlier, cell) }
+  } else {
+    is_best(basin, covers, terms, next)
+      and every cell in 0..covers.size { not is_due(basin, covers, terms, earlier, cell) }
+  }
+}
+
+// Whether this is one of the farm's slivers, in an offer that takes them.
+spec fn is_due(basin: Basin, covers: [Cover], terms: Terms, earlier: [Pick], cell: Cell) -> Bool {
+  terms.takes_slivers
+    and terms.is_own.get(cell) == true
+    and is_sliver(basin, covers, earlier.map(pick => pick.cell), cell)
 }
 
 // A pick has to help, and none stands for a map where no field would.
