@@ -126,7 +126,8 @@ are about what's worked out, and not about how the page asks for it or draws it.
 | What a farm sheds is the sum over just its own cells. What its paint keeps back is what routing the storm again gives, with just its cells put back to their starting covers. That's nothing if none of them is repainted. | Its area, and the words "keeps back" and "adds". | rules/farms.stet |
 | Strips give up only the farm's fields, or any field for the whole valley. The first keeps back at least as much as those fields in any run of up to five stream cells. The rest follow in order, and no two share a field. A run is left out only if it wouldn't help, or overlaps one that does as much. Each figure is what routing the storm again gives, if that doesn't overflow. | That it doesn't (see below), that the smaller of two equal strips wins, and that the page lists the first five. | rules/strips.stet |
 | A wetland's figure is what routing the storm again gives, if that doesn't overflow. Three places are advised whenever one would help, and all are the farm's fields, or any for the whole valley, outside ponds. No such field beats the best, or does less than the worst, and the typical one is their median. | | rules/wetlands.stet |
-| An offer takes no more cells than were spared, only the farm's fields outside ponds, and none twice. Planting it lowers what leaves the map by just the sum of its picks, if routing that doesn't overflow. Each pick helps, and keeps back the most given those before it, with a tie going to the top left. It stops early only if no field would help. | That it doesn't overflow (see below), and that Plant paints those cells, once. | rules/offer.stet |
+| An offer takes no more cells than were spared, only the farm's fields outside ponds, and none twice. Planting it lowers what leaves the map by just the sum of its picks, if routing that doesn't overflow. That includes slivers. Each other pick helps, and keeps back the most given those before it, with a tie going to the top left. It stops early only if no field would help. | That it doesn't overflow (see below), and that Plant paints those cells, once. | rules/offer.stet |
+| The slivers are just the fields, outside ponds, with the offer's cells on both sides in their row or their column. An offer that's asked to leave none takes the farm's before any other pick, from the top left, and marks just those. It leaves one of the farm's only if all the spared land is used. Any other offer marks none, and picks only the best. | That the box asks for that, the signs and words in the panel, and its count of the slivers that are left. | rules/slivers.stet, rules/offer.stet |
 | Start over runs only after a question has been answered yes. | What the question says, which valley is cleared, and that Undo takes it back. | app.stet |
 | The handout's list has just the rates that differ from the usual ones, and is empty only if none does. | Each line's words and unit, and that all 27 fit across the paper. | rules/rate_names.stet |
 | Each pin gets a label that's wholly on the map, and clear of every other label and every pin's foot. | That a label is near its pin, that it keeps off an offer's cells, and that there's room for them all. Running out of room would stop with an error. | map/labels.stet |
@@ -137,7 +138,7 @@ These are only tested too:
 - That a listed strip can be planted. The proof of its figure assumes that the storm can then be
   routed. A test plants each of the five in all four valleys, for soil and for water, in a cloudburst
   at the harshest rates, and gets just its figure. Another does so for an offer of 25 cells in each
-  valley.
+  valley, with "Leave no slivers" ticked and unticked.
 - That work which was saved before there were farms still opens, and that the whole valley's advice
   is as it was.
 - All else that the page draws and does, including the drawn outlines, the gauges, the rates editor,
@@ -148,11 +149,11 @@ The range of each rate, the length of a farm's name and the size of a saved map 
 time, as they're entered or read back.
 
 The offer's speed was measured by hand with `stet profile`, and no test times it. The largest took
-about 0.6 s in Chromium, with every cell a field, at the harshest rates. It isn't worked out while
-its panel is closed.
+about 0.6 s in Chromium, with every cell a field, at the harshest rates. Looking for slivers adds
+under 10 ms. It isn't worked out while its panel is closed.
 
 The hill shading, the thin rills, the look of the drops and how the handout breaks into sheets were
-only checked by eye.
+only checked by eye. On A4 or US Letter, a farm's offer runs onto a second sheet.
 
 ## The code
 
