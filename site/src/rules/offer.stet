@@ -74,7 +74,10 @@ pub fn make_offer(basin: Basin, covers: [Cover], terms: Terms, spared: Spared) -
     invariant every at, done in picks { is_next(basin, covers, terms, picks[..at], done) }
 
     spec earlier = picks
+    spec was = planted
     planted[pick.cell] = terms.planting.cover
+    prove planted == with_cover(was, [pick.cell], terms.planting.cover)
+    prove keeps_back(basin, was, planted, terms, pick.kept)
     picks.push(pick)
     prove picks.map(it => it.cell) == earlier.map(it => it.cell) + [pick.cell]
   }
