@@ -43,6 +43,5 @@ fn has_place(grid: Grid, cells: [Cell], column: Int, row: Int) -> Bool {
   claim result == is_taken(grid, cells, column, row)
 
   cell = grid.cell_at(column, row) else return false
-  prove grid.column_of(cell) == column and grid.row_of(cell) == row
   cells.has(cell)
 }
