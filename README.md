@@ -105,9 +105,12 @@ river. The brief left these things open:
 
 ## The rules that it keeps
 
-These are proved for any terrain, paint, rates and storm. As in all of Stet, a sum that overflowed
-would stop with an error, and not give a wrong answer. Apart from the one on Start over, the proofs
-are about what's worked out, and not about how the page asks for it or draws it.
+These are proved for any terrain, paint, rates and storm, with two limits:
+
+- Apart from the one on Start over, the proofs are about what's worked out. What a click or a key
+  sets off, and what the page draws, are only tested. REVIEWS.md has the faults that are known there.
+- A sum that's too large would stop with an error, and not give a wrong answer. That this doesn't
+  happen in the four valleys, even once the advice is planted, is only tested.
 
 | Proved | Where that stops, and tests take over | In site/src |
 |-|-|-|
@@ -118,27 +121,26 @@ are about what's worked out, and not about how the page asks for it or draws it.
 | Repainting any cells changes what cells soak up, shed, hold and pass on only there and downstream. | | rules/routing.stet |
 | Painting or planting changes just the chosen cells, and never a pond. | Which cells a brush or a button chooses. The page tests also check after every event that no pond has been painted. | rules/basin.stet |
 | Mark gives a farm just the brushed cells, and never a pond. Unmark frees just the brushed cells that are that farm's. | Which cells a brush chooses, and that marking changes no total or gauge. The page tests also check after every event that no pond has been marked. | rules/farms.stet |
-| Saving a change, or undoing one, leaves each cell that another tab has given a different cover or farm meanwhile. | That every button saves that way, the order of Undo's steps, and that the Rates form saves only what was edited. | rules/steps.stet |
+| Saving or undoing a step changes a cell only if it still has the cover or farm that the step expects. So another tab's work stays if it differs from that. | Work that happens to match isn't protected, and Undo can remove it (see REVIEWS.md). Only tested: that every button saves this way, the order of Undo's steps, and that the Rates form saves only what was edited. | rules/steps.stet |
 | The land that feeds a cell is just the cells whose water reaches it. Its way onward follows its water off the map. | The areas given for that land. | rules/drainage.stet |
 | A pond's cells give the outline and the figures of the outlet that their water leaves by. The outline is just the land whose water gets there, by way of any of those cells. | That all of a pond has the same outlet, so that it doesn't matter where it's traced. That's tried on generated ground, and on the page for every cell of every pond in the four valleys. | rules/tracing.stet |
 | A traced pond's or cell's figures are what arrives from outside it, what all of it sheds and holds, and what its outlet passes on. The first two add up to the last two, to the liter and the gram. | Their rounding in the panel. | rules/ledger.stet |
 | A strip's outline is just the cells whose water first meets a stream or a pond at that strip. | That this is the land whose soil the strip catches in a storm, its area, and how long the outline stays. | rules/tracing.stet |
-| What a farm sheds is the sum over just its own cells. What its paint keeps back is what routing the storm again gives, with just its cells put back to their starting covers. That's nothing if none of them is repainted. | Its area, and the words "keeps back" and "adds". | rules/farms.stet |
-| Strips give up only the farm's fields, or any field for the whole valley. The first keeps back at least as much as those fields in any run of up to five stream cells. The rest follow in order, and no two share a field. A run is left out only if it wouldn't help, or overlaps one that does as much. Each figure is what routing the storm again gives, if that doesn't overflow. | That it doesn't (see below), that the smaller of two equal strips wins, and that the page lists the first five. | rules/strips.stet |
-| A wetland's figure is what routing the storm again gives, if that doesn't overflow. Three places are advised whenever one would help, and all are the farm's fields, or any for the whole valley, outside ponds. No such field beats the best, or does less than the worst, and the typical one is their median. | | rules/wetlands.stet |
-| An offer takes no more cells than were spared, only the farm's fields outside ponds, and none twice. Planting it lowers what leaves the map by just the sum of its picks, if routing that doesn't overflow. That includes slivers. Each other pick helps, and keeps back the most given those before it, with a tie going to the top left. It stops early only if no field would help. | That it doesn't overflow (see below), and that Plant paints those cells, once. | rules/offer.stet |
-| The slivers are just the fields, outside ponds, with the offer's cells on both sides in their row or their column. An offer that's asked to leave none takes the farm's before any other pick, from the top left, and marks just those. It leaves one of the farm's only if all the spared land is used. Any other offer marks none, and picks only the best. | That the box asks for that, the signs and words in the panel, and its count of the slivers that are left. | rules/slivers.stet, rules/offer.stet |
-| Start over runs only after a question has been answered yes. | What the question says, which valley is cleared, and that Undo takes it back. | app.stet |
-| The handout's list has just the rates that differ from the usual ones, and is empty only if none does. | Each line's words and unit, and that all 27 fit across the paper. | rules/rate_names.stet |
+| What a farm sheds is the sum over just its own cells. What its paint keeps back is how much more would leave the map, with just its cells put back to their starting covers. That's nothing if none of them is repainted. | Its area, and the words "keeps back" and "adds". | rules/farms.stet |
+| Strips give up only the farm's fields, or any field for the whole valley. The first keeps back at least as much as those fields in any run of up to five stream cells. The rest follow in order, and no two share a field. A run is left out only if it wouldn't help, or overlaps one that does as much. Each figure is how much less would leave the map with that strip planted. | That the smaller of two equal strips wins, and that the page lists the first five. | rules/strips.stet |
+| A wetland's figure is how much less would leave the map with it planted. Three places are advised whenever one would help, and all are the farm's fields, or any for the whole valley, outside ponds. No such field beats the best, or does less than the worst, and the typical one is their median. | | rules/wetlands.stet |
+| An offer takes no more cells than were spared, only the farm's fields outside ponds, and none twice. Planting it lowers what leaves the map by just the sum of its picks, slivers included. Each pick that isn't a sliver helps, and keeps back the most given those before it. A tie goes to the topmost, and then the leftmost. It stops early only if no field would help. | That Plant paints those cells, once. | rules/offer.stet |
+| A sliver is a field, outside ponds, with the offer's cells directly left and right of it, or above and below. With "Leave no slivers" ticked, an offer takes the farm's slivers before any other pick, the topmost and then the leftmost, and calls just those picks slivers. It leaves a sliver only if the spared land runs out, or the sliver isn't the farm's. Unticked, it picks only by what's kept back. | That the box turns this on, the signs and words in the panel, and its count of the slivers that are left. | rules/slivers.stet, rules/offer.stet |
+| Start over runs only after a question has been answered yes. | What the question says, which valley is cleared, that Cancel changes nothing, and that Undo takes it back. | app.stet |
+| The handout's list has just the rates that differ from the usual ones, and is empty only if none does. | Each line's words, numbers and unit, and that all 27 fit across the paper. | rules/rate_names.stet |
 | Each pin gets a label that's wholly on the map, and clear of every other label and every pin's foot. | That a label is near its pin, that it keeps off an offer's cells, and that there's room for them all. Running out of room would stop with an error. | map/labels.stet |
 
 These are only tested too:
 
-- Making the valleys, and that the harshest rates in a cloudburst don't overflow in any of the four.
-- That a listed strip can be planted. The proof of its figure assumes that the storm can then be
-  routed. A test plants each of the five in all four valleys, for soil and for water, in a cloudburst
-  at the harshest rates, and gets just its figure. Another does so for an offer of 25 cells in each
-  valley, with "Leave no slivers" ticked and unticked.
+- Making the valleys, and that no sum is too large in a cloudburst at the harshest rates.
+- That the advice can be planted in such a storm. A test plants each of the five listed strips in all
+  four valleys, for soil and for water, and gets just its figure. Another does so for an offer of 25
+  cells in each valley, with "Leave no slivers" ticked and unticked.
 - That work which was saved before there were farms still opens, and that the whole valley's advice
   is as it was.
 - All else that the page draws and does, including the drawn outlines, the gauges, the rates editor,
