@@ -61,3 +61,69 @@ otherwise.
 - The largest offer at the harshest rates, which took 0.5 to 0.9 s in the four valleys.
 
 Not tried: other browsers, and a browser that's killed.
+
+## 2027-01-08, a second review, at fec9acc
+
+This looked where the review above didn't, and its cases begin the same way. The code hasn't changed
+since, so bugs 1 and 2 are still open. The released page was tried in headless Chromium, with the
+mouse, keys and touch sent through DevTools, and handouts printed to A4 PDFs.
+
+### Bugs, worst first
+
+**3. If the button is let go in another tab, the stroke never ends. The mouse then paints with no
+button down.**
+
+- Input: with the wetland brush that the page opens with, drag from (10, 10) to (14, 10). Keep the
+  button down, switch to another tab, and let go there. Come back, and move the mouse from (14, 10)
+  to (30, 30) without pressing anything.
+- Right: moving alone paints nothing. 0.84 ha stays repainted and 38,639 kg of soil leaves, as when
+  the button is let go before switching.
+- Seen: wetland follows the mouse. 4.52 ha is repainted, and 29,321 kg leaves. A click there saves
+  all of it. Escape drops all of it, including the 0.84 ha that was meant.
+- Until then the stroke is shown but isn't saved, though README.md says "Your work is saved as you
+  go". Reloading on coming back gives the starting map.
+- It needs only that the page misses the release. A context menu or a switch of window may do that
+  too, but neither could be tried here.
+
+**4. The handout prints the tool's cursor, as if it were part of the results.**
+
+- Input: pick Trace, click (45, 17), rest the mouse on (20, 17), and print without moving it, as one
+  does with Ctrl+P.
+- Right: the map has one outline, round the 12.44 ha that the handout's figures are for.
+- Seen: it has a second area too, of 24.20 ha, which is lightened and edged in black. Nothing on the
+  sheet says what that is.
+- With Farm 1 chosen, Offer open and the mouse on (50, 8), the landowner's sheet has an outlined plot
+  of nine cells on their farm, which nobody painted or offered.
+- A cursor that the arrow keys moved is printed too, even once the focus has left the map. Focus the
+  map, press Shift+Down, click Strips and print: there's a plot at (30, 25), beside strip 4's pin.
+
+### For the owner to decide
+
+- **The handout has no key to the covers.** On screen the tools' swatches are the key, and they
+  aren't printed. So nothing on a farm's sheet says which color is wetland and which is grass strip.
+- **On a phone, a pinch on the map paints and doesn't zoom.** At 390 by 800 a cell is 6 px wide, so
+  people will try it. One pinch painted 2.16 ha, and the soil leaving fell to 28,707 kg.
+- **On a phone, Show can seem to do nothing.** At that size the map is off the screen by the time the
+  worst wetland's Show is in sight, and the page doesn't scroll to the outline.
+- **A gauge's label can cover the advice.** On Farm 1, B hides (45, 16) and part of the cells above
+  and below it. That's the lower end of the farm's only strip, on screen and on paper.
+- **In forced colors, as with Windows' high contrast, the legend's swatches vanish,** and so do the
+  dots on the two brushes that aren't chosen. The map's shades then can't be matched to amounts.
+
+### What else was tried, with no fault found
+
+- Tracing all 2,400 cells of each valley, with random paint in a cloudburst, and random rates in two
+  of them. Each drawn outline held just the cells whose drawn way onward reaches it, and matched its
+  area. Each cell's figures balanced, and agreed with its shade under Runoff and Soil loss. "What
+  changed" took in every cell of land whose "Passed on" differed from the start.
+- Going to another page and Back, with and without the browser's back-forward cache, and with another
+  tab changing the valley and painting meanwhile.
+- Storage that's blocked, and a full store with the tab hidden and shown. Both are reported, and
+  painting and Undo go on.
+- A stroke that's let go outside the window, or has a right click or Help in the middle of it.
+  Closing Help or Rename by a click outside it. Escape in Help or a list, with an outline showing.
+- Keys with nothing focused, on the checkbox, and as capitals. A held Enter on a wetland's Plant.
+- Rates such as 3.000, 2,5, 1e3, 0x10, 50% and ５０, and narrowing the window with a bad one typed.
+- Playing a cloudburst at the harshest rates, which ended by itself in 19 s.
+
+Not tried: other browsers, a real mouse or phone, a screen reader, and a browser that's killed.
