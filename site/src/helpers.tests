@@ -82,6 +82,19 @@ pub fn open_with(tool: Str) -> BrowserTab {
   tab
 }
 
+// Opens the page as it first is, in a window where a dialog's buttons lie over the map.
+pub fn open_wide() -> BrowserTab {
+  tab = open_tab("/")
+  tab.resize(1400, 900)
+  tab
+}
+
+// The area that's repainted, and the soil that leaves.
+pub fn headline(tab: BrowserTab) -> Text {
+  figures = tab.texts(css(".headline .big"))
+  "{figures[2]}, {figures[0]}"
+}
+
 // Opens the page in a browser that has this saved.
 pub fn open_plan(plan: Plan) -> BrowserTab {
   tab = open_blank_tab()
