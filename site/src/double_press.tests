@@ -85,3 +85,64 @@ test "with no dialog, a double click paints, as one step" {
   tab.click("Undo")
   expect headline(tab) == "0.00 ha, 39,014 kg" and tab.is_disabled("Undo")
 }
+
+// Every way that a press closes a dialog: what opens it, and then the button that's pressed. With
+// no button, the press is outside the dialog and over the third of these.
+const closings: List<(Text, Text?, Text?)> = [
+  ("Start over", "Cancel", none),
+  ("Start over", "Clear the paint", none),
+  ("Rename", "Cancel", none),
+  ("Rename", "Save the name", none),
+  ("Rates", "Cancel", none),
+  ("Rates", "Apply", none),
+  ("Help", "Close", none),
+  ("Rename", none, "Forest"),
+  ("Rename", none, "Valley"),
+  ("Rename", none, "Help"),
+]
+
+// Presses this point of the window, whatever is there.
+fn press_at(tab: BrowserTab, x: F64, y: F64, is_touch: Bool) {
+  top = css(if tab.count(css("dialog")) > 0 { "dialog" } else { "body" })
+  box = tab.bounding_box(top)
+  if is_touch {
+    tab.finger_down(top, x - box.x, y - box.y)
+    tab.finger_up()
+  } else {
+    tab.point_at(top, x - box.x, y - box.y)
+    tab.pointer_down()
+    tab.pointer_up()
+  }
+}
+
+// All that a press could change: what's shown, what's saved, and what has the focus.
+fn state_of(tab: BrowserTab) -> (Text, Text?, List<Text>) {
+  (tab.screen(), tab.stored(:local, "watershed"), tab.texts(css(":focus")))
+}
+
+test "however a press closes a dialog, a second one there changes nothing at all" {
+  set_time_limit(120s)
+  (width, height, is_touch) = each((1400, 900, false), (1400, 900, true), (390, 800, true))
+  tab = open_farm()
+  tab.resize(width, height)
+  for at, (opener, button, behind) in closings {
+    stroke(tab, [cell_at(at, 1)])
+    tab.focus(opener)
+    under = behind.map(label => tab.bounding_box(label))
+    tab.press("enter")
+
+    // On a phone, a long dialog has to be scrolled to its buttons.
+    if button is some(label) { tab.focus(label) }
+    box = under else tab.bounding_box(button else panic("something is pressed"))
+    (x, y) = (box.x + box.width / 2.0, box.y + box.height / 2.0)
+    press_at(tab, x, y, is_touch)
+    expect tab.count(css("dialog")) == 0
+    closed = state_of(tab)
+
+    // A hand doesn't come down twice on the same pixel.
+    wait(300ms)
+    press_at(tab, x + 9.0, y + 9.0, is_touch)
+    expect state_of(tab) == closed
+    wait(1s)
+  }
+}
