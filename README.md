@@ -21,6 +21,8 @@ It's written in Stet, whose pages are experimental. It has only been tried in Ch
 - **Start over** asks first, naming the valley and the area that's repainted, which it keeps up to
   date if another tab paints. Cancel or Escape changes nothing. A yes clears that valley, even if
   another tab has opened a different one, as one step that Undo takes back there.
+- **A double click or tap doesn't go through a dialog.** For half a second after a click or tap on a
+  dialog or its backdrop, the page behind ignores any press within 30 pixels of it.
 - **Your work is saved** as you go, but a browser that's killed may lose its last minute of saves.
 - **Wetlands** puts the same small wetland in the best, the median and the worst field.
 - **Strips** ranks the five stretches of bank where a grass strip would keep back the most. They're

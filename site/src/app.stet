@@ -5,6 +5,7 @@ import widgets/dialog
 import widgets/tabs
 import widgets/tooltips { Tooltips }
 import ./commands { press_shortcut }
+import ./double_press { drop_double_presses }
 import ./map/map { ValleyMap }
 import ./map/shading { Legend }
 import ./panels/balance { Balance }
@@ -27,7 +28,7 @@ const config = site.Config { base: "./" }
 claim before workspace.start_over { dialog.confirm returned true }
 
 view Page() {
-  <div class="app" on.keydown={press_shortcut(event)}>
+  <div class="app" on.mount={drop_double_presses()} on.keydown={press_shortcut(event)}>
     <Masthead/>
     <main>
       <section class="easel" aria-label="Map">
