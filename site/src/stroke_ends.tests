@@ -1,6 +1,7 @@
 // A stroke never outlasts its button, and what it had drawn is kept.
-import test_tabs { BrowserTab }
-import ./helpers { cell_at, headline, open_wide, point_at, surface }
+import test_tabs { BrowserTab, css }
+import ./helpers { cell_at, farm_land, headline, open_farm, open_wide, point_at, stroke, surface }
+import ./rules/grid { Cell }
 
 with test_tabs
 
@@ -39,4 +40,53 @@ test "a stroke is there after a look at another tab and a reload" {
   tab.show()
   tab.reload()
   expect headline(tab) == "0.84 ha, 38,639 kg"
+}
+
+// What can tell the page that a stroke is over, other than a release on the map.
+type Sign = tab_left | move_on_map | move_elsewhere | release_elsewhere | press_elsewhere
+
+fn give_sign(tab: BrowserTab, sign: Sign) {
+  match sign {
+    :tab_left => {
+      tab.hide()
+      tab.show()
+    }
+    :move_on_map => pass_over(tab)
+    :move_elsewhere => tab.fire_event(css(".lead"), "pointermove")
+    :release_elsewhere => tab.fire_event(css(".lead"), "pointerup")
+    :press_elsewhere => tab.fire_event(css(".lead"), "pointerdown")
+  }
+}
+
+fn shown_and_saved(tab: BrowserTab) -> (Text, List<Cell>, Text?) {
+  (headline(tab), farm_land(tab, :one), tab.stored(:local, "watershed"))
+}
+
+test "with any tool, any sign that a stroke is over does just what letting go does" {
+  set_time_limit(120s)
+  sign = each(Sign.all)
+  tab = open_farm()
+
+  // The strokes cross the farm's edge and this paint, so that each tool has something to change.
+  (from, to) = (cell_at(43, 10), cell_at(47, 10))
+  stroke(tab, [from])
+  for tool in ["Forest", "Erase", "Mark", "Unmark"] {
+    tab.click(tool)
+    before = shown_and_saved(tab)
+    stroke(tab, [from, to])
+    let_go = shown_and_saved(tab)
+    expect let_go != before
+    tab.press("ctrl+z")
+
+    point_at(tab, from)
+    tab.pointer_down()
+    point_at(tab, to)
+    give_sign(tab, sign)
+    expect shown_and_saved(tab) == let_go
+    point_at(tab, cell_at(50, 15))
+    tab.pointer_up()
+    expect shown_and_saved(tab) == let_go
+    tab.press("ctrl+z")
+    expect shown_and_saved(tab) == before
+  }
 }
