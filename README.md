@@ -15,6 +15,9 @@ It's written in Stet, whose pages are experimental. It has only been tried in Ch
 
 - **Pick a valley and a storm, and drag on the map.** The totals and the four gauges are compared
   with the starting map as you paint. Help lists the keys, which can paint too.
+- **A stroke ends** when you let go, leave the tab or window, or the page finds that the button is up.
+  What was drawn until then is saved, as one step for Undo. Escape drops a stroke that hasn't ended,
+  and so does a touch that the device interrupts.
 - **Undo** takes back your own last 200 changes in each valley, until the page is reloaded. Tabs
   share the valley, storm, rates, paint and farms, and Undo leaves what another tab has painted or
   marked.

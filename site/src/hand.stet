@@ -1,4 +1,5 @@
 // The tool that's held, and what the pointer and the keys do with it on the map.
+import browser
 import ./rules/brush { Brush }
 import ./rules/grid { Cell }
 import ./rules/land { Cover }
@@ -7,6 +8,9 @@ import ./rules/tracing { land_feeding }
 import ./valley/valley { map_grid }
 import ./viewing
 import ./workspace
+
+// Its bit in a pointer's `buttons`. A finger or a pen that's down has it too.
+const main_button = 1
 
 pub type Tool = paint(Cover) | erase | trace | mark | unmark
 
@@ -55,8 +59,22 @@ pub fn move(event: PointerEvent) {
   if workspace.is_drafting and point != @tip { use_tool(point) }
 }
 
-pub fn release(event: PointerEvent) {
-  if not is_bystander(event) { workspace.keep_draft() }
+// The page may never hear that the button was let go, so any sign of that ends a stroke, anywhere
+// in the window. The pointer's listeners capture, so the stroke is over before the map hears the
+// event.
+pub fn watch_for_release() {
+  window.on_pointerup(event => release(event), capture: true)
+  window.on_pointerdown(event => release(event), capture: true)
+  window.on_pointermove(
+    event => if event.buttons & main_button == 0 { release(event) },
+    capture: true,
+  )
+  window.on_blur(_ => workspace.keep_draft())
+  document.on_visibilitychange(_ => workspace.keep_draft())
+}
+
+fn release(event: browser.PointerEvent) {
+  if event.pointer_id == @painter { workspace.keep_draft() }
 }
 
 pub fn interrupt(event: PointerEvent) {

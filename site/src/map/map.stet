@@ -41,9 +41,9 @@ view Surface() {
     role="application"
     aria-label="The valley. The arrow keys move over it, and Enter uses the tool."
     tabindex="0"
+    on.mount={hand.watch_for_release()}
     on.pointerdown={hand.press(event)}
     on.pointermove={hand.move(event)}
-    on.pointerup={hand.release(event)}
     on.pointercancel={hand.interrupt(event)}
     on.pointerleave={hand.leave(event)}
     on.keydown={hand.press_key(event)}
