@@ -1,0 +1,33 @@
+// The map as it's printed.
+import test_tabs { BrowserTab, css }
+import ../helpers { cell_at, drawn, open_farm, open_with, point_at, stroke, surface }
+
+with test_tabs
+
+test "the handout outlines the traced land, and not what's under the mouse" {
+  set_time_limit(120s)
+  tab = open_with("Trace")
+  stroke(tab, [cell_at(45, 17)])
+  point_at(tab, cell_at(20, 17))
+  expect tab.is_visible(css(".cursor"))
+
+  // Paper has another layout, which takes the map from under the mouse.
+  tab.set_printing(true)
+  point_at(tab, cell_at(20, 17))
+  expect not tab.is_visible(css(".cursor"))
+
+  // These cells make 12.44 ha.
+  expect tab.is_visible(css(".catchment")) and drawn(tab, ".catchment").size == 311
+}
+
+test "an offer's handout has its cells and pins, and no cursor that the keys moved" {
+  set_time_limit(120s)
+  tab = open_farm()
+  tab.click("Offer")
+  tab.press_in(surface, "shift+down")
+  tab.set_printing(true)
+  expect tab.is_visible(css(".pick")) and tab.is_visible(css(".pin.offer"))
+  expect not tab.is_visible(css(".cursor"))
+  tab.set_printing(false)
+  expect tab.is_visible(css(".cursor"))
+}
