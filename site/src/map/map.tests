@@ -1,5 +1,5 @@
 // The map as it's printed.
-import test_tabs { BrowserTab, css }
+import test_tabs { BoundingBox, BrowserTab, css }
 import ../helpers { cell_at, drawn, open_farm, open_with, point_at, stroke, surface }
 
 with test_tabs
@@ -24,10 +24,34 @@ test "an offer's handout has its cells and pins, and no cursor that the keys mov
   set_time_limit(120s)
   tab = open_farm()
   tab.click("Offer")
+
+  // On paper the map would come under the mouse, which would then take the cursor over.
+  tab.hover(css("h1"))
   tab.press_in(surface, "shift+down")
   tab.set_printing(true)
   expect tab.is_visible(css(".pick")) and tab.is_visible(css(".pin.offer"))
   expect not tab.is_visible(css(".cursor"))
   tab.set_printing(false)
   expect tab.is_visible(css(".cursor"))
+}
+
+fn shapes_shown(tab: BrowserTab) -> List<BoundingBox> {
+  tab.bounding_boxes(css(".map > svg > :not(defs)"))
+}
+
+test "with any tool, the map prints the same shapes wherever the mouse or the keys have been" {
+  set_time_limit(120s)
+  tab = open_farm()
+  tab.click("Offer")
+  tab.resize(718, 1047)
+  tab.set_printing(true)
+  untouched = shapes_shown(tab)
+  for tool in ["1", "2", "3", "4", "5", "e", "t", "m", "u"] {
+    tab.press(tool)
+    point_at(tab, cell_at(50, 8))
+    expect shapes_shown(tab) == untouched
+    tab.hover(css("h1"))
+    tab.press_in(surface, "shift+down")
+    expect shapes_shown(tab) == untouched
+  }
 }
