@@ -47,6 +47,7 @@ It's written in Stet, whose pages are experimental. It has only been tried in Ch
   unit, its value and the usual value. It names the chosen farm, with its boundary and figures,
   whichever panel is open. That panel goes in the right half, under the farm's figures, unless the
   paper is too narrow for two columns. An offer's handout shows whether "Leave no slivers" is ticked.
+  The tool's cursor is never printed.
 
 ### Advising one landowner
 

@@ -30,7 +30,7 @@
   .rates-note, .printed-rates { display: block }
   .farm { break-inside: avoid }
   .app { background: none; print-color-adjust: exact }
-  .toolbar, .farm-bar, .lead, .actions, .choices button, .offer-total button, .on-screen, .storms [aria-pressed="false"] { display: none }
+  .toolbar, .farm-bar, .lead, .cursor, .actions, .choices button, .offer-total button, .on-screen, .storms [aria-pressed="false"] { display: none }
 }
 
 /* On a farm's handout, the advice goes in the right half, under the farm's figures. Half of an A4
