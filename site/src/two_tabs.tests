@@ -1,7 +1,11 @@
 // Undo and Redo leave whatever another tab has painted or marked since.
+import json
+import random
 import test_tabs { BrowserTab }
-import ./helpers { cell_at, drawn, farm_land, headline, open_with, stroke }
+import ./helpers { cell_at, drawn, farm_land, headline, open_with, point_at, stroke, surface }
+import ./plan { Plan }
 import ./rules/grid
+import ./rules/land
 
 with test_tabs
 
@@ -66,4 +70,130 @@ test "Undo leaves a cell that another tab has painted and then put back" {
   second.click("Undo")
   first.click("Undo")
   expect headline(first) == "0.04 ha, 36,920 kg"
+}
+
+// A slow model of the rule, on two fields side by side. It has four facts, which are whether each
+// is wetland and then whether each is Farm 2's. A step has those that it changed, as it left them.
+data ModelTab { done: List<Map<Size, Bool>> = [], undone: List<Map<Size, Bool>> = [] }
+data Model { facts: List<Bool>, tabs: List<ModelTab> }
+
+const pair: List<grid.Cell> = [spot, spot + 1]
+
+fn Model.set(edit self, tab: Size, step: Map<Size, Bool>) {
+  edit other = @tabs[1 - tab]
+  for fact, value in step {
+    @facts[fact] = value
+    for edit earlier in other.done { _ = earlier.swap_remove(fact) }
+    for edit earlier in other.undone { _ = earlier.swap_remove(fact) }
+  }
+}
+
+fn Model.stroke(edit self, tab: Size, facts: [Size], value: Bool) {
+  step = Map.of(facts.filter(fact => @facts[fact] != value), fact => (fact, value))
+  if step.size == 0 { return }
+  @set(tab, step)
+  @tabs[tab].done.push(step)
+  @tabs[tab].undone.clear()
+}
+
+fn Model.undo(edit self, tab: Size) {
+  step = @tabs[tab].done.pop() else return
+  @set(tab, Map.of(step.keys(), fact => (fact, not step[fact])))
+  @tabs[tab].undone.push(step)
+}
+
+fn Model.redo(edit self, tab: Size) {
+  step = @tabs[tab].undone.pop() else return
+  @set(tab, step)
+  @tabs[tab].done.push(step)
+}
+
+fn facts_shown(tab: BrowserTab) -> List<Bool> {
+  [drawn(tab, ".cover-wetland"), farm_land(tab, :two)].flat_map(
+    cells => pair.map(cell => cells.has(cell))
+  )
+}
+
+test "whatever two tabs paint, mark, undo and redo, both show what the model does" {
+  set_time_limit(180s)
+  var rng = random.new(each(1, 2, 3))
+  tabs = [open_with("Wetland"), open_with("Wetland")]
+  for tab in tabs { tab.type("Farm", "Farm 2") }
+  var model = Model { facts: [false, false, false, false], tabs: [ModelTab {}, ModelTab {}] }
+  var at: Size = 0
+  for _ in 0..40 {
+    if rng.below(3) == 0 { at = 1 - at }
+    match rng.below(8) {
+      0..=2 => {
+        tabs[at].press("ctrl+z")
+        model.undo(at)
+      }
+      3 => {
+        tabs[at].press("ctrl+shift+z")
+        model.redo(at)
+      }
+      else => {
+        (key, first_fact, value) =
+          [("4", 0, true), ("e", 0, false), ("m", 2, true), ("u", 2, false)][rng.below(4)]
+        ends = [rng.below(2), rng.below(2)]
+        tabs[at].press_in(surface, key)
+        stroke(tabs[at], ends.map(end => pair[end]))
+        model.stroke(at, ends.map(end => Size(first_fact + end)), value)
+      }
+    }
+
+    for tab in tabs { expect facts_shown(tab) == model.facts }
+  }
+}
+
+// Another tab saves this, and this one isn't told, as when it's asleep.
+fn save_unheard(tab: BrowserTab, change: fn(edit Plan)) {
+  var plan = json.decode<Plan>(tab.stored(:local, "watershed") else panic("it's saved"))
+  change(edit plan)
+  tab.store(:local, "watershed", json.encode(plan), is_heard: false)
+}
+
+test "a wetland that this tab slept through stays, whatever it does on waking" {
+  set_time_limit(120s)
+  tab = open_with("Wetland")
+  for tool in ["Wetland", "Erase"] { use_tool(tab, tool) }
+  save_unheard(tab, plan => plan.paintings[:heron][spot] = :wetland)
+  match each("nothing", "a storm", "the same paint", "another valley") {
+    "a storm" => tab.click("Shower 12 mm")
+    "the same paint" => use_tool(tab, "Wetland", cells: pair)
+    "another valley" => for name in ["Otter Dale", "Heron Vale"] { tab.type("Valley", name) }
+    else => {}
+  }
+
+  for key in ["ctrl+z", "ctrl+z", "ctrl+z", "ctrl+shift+z", "ctrl+shift+z"] {
+    tab.press(key)
+    expect facts_shown(tab) == [true, false, false, false]
+  }
+}
+
+test "so does one that's painted under a stroke before it ends" {
+  set_time_limit(120s)
+  (first, second) = (open_with("Wetland"), open_with("Wetland"))
+  point_at(first, pair[0])
+  first.pointer_down()
+  point_at(first, pair[1])
+  stroke(second, [spot])
+  first.pointer_up()
+  first.click("Undo")
+  expect facts_shown(first) == [true, false, false, false]
+}
+
+test "so does one that's put back in a valley that isn't open" {
+  set_time_limit(120s)
+  tab = open_with("Wetland")
+  stroke(tab, pair)
+  tab.type("Valley", "Otter Dale")
+  for cover in [land.Cover.forest, land.Cover.wetland] {
+    save_unheard(tab, plan => plan.paintings[:heron][spot] = cover)
+    tab.click(if cover == :forest { "Shower 12 mm" } else { "Cloudburst 100 mm" })
+  }
+
+  tab.type("Valley", "Heron Vale")
+  tab.click("Undo")
+  expect facts_shown(tab) == [true, false, false, false]
 }
