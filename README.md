@@ -19,8 +19,11 @@ It's written in Stet, whose pages are experimental. It has only been tried in Ch
   What was drawn until then is saved, as one step for Undo. Escape drops a stroke that hasn't ended,
   and so does a touch that the device interrupts.
 - **Undo** takes back your own last 200 changes in each valley, until the page is reloaded. Tabs
-  share the valley, storm, rates, paint and farms, and Undo leaves what another tab has painted or
-  marked.
+  share the valley, storm, rates, paint and farms.
+- **Undo and Redo leave another tab's work.** Once another tab changes a cell's cover, this tab's
+  earlier steps leave that cover alone, even if it's put back. The same goes for the cell's farm,
+  which is judged apart. The rest of each step works as usual, and so do later steps on that cell.
+  A change that's put back before this tab hears of it, as when this one is asleep, doesn't count.
 - **Start over** asks first, naming the valley and the area that's repainted, which it keeps up to
   date if another tab paints. Cancel or Escape changes nothing. A yes clears that valley, even if
   another tab has opened a different one, as one step that Undo takes back there.
@@ -169,8 +172,8 @@ In site/src, rules/ has the model and valley/ makes the valleys. Neither has any
 workspace.stet holds the painted map and its farms, hand.stet the tool, and viewing.stet what's being looked at.
 map/ and panels/ draw them, with the styles in site/styles.
 
-It uses Stet's look, data_table, undo, perlin, icons, tabs, dialog, tooltips and shortcuts. It leaves
-out zoomable, since a drag on the map has to paint and not pan, and panes, since the map's fixed
-shape sets the layout. The advice, an offer's picks and the accounts are lists and not data
-tables, since their order is their meaning, and so are the handout's rates, since paper can't be
-sorted. Nothing needed a menu or a toast.
+It uses Stet's look, data_table, perlin, icons, tabs, dialog, tooltips and shortcuts. It leaves out
+undo, since its steps can't be edited when another tab paints, zoomable, since a drag on the map has
+to paint and not pan, and panes, since the map's fixed shape sets the layout. The advice, an offer's
+picks and the accounts are lists and not data tables, since their order is their meaning, and so are
+the handout's rates, since paper can't be sorted. Nothing needed a menu or a toast.

@@ -5,12 +5,12 @@ import ./rules/farms { Farm }
 import ./rules/grid { Cell }
 import ./rules/land { Cover, Rates, Storm }
 import ./rules/routing { route }
-import ./rules/steps { Change, Step, Steps }
+import ./rules/steps { Change, Snapshot, Step, Steps }
 import ./valley/valley { Valley, map_grid }
 
 // Another tab may have saved since this one last heard, so each change is made to the plan that
-// `change` gives it. It may have opened another valley too, so a stroke ends when it's heard from.
-live saved = storage.slot("watershed", Plan {}, on.outside_change: keep_draft())
+// `change` gives it.
+live saved = storage.slot("watershed", Plan {}, on.outside_change: hear_other_tab())
 
 pub live valley_name = @saved.value.valley
 pub live valley = Valley.numbered(@valley_name.number)
@@ -90,12 +90,23 @@ pub fn repainted_in(name: ValleyName) -> Int {
 
 pub fn start_over(name: ValleyName) { make(name, clearing(name)) }
 
-pub fn undo() {
-  if @steps.get_or_insert(@valley_name, Steps()).undo() is some(step) { store(@valley_name, step) }
+pub fn undo() { take_step(@valley_name, (edit own) => own.undo()) }
+
+pub fn redo() { take_step(@valley_name, (edit own) => own.redo()) }
+
+// It may have painted in any valley. It may have opened another too, so a stroke ends here.
+fn hear_other_tab() {
+  for name in @steps.keys() { @steps[name].hear(snapshot(name)) }
+  keep_draft()
 }
 
-pub fn redo() {
-  if @steps.get_or_insert(@valley_name, Steps()).redo() is some(step) { store(@valley_name, step) }
+fn snapshot(name: ValleyName) -> Snapshot {
+  if name == @valley_name {
+    return Snapshot { covers: @finished_covers, owners: @finished_owners }
+  }
+
+  named = Valley.numbered(name.number)
+  Snapshot { covers: saved_covers(name, named), owners: saved_owners(name, named) }
 }
 
 // What's saved may have been edited by hand, so it's painted on as a stroke is, which spares ponds.
@@ -133,8 +144,16 @@ fn step_to(take painting: List<Cover>, take marking: List<Farm?>) -> Step {
 
 fn make(name: ValleyName, step: Step) {
   if step.paint.is_empty() and step.marks.is_empty() { return }
-  @steps.get_or_insert(name, Steps()).record(step)
-  store(name, step)
+  take_step(name, (edit own) => own.record(step))
+}
+
+// This catches up first, since a tab that was asleep hasn't heard what another has saved.
+fn take_step(name: ValleyName, choose: fn(edit Steps) -> Step?) {
+  @saved.read_again()
+  found = snapshot(name)
+  edit own = @steps.get_or_insert(name, Steps(found))
+  own.hear(found)
+  if choose(edit own) is some(step) { store(name, step) }
 }
 
 // A valley has no painting or marking saved until the first step that changes it, which begins from

@@ -1,6 +1,6 @@
 test "Undo leaves a cell that someone else has painted or marked since, even one of its own" {
-  var steps = Steps()
-  steps.record(Step {
+  var steps = Steps(Snapshot { covers: [:field, :field, :field], owners: [none, none, none] })
+  _ = steps.record(Step {
     paint: Change { before: [:field, :field, :field], after: [:strip, :strip, :field] },
     marks: Change { before: [none, none, none], after: [Farm.two, Farm.two, none] },
   })
@@ -12,13 +12,13 @@ test "Undo leaves a cell that someone else has painted or marked since, even one
 }
 
 test "Undo goes back 200 steps, and no further" {
-  var steps = Steps()
+  var steps = Steps(Snapshot { covers: [:field], owners: [none] })
   step = Step {
     paint: Change { before: [:field], after: [:strip] },
     marks: Change { before: [none], after: [none] },
   }
 
-  for _ in 0..201 { steps.record(step) }
+  for _ in 0..201 { _ = steps.record(step) }
   for _ in 0..200 { expect steps.undo() is not none }
   expect steps.undo() is none and not steps.can_undo()
 }
