@@ -130,7 +130,8 @@ These are proved for any terrain, paint, rates and storm, with two limits:
 | Repainting any cells changes what cells soak up, shed, hold and pass on only there and downstream. | | rules/routing.stet |
 | Painting or planting changes just the chosen cells, and never a pond. | Which cells a brush or a button chooses. The page tests also check after every event that no pond has been painted. | rules/basin.stet |
 | Mark gives a farm just the brushed cells, and never a pond. Unmark frees just the brushed cells that are that farm's. | Which cells a brush chooses, and that marking changes no total or gauge. The page tests also check after every event that no pond has been marked. | rules/farms.stet |
-| Saving or undoing a step changes a cell only if it still has the cover or farm that the step expects. So another tab's work stays if it differs from that. | Work that happens to match isn't protected, and Undo can remove it (see REVIEWS.md). Only tested: that every button saves this way, the order of Undo's steps, and that the Rates form saves only what was edited. | rules/steps.stet |
+| Saving or undoing a step changes a cell only if it still has the cover or farm that the step expects. | That every button saves this way, and that the Rates form saves only what was edited. | rules/steps.stet |
+| Once a tab hears that another has changed a cell's cover, no presses of Undo and Redo through its earlier steps change that cover, even if it's put back. The same goes for the cell's farm. The rest of each step stays as it was, and a later step is recorded as just what it changed. | That the page tells the steps of each change that it hears of, in any valley, and catches up before each step. Two tabs are tested at random against a slow model. | rules/steps.stet |
 | The land that feeds a cell is just the cells whose water reaches it. Its way onward follows its water off the map. | The areas given for that land. | rules/drainage.stet |
 | A pond's cells give the outline and the figures of the outlet that their water leaves by. The outline is just the land whose water gets there, by way of any of those cells. | That all of a pond has the same outlet, so that it doesn't matter where it's traced. That's tried on generated ground, and on the page for every cell of every pond in the four valleys. | rules/tracing.stet |
 | A traced pond's or cell's figures are what arrives from outside it, what all of it sheds and holds, and what its outlet passes on. The first two add up to the last two, to the liter and the gram. | Their rounding in the panel. | rules/ledger.stet |

@@ -23,7 +23,11 @@ pub fn Change.made_on<T: Equal + Copy>(self, cells: [T]) -> List<T> {
 
 pub fn Change.is_empty<T: Equal>(self) -> Bool { @after == @before }
 
-fn Change.reversed<T: Copy>(self) -> Change<T> { Change { before: @after, after: @before } }
+fn Change.reversed<T: Copy>(self) -> Change<T> {
+  claim identical(result.before, @after) and identical(result.after, @before)
+
+  Change { before: @after, after: @before }
+}
 
 // The same change, but not to any cell that differs between `was` and `now`.
 fn Change.sparing<T: Equal + Copy>(self, was: [T], now: [T]) -> Change<T> {
@@ -38,6 +42,17 @@ fn Change.sparing<T: Equal + Copy>(self, was: [T], now: [T]) -> Change<T> {
   Change { before: @before, after }
 }
 
+// It leaves each cell that differs between `was` and `now`, and does to the rest what `whole` does.
+spec fn Change.is_rest_of<T: Equal>(self, whole: Change<T>, was: [T], now: [T]) -> Bool {
+  every cell in 0..was.size {
+    if was.get(cell) == now.get(cell) {
+      @before.get(cell) == whole.before.get(cell) and @after.get(cell) == whole.after.get(cell)
+    } else {
+      @after.get(cell) == @before.get(cell)
+    }
+  }
+}
+
 // One stroke can change both, since a key can pick another tool in the middle of it.
 pub data Step { paint: Change<Cover>, marks: Change<Farm?> }
 
@@ -46,9 +61,22 @@ fn Step.reversed(self) -> Step { Step { paint: @paint.reversed(), marks: @marks.
 // A valley's paint and farms at one moment.
 pub data Snapshot { covers: List<Cover>, owners: List<Farm?> }
 
+fn Step.fits(self, map: Snapshot) -> Bool {
+  @paint.before.size == map.covers.size and @marks.before.size == map.owners.size
+}
+
+spec fn Step.leads(self, from: Snapshot, to: Snapshot) -> Bool {
+  @paint.before == from.covers
+    and @paint.after == to.covers
+    and @marks.before == from.owners
+    and @marks.after == to.owners
+}
+
 // One tab's steps in one valley, oldest first. Undo goes back through the first `done` of them, and
 // Redo on through the rest. `seen` is the map as this tab last left it or heard of it.
 pub type Steps { seen: Snapshot, all: List<Step> = [], done: Size = 0 }
+  claim @done <= @all.size <= max_steps
+  claim every step in @all { step.fits(@seen) }
 
 pub fn Steps.new(take seen: Snapshot) -> Steps { Steps { seen } }
 
@@ -59,6 +87,13 @@ pub fn Steps.can_redo(self) -> Bool { @done < @all.size }
 // Whatever differs from the map that was last seen is another tab's work. The steps so far give up
 // those covers and farms for good.
 pub fn Steps.hear(edit self, found: Snapshot) {
+  require found.covers.size == @seen.covers.size and found.owners.size == @seen.owners.size
+  claim @seen == found and @done == old @done and @all.size == old @all.size
+  claim every at, step in @all {
+    step.paint.is_rest_of((old @all)[at].paint, old @seen.covers, found.covers)
+      and step.marks.is_rest_of((old @all)[at].marks, old @seen.owners, found.owners)
+  }
+
   if found == @seen { return }
   @all = @all.map(step => Step {
     paint: step.paint.sparing(@seen.covers, found.covers),
@@ -70,6 +105,15 @@ pub fn Steps.hear(edit self, found: Snapshot) {
 
 // Each of these three returns the step to save, if there's one.
 pub fn Steps.record(edit self, step: Step) -> Step {
+  require step.fits(@seen)
+  claim result.leads(old @seen, @seen)
+  claim @seen.covers == step.paint.made_on(old @seen.covers)
+  claim @seen.owners == step.marks.made_on(old @seen.owners)
+
+  // The steps before it get back nothing that they've given up.
+  claim @done == @all.size and @done == min(old @done + 1, max_steps) and @all.last() == result
+  claim every back in 1..@done { @all[@done - 1 - back] == (old @all)[old @done - back] }
+
   made = @make(step)
   @all.truncate(@done)
   if @all.size == max_steps { _ = @all.remove(0) }
@@ -79,12 +123,28 @@ pub fn Steps.record(edit self, step: Step) -> Step {
 }
 
 pub fn Steps.undo(edit self) -> Step? {
+  claim (result is none) == (old @done == 0) and @all == old @all
+  claim if result is some(made) {
+    @done == old @done - 1
+      and made.leads(old @seen, @seen)
+      and @seen.covers == @all[@done].paint.reversed().made_on(old @seen.covers)
+      and @seen.owners == @all[@done].marks.reversed().made_on(old @seen.owners)
+  }
+
   if not @can_undo() { return none }
   @done -= 1
   @make(@all[@done].reversed())
 }
 
 pub fn Steps.redo(edit self) -> Step? {
+  claim (result is none) == (old @done == @all.size) and @all == old @all
+  claim if result is some(made) {
+    @done == old @done + 1
+      and made.leads(old @seen, @seen)
+      and @seen.covers == @all[old @done].paint.made_on(old @seen.covers)
+      and @seen.owners == @all[old @done].marks.made_on(old @seen.owners)
+  }
+
   if not @can_redo() { return none }
   @done += 1
   @make(@all[@done - 1])
@@ -92,6 +152,8 @@ pub fn Steps.redo(edit self) -> Step? {
 
 // Returns just what the step changed. That's less than it meant to, if another tab got there first.
 fn Steps.make(edit self, take step: Step) -> Step {
+  require step.fits(@seen)
+
   made = Step {
     paint: Change { before: @seen.covers, after: step.paint.made_on(@seen.covers) },
     marks: Change { before: @seen.owners, after: step.marks.made_on(@seen.owners) },
@@ -99,4 +161,58 @@ fn Steps.make(edit self, take step: Step) -> Step {
 
   @seen = Snapshot { covers: made.paint.after, owners: made.marks.after }
   made
+}
+
+spec fn Steps.having_heard(self, found: Snapshot) -> Steps {
+  require found.covers.size == @seen.covers.size and found.owners.size == @seen.owners.size
+
+  var steps = self
+  steps.hear(found)
+  steps
+}
+
+spec fn Steps.having_pressed(self, is_undo: Bool) -> Steps {
+  var steps = self
+  if is_undo { _ = steps.undo() } else { _ = steps.redo() }
+  steps
+}
+
+// The map after any presses of Undo, which are true, and of Redo.
+spec fn Steps.map_after(self, presses: [Bool]) -> Snapshot {
+  claim every cell: Size {
+    if (every step in @all { step.paint.before.get(cell) == step.paint.after.get(cell) }) {
+      result.covers.get(cell) == @seen.covers.get(cell)
+    }
+  }
+
+  claim every cell: Size {
+    if (every step in @all { step.marks.before.get(cell) == step.marks.after.get(cell) }) {
+      result.owners.get(cell) == @seen.owners.get(cell)
+    }
+  }
+
+  is_undo = presses.first() else return @seen
+  @having_pressed(is_undo).map_after(presses[1..])
+}
+
+// Another tab changes the map to `theirs` and then to `later`, which may put it all back. No
+// presses of Undo and Redo then touch a cover or a farm that it changed.
+pub proof fn their_work_stays(
+  steps: Steps,
+  theirs: Snapshot,
+  later: Snapshot,
+  presses: [Bool],
+  cell: Size,
+) {
+  require theirs.covers.size == steps.seen.covers.size and later.covers.size == theirs.covers.size
+  require theirs.owners.size == steps.seen.owners.size and later.owners.size == theirs.owners.size
+
+  spec left = steps.having_heard(theirs).having_heard(later).map_after(presses)
+  claim if theirs.covers.get(cell) != steps.seen.covers.get(cell) {
+    left.covers.get(cell) == later.covers.get(cell)
+  }
+
+  claim if theirs.owners.get(cell) != steps.seen.owners.get(cell) {
+    left.owners.get(cell) == later.owners.get(cell)
+  }
 }
