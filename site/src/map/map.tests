@@ -55,3 +55,22 @@ test "with any tool, the map prints the same shapes wherever the mouse or the ke
     expect shapes_shown(tab) == untouched
   }
 }
+
+const key = css(".covers li")
+
+test "a handout of the land use has a key to the covers, and keeps its legend" {
+  set_time_limit(120s)
+  tab = open_farm()
+  stroke(tab, [cell_at(50, 12)])
+  tab.click("Grass strip")
+  stroke(tab, [cell_at(48, 6)])
+  expect not tab.is_visible(key)
+  tab.set_printing(true)
+  expect tab.texts(key) == ["Forest", "Field", "Pavement", "Wetland", "Grass strip", "Pond"]
+  expect tab.texts(css(".legend li")) == [
+    "Wider streams carry more water",
+    "The brown in them is soil",
+    "Contours are 2 m apart",
+    "Farm 1",
+  ]
+}
