@@ -1,6 +1,8 @@
 // The map as it's printed.
-import test_tabs { BoundingBox, BrowserTab, css }
+import test_tabs { BoundingBox, BrowserTab, css, in_row }
 import ../helpers { cell_at, drawn, open_farm, open_with, point_at, stroke, surface }
+import ../rules/land { Cover }
+import ../viewing { Layer }
 
 with test_tabs
 
@@ -73,4 +75,31 @@ test "a handout of the land use has a key to the covers, and keeps its legend" {
     "Contours are 2 m apart",
     "Farm 1",
   ]
+}
+
+// These are what's inside the margins of A4 and US Letter, upright and sideways.
+test "on any paper, each cover and the ponds have a swatch under the map, unless it's shaded" {
+  set_time_limit(120s)
+  tab = open_farm()
+  for layer in Layer.all {
+    tab.click(layer.label)
+    tab.set_printing(true)
+    expect tab.is_visible(css(".legend")) and tab.is_visible(key) == (layer == :land)
+    tab.set_printing(false)
+  }
+
+  tab.click("Land use")
+  tab.set_printing(true)
+
+  // A swatch looks as the map does because it has the same class.
+  looks = Cover.all.map(cover => (cover.label, "cover-{cover.name}")) + [("Pond", "ponds")]
+  for (width, height) in [(718, 1047), (1047, 718), (739, 979), (979, 739)] {
+    tab.resize(width, height)
+    (sheet, map) = (tab.bounding_box(css("html")), tab.bounding_box(css(".map")))
+    expect (map.width / map.height - 1.5).abs() < 0.01
+    for (label, look) in looks {
+      swatch = tab.bounding_box(in_row(label, css(".covers .{look}")))
+      expect map.y + map.height < swatch.y and swatch.y + swatch.height < sheet.y + F64(height)
+    }
+  }
 }
