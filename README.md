@@ -50,7 +50,8 @@ It's written in Stet, whose pages are experimental. It has only been tried in Ch
   unit, its value and the usual value. It names the chosen farm, with its boundary and figures,
   whichever panel is open. That panel goes in the right half, under the farm's figures, unless the
   paper is too narrow for two columns. An offer's handout shows whether "Leave no slivers" is ticked.
-  The tool's cursor is never printed.
+  The tool's cursor is never printed. With Land use, a key to the covers and ponds goes under the
+  map, which shrinks if it has to, so that they share a sheet.
 
 ### Advising one landowner
 

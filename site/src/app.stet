@@ -7,7 +7,7 @@ import widgets/tooltips { Tooltips }
 import ./commands { press_shortcut }
 import ./double_press { drop_double_presses }
 import ./map/map { ValleyMap }
-import ./map/shading { Legend }
+import ./map/shading { CoverKey, Legend }
 import ./panels/balance { Balance }
 import ./panels/farm_figures { FarmFigures }
 import ./panels/help { Help }
@@ -44,6 +44,7 @@ view Page() {
         <FarmBar/>
         <ValleyMap/>
         <ViewBar/>
+        if viewing.layer == :land { <CoverKey/> }
         <Legend/>
       </section>
       <aside class="results" aria-label="Results">

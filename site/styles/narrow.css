@@ -20,7 +20,9 @@
   .comparison :is(b, .change) { white-space: nowrap }
 }
 
-.rates-note, .printed-rates { display: none }
+.rates-note, .printed-rates, .covers { display: none }
+.covers li { display: flex; align-items: center; gap: 6px }
+.covers svg { width: 18px; height: 18px; border-radius: 3px }
 .printed-rates { padding-inline: 20px; break-inside: avoid }
 .printed-rates h2 { margin: 0; font: 600 1em var(--font-sans) }
 .printed-rates ul { columns: 22em; margin: 2px 0 0; padding: 0; list-style: none; font-size: 0.92em }
@@ -31,6 +33,18 @@
   .farm { break-inside: avoid }
   .app { background: none; print-color-adjust: exact }
   .toolbar, .farm-bar, .lead, .cursor, .actions, .choices button, .offer-total button, .on-screen, .storms [aria-pressed="false"] { display: none }
+}
+
+/* The key takes its room from the gaps round it, so that the results begin no lower. On paper that's
+   sideways, the map shrinks to share its sheet with the key and the legend. */
+@media print {
+  .app:has(.covers) {
+    .covers { display: flex }
+    .masthead { padding-top: 0 }
+    .easel { gap: 4px }
+    > main { gap: 6px }
+    .map { max-width: calc((100vh - 7em) * 1.5) }
+  }
 }
 
 /* On a farm's handout, the advice goes in the right half, under the farm's figures. Half of an A4
