@@ -155,8 +155,8 @@ These are only tested too:
 - That work which was saved before there were farms still opens, and that the whole valley's advice
   is as it was.
 - All else that the page draws and does, including the drawn outlines, the gauges, the rates editor,
-  painting, renaming, undo and saving, and that the advice is for the valley, farm, paint, storm and
-  rates that are chosen.
+  painting, renaming, undo and saving, when a stroke ends, double clicks on dialogs, what's printed,
+  and that the advice is for the valley, farm, paint, storm and rates that are chosen.
 
 The range of each rate, the length of a farm's name and the size of a saved map are checked at run
 time, as they're entered or read back.
@@ -166,13 +166,16 @@ about 0.6 s in Chromium, with every cell a field, at the harshest rates. Looking
 under 10 ms. It isn't worked out while its panel is closed.
 
 The hill shading, the thin rills, the look of the drops and how the handout breaks into sheets were
-only checked by eye. On A4 or US Letter, a farm's offer runs onto a second sheet.
+only checked by eye, as were the key's swatches and that the map's focus ring isn't printed. On A4 or
+US Letter, a farm's offer runs onto a second sheet. No test leaves the window without also leaving
+the tab, so that was only tried by sending the page the event.
 
 ## The code
 
 In site/src, rules/ has the model and valley/ makes the valleys. Neither has any vars or views.
 workspace.stet holds the painted map and its farms, hand.stet the tool, and viewing.stet what's being looked at.
-map/ and panels/ draw them, with the styles in site/styles.
+map/ and panels/ draw them, with the styles in site/styles. double_press.stet guards the page behind
+a dialog.
 
 It uses Stet's look, data_table, perlin, icons, tabs, dialog, tooltips and shortcuts. It leaves out
 undo, since its steps can't be edited when another tab paints, zoomable, since a drag on the map has

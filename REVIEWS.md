@@ -1,5 +1,7 @@
 # Reviews
 
+Bugs 1 to 4 have since been fixed, and the handout now has a key to the covers.
+
 ## 2027-01-08, at e358dba
 
 Cells are (column, row). Each case begins in Heron Vale, with the starting map, the usual rates and a
