@@ -1,5 +1,5 @@
 import test_tabs { BrowserTab, css, open_tab }
-import ./helpers { cell_at, first_valley, open_farm, rename, stroke }
+import ./helpers { cell_at, first_valley, open_farm, overflowing, rename, stroke }
 
 with test_tabs
 
@@ -30,9 +30,7 @@ test "the page fits a phone, a tablet and a laptop" {
   tab.click("Trace River mouth")
   for panel in Panel.all {
     tab.click(panel.label)
-    expect ["html", ".sheet", ".gauges", ".gauges td"].filter(
-      part => tab.overflows_horizontally(css(part))
-    ) == []
+    expect overflowing(tab, ["html", ".sheet", ".gauges", ".gauges td"]) == []
   }
 }
 
@@ -51,9 +49,7 @@ test "so does a farm with the widest name, with the largest offer and its help" 
   expect not tab.overflows_horizontally(css(".picks li"))
   for panel in Panel.all {
     tab.click(panel.label)
-    expect ["html", ".sheet", ".farm-bar", ".legend", "[role='tablist']"].filter(
-      part => tab.overflows_horizontally(css(part))
-    ) == []
+    expect overflowing(tab, ["html", ".sheet", ".farm-bar", ".legend", "[role='tablist']"]) == []
   }
 
   tab.click("Help")
@@ -78,9 +74,9 @@ test "a farm's handout has the advice in the right half, just under the farm's f
     expect gauges.x + gauges.width < F64(width) / 2.0 < farm.x and gauges.y == farm.y
     expect advice.x == farm.x and advice.width == farm.width
     expect 0.0 < advice.y - (farm.y + farm.height) < 20.0
-    expect ["html", ".sheet", ".headline", ".gauges", ".gauges td", "[role='tablist']"].filter(
-      part => tab.overflows_horizontally(css(part))
-    ) == []
+    expect overflowing(tab, [
+      "html", ".sheet", ".headline", ".gauges", ".gauges td", "[role='tablist']",
+    ]) == []
   }
 }
 

@@ -1,7 +1,7 @@
 // A double click or tap that closes a dialog does nothing to the page behind it.
 import test_tabs { BrowserTab, css, wait }
 import ./helpers {
-  cell_at, farm_land, first_farm, headline, open_farm, open_wide, point_at, stroke,
+  cell_at, farm_land, first_farm, headline, open_farm, open_wide, point_at, saved_text, stroke,
 }
 
 with test_tabs
@@ -117,7 +117,7 @@ fn press_at(tab: BrowserTab, x: F64, y: F64, is_touch: Bool) {
 
 // All that a press could change: what's shown, what's saved, and what has the focus.
 fn state_of(tab: BrowserTab) -> (Text, Text?, List<Text>) {
-  (tab.screen(), tab.stored(:local, "watershed"), tab.texts(css(":focus")))
+  (tab.screen(), saved_text(tab), tab.texts(css(":focus")))
 }
 
 test "however a press closes a dialog, a second one there changes nothing at all" {

@@ -1,22 +1,20 @@
 import random
 import test_tabs { BrowserTab }
 import ./helpers {
-  cell_at, clear_valley, drawn, first_valley, open_with, point_at, stroke, surface,
+  cell_at, clear_valley, drawn, first_valley, hold_stroke, open_with, painted_strips, point_at,
+  stroke, surface,
 }
 
 with test_tabs
 
-// The valley starts with no strips, so these are just what a test has painted.
-fn strips(tab: BrowserTab) -> List<Cell> { drawn(tab, ".cover-strip") }
-
 test "a quick stroke leaves no gaps, and is one step to undo and redo" {
   tab = open_with("Grass strip")
   stroke(tab, [61, 64, 184])
-  expect strips(tab) == [61, 62, 63, 64, 124, 184]
+  expect painted_strips(tab) == [61, 62, 63, 64, 124, 184]
   tab.click("Undo")
-  expect strips(tab).is_empty() and tab.is_disabled("Undo")
+  expect painted_strips(tab).is_empty() and tab.is_disabled("Undo")
   tab.click("Redo")
-  expect strips(tab).size == 6 and tab.is_disabled("Redo")
+  expect painted_strips(tab).size == 6 and tab.is_disabled("Redo")
 }
 
 test "the cursor shows the cells that a press will paint, and moving alone paints nothing" {
@@ -24,43 +22,40 @@ test "the cursor shows the cells that a press will paint, and moving alone paint
   tab.click("Three cells wide")
   point_at(tab, 62)
   covered = drawn(tab, ".cursor")
-  expect covered == [1, 2, 3, 61, 62, 63, 121, 122, 123] and strips(tab).is_empty()
+  expect covered == [1, 2, 3, 61, 62, 63, 121, 122, 123] and painted_strips(tab).is_empty()
   stroke(tab, [62])
   point_at(tab, 70)
-  expect strips(tab) == covered
+  expect painted_strips(tab) == covered
 }
 
 test "a stroke that's canceled by a key stays canceled while the button is down" {
   tab = open_with("Grass strip")
   stroke(tab, [200])
-  point_at(tab, 61)
-  tab.pointer_down()
-  point_at(tab, 62)
-  expect strips(tab) == [61, 62, 200]
+  hold_stroke(tab, [61, 62])
+  expect painted_strips(tab) == [61, 62, 200]
   tab.press(each("escape", "ctrl+z"))
   point_at(tab, 66)
   tab.pointer_up()
-  expect strips(tab) == [200]
+  expect painted_strips(tab) == [200]
 }
 
 test "a stroke that leaves the map and comes back doesn't cut across it" {
   tab = open_with("Grass strip")
-  point_at(tab, cell_at(0, 5))
-  tab.pointer_down()
+  hold_stroke(tab, [cell_at(0, 5)])
   tab.point_at(surface, -0.5, 6.5)
   point_at(tab, cell_at(0, 9))
   tab.point_at(surface, -0.5, 9.5)
   tab.pointer_up()
-  expect strips(tab) == [cell_at(0, 5), cell_at(0, 8), cell_at(0, 9)] and tab.is_enabled("Undo")
+  expect painted_strips(tab) == [cell_at(0, 5), cell_at(0, 8), cell_at(0, 9)]
+    and tab.is_enabled("Undo")
 }
 
 test "a quick stroke that runs off the map paints right up to the edge" {
   tab = open_with("Grass strip")
-  point_at(tab, cell_at(56, 5))
-  tab.pointer_down()
+  hold_stroke(tab, [cell_at(56, 5)])
   tab.point_at(surface, 62.5, 5.5)
   tab.pointer_up()
-  expect strips(tab) == [56, 57, 58, 59].map(column => cell_at(column, 5))
+  expect painted_strips(tab) == [56, 57, 58, 59].map(column => cell_at(column, 5))
 }
 
 // The strokes begin near every edge and corner, and wander on and off the map in long jumps along
@@ -72,8 +67,7 @@ test "wherever a stroke goes, it paints just the cells that it passes over" {
   var rng = random.new(1)
   for (left, top) in [(2, 2), (30, 2), (57, 2), (57, 20), (57, 37), (30, 37), (2, 37), (2, 20)] {
     var column = left, row = top, passed = Set.of([cell_at(left, top)])
-    point_at(tab, cell_at(left, top))
-    tab.pointer_down()
+    hold_stroke(tab, [cell_at(left, top)])
     for _ in 0..6 {
       (across, down) = (rng.between(-1, 1), rng.between(-1, 1))
       for _ in 0..rng.between(4, 9) {
@@ -87,7 +81,7 @@ test "wherever a stroke goes, it paints just the cells that it passes over" {
     }
 
     tab.pointer_up()
-    expect strips(tab) == map_grid.cells()
+    expect painted_strips(tab) == map_grid.cells()
       .filter(cell => passed.has(cell) and not first_valley.basin.drainage.is_pond(cell))
     tab.press("ctrl+z")
   }
@@ -100,15 +94,15 @@ test "a second finger is ignored, and an interrupted touch paints nothing" {
   tab.finger_move(surface, 35.5, 30.5, finger: 2)
   tab.finger_up(finger: 2)
   tab.finger_move(surface, 5.5, 1.5)
-  expect strips(tab) == [61, 62, 63, 64, 65]
+  expect painted_strips(tab) == [61, 62, 63, 64, 65]
   tab.cancel_touch()
-  expect strips(tab).is_empty() and tab.is_disabled("Undo")
+  expect painted_strips(tab).is_empty() and tab.is_disabled("Undo")
 }
 
 test "a pond can't be painted, and trying leaves nothing to undo" {
   tab = open_with("Grass strip")
   stroke(tab, [drawn(tab, ".ponds")[0]])
-  expect strips(tab).is_empty() and tab.is_disabled("Undo")
+  expect painted_strips(tab).is_empty() and tab.is_disabled("Undo")
 }
 
 test "erasing puts back the starting cover" {
@@ -125,9 +119,9 @@ test "starting over can be undone" {
   tab = open_with("Grass strip")
   stroke(tab, [61])
   clear_valley(tab)
-  expect strips(tab).is_empty()
+  expect painted_strips(tab).is_empty()
   tab.click("Undo")
-  expect strips(tab) == [61]
+  expect painted_strips(tab) == [61]
 }
 
 test "the map can be painted with the keys alone" {
@@ -136,16 +130,16 @@ test "the map can be painted with the keys alone" {
   for key in ["5", "right", "enter", "shift+up", "space"] { tab.press(key) }
   for _ in 0..4 { tab.press("shift+up") }
   tab.press("enter")
-  expect strips(tab) == [cell_at(31, 0), cell_at(31, 15), cell_at(31, 20)]
+  expect painted_strips(tab) == [cell_at(31, 0), cell_at(31, 15), cell_at(31, 20)]
 }
 
 test "the cursor goes left and down too, and the keys undo and redo" {
   tab = open_with("Grass strip")
   tab.focus(surface)
   for key in ["left", "enter", "shift+down", "enter", "ctrl+z"] { tab.press(key) }
-  expect strips(tab) == [cell_at(29, 20)]
+  expect painted_strips(tab) == [cell_at(29, 20)]
   tab.press("ctrl+shift+z")
-  expect strips(tab) == [cell_at(29, 20), cell_at(29, 25)]
+  expect painted_strips(tab) == [cell_at(29, 20), cell_at(29, 25)]
 }
 
 test "each tool's key picks that tool" {

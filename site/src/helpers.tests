@@ -1,6 +1,7 @@
 // What the page tests share.
 import json
 import test_tabs { BrowserTab, css, open_blank_tab, open_tab }
+import ./figures { cells_text }
 import ./map/shapes { cells_inside }
 import ./plan { Plan }
 import ./rules/farms { Farm }
@@ -16,6 +17,14 @@ pub fn drawn(tab: BrowserTab, selector: Str) -> List<Cell> {
     map_grid,
     tab.attribute(css(".map {selector}"), "d") else panic("a shape has a path"),
   )
+}
+
+// The valleys start with no strips, so these are just what a test has painted.
+pub fn painted_strips(tab: BrowserTab) -> List<Cell> { drawn(tab, ".cover-strip") }
+
+// The cells of one of the strips that the advice lists, counting from 1.
+pub fn strip_plot(tab: BrowserTab, rank: Int) -> List<Cell> {
+  drawn(tab, ".plot[data-rank='{rank}']")
 }
 
 // The cells that the dotted line from an outline runs through.
@@ -61,12 +70,30 @@ pub fn point_at(tab: BrowserTab, cell: Cell) {
   tab.point_at(surface, F64(cell % 60) + 0.5, F64(cell / 60) + 0.5)
 }
 
-// Presses on the first cell, drags through the others, and lets go.
-pub fn stroke(tab: BrowserTab, cells: [Cell]) {
+// Presses on the first cell, and drags through the others. The button stays down.
+pub fn hold_stroke(tab: BrowserTab, cells: [Cell]) {
   point_at(tab, cells[0])
   tab.pointer_down()
   for cell in cells[1..] { point_at(tab, cell) }
+}
+
+// Does the same, and lets go.
+pub fn stroke(tab: BrowserTab, cells: [Cell]) {
+  hold_stroke(tab, cells)
   tab.pointer_up()
+}
+
+// Opens Rates, fills in the fields that have these labels, and presses Apply.
+pub fn set_rates(tab: BrowserTab, rates: [(Str, Int)]) {
+  tab.click("Rates")
+  for (label, rate) in rates { tab.type(label, "{rate}") }
+  tab.click("Apply")
+}
+
+pub fn ask_for_offer(tab: BrowserTab, cells: Int, planting: Str) {
+  tab.click("Offer")
+  tab.type("What to plant", planting)
+  tab.type("Land to spare", "Spare {cells_text(cells)}")
 }
 
 pub fn clear_valley(tab: BrowserTab) {
@@ -95,12 +122,29 @@ pub fn headline(tab: BrowserTab) -> Text {
   "{figures[2]}, {figures[0]}"
 }
 
-// Opens the page in a browser that has this saved.
-pub fn open_plan(plan: Plan) -> BrowserTab {
+const storage_key = "watershed"
+
+// Opens the page in a browser that has this saved, which needn't be a plan that can be read.
+pub fn open_saved(text: Str) -> BrowserTab {
   tab = open_blank_tab()
-  tab.store(:local, "watershed", json.encode(plan))
+  tab.store(:local, storage_key, text)
   tab.visit("/")
   tab
+}
+
+pub fn open_plan(plan: Plan) -> BrowserTab { open_saved(json.encode(plan)) }
+
+pub fn saved_text(tab: BrowserTab) -> Text? { tab.stored(:local, storage_key) }
+
+pub fn saved_plan(tab: BrowserTab) -> Plan {
+  json.decode<Plan>(saved_text(tab) else panic("something has been saved"))
+}
+
+// With `is_heard: false` this tab isn't told, as when it's asleep.
+pub fn save_in_another_tab(tab: BrowserTab, change: fn(edit Plan), is_heard: Bool = true) {
+  var plan = if saved_text(tab) is none { Plan {} } else { saved_plan(tab) }
+  change(edit plan)
+  tab.store(:local, storage_key, json.encode(plan), is_heard: is_heard)
 }
 
 // The cells of a rectangle. Both ends of each range are in it.
@@ -161,6 +205,15 @@ pub fn bar_length(tab: BrowserTab, selector: Str) -> F64 {
 // The liters or grams that leave the map, from the one panel that doesn't round them.
 pub fn exactly_leaving(tab: BrowserTab, measure: Measure) -> Int {
   tab.click("All the rain")
-  figure = tab.texts(css(".account dd"))[if measure == :water { 2 } else { 4 }]
-  figure.cut(' ').0.replace(",", "").to_int() else panic("that's a number")
+  number_in(tab.texts(css(".account dd"))[if measure == :water { 2 } else { 4 }])
+}
+
+// Reads a figure such as "1,200 L".
+pub fn number_in(figure: Str) -> Int {
+  figure.cut(' ').0.replace(",", "").to_int() else panic("it starts with a number")
+}
+
+// Those of the selectors whose contents are too wide for them.
+pub fn overflowing(tab: BrowserTab, selectors: [Str]) -> List<Str> {
+  selectors.filter(selector => tab.overflows_horizontally(css(selector)))
 }

@@ -1,24 +1,15 @@
 // Nothing that a person has made is lost, whatever else happens in this tab or in another.
 import json
 import test_tabs { BrowserTab, css }
-import ./helpers { clear_valley, drawn, farm_land, mark_block, open_with, point_at, rename, stroke }
+import ./helpers {
+  clear_valley, drawn, farm_land, hold_stroke, mark_block, open_with, painted_strips, rename,
+  save_in_another_tab, saved_plan, set_rates, stroke,
+}
 import ./plan { Plan }
 import ./rules/farms { Farm }
 import ./rules/grid { Cell }
 
 with test_tabs
-
-fn strips(tab: BrowserTab) -> List<Cell> { drawn(tab, ".cover-strip") }
-
-fn saved_plan(tab: BrowserTab) -> Plan {
-  json.decode<Plan>(tab.stored(:local, "watershed") else panic("something has been saved"))
-}
-
-fn save_in_another_tab(tab: BrowserTab, change: fn(edit Plan), is_heard: Bool = true) {
-  var plan = saved_plan(tab)
-  change(edit plan)
-  tab.store(:local, "watershed", json.encode(plan), is_heard: is_heard)
-}
 
 type Interruption = storm | valley | redo | their_storm | their_rates | their_valley | their_paint
 
@@ -54,7 +45,7 @@ test "whatever comes between, Undo and Redo go through just this tab's own steps
   ]
   for (key, expected) in presses {
     tab.press(key)
-    expect strips(tab) == expected
+    expect painted_strips(tab) == expected
     expect drawn(tab, ".cover-wetland").has(70) == (interruption == :their_paint)
   }
 }
@@ -66,15 +57,13 @@ test "whatever comes in the middle of a stroke, what it has painted is kept as o
   stroke(tab, [200])
   tab.click("Undo")
   tab.click("Grass strip")
-  point_at(tab, 61)
-  tab.pointer_down()
-  point_at(tab, 63)
+  hold_stroke(tab, [61, 63])
   interrupt(tab, interruption)
   tab.pointer_up()
-  expect strips(tab) == [61, 62, 63]
+  expect painted_strips(tab) == [61, 62, 63]
   expect saved_plan(tab).paintings.keys() == [:heron]
   tab.click("Undo")
-  expect strips(tab).is_empty()
+  expect painted_strips(tab).is_empty()
   expect drawn(tab, ".cover-wetland").has(70) == (interruption == :their_paint)
 }
 
@@ -84,14 +73,12 @@ test "whatever comes in the middle of marking, that's kept as one step too" {
   tab = open_with("Grass strip")
   stroke(tab, [200])
   mark_block(tab, "Farm 2", (1, 1), (1, 1))
-  point_at(tab, 62)
-  tab.pointer_down()
-  point_at(tab, 64)
+  hold_stroke(tab, [62, 64])
   interrupt(tab, interruption)
   tab.pointer_up()
   expect farm_land(tab, :two) == [61, 62, 63, 64] and saved_plan(tab).markings.keys() == [:heron]
   tab.click("Undo")
-  expect farm_land(tab, :two) == [61] and strips(tab) == [200]
+  expect farm_land(tab, :two) == [61] and painted_strips(tab) == [200]
   expect drawn(tab, ".cover-wetland").has(70) == (interruption == :their_paint)
 }
 
@@ -139,28 +126,26 @@ test "Start over clears the valley that it named, though another tab has opened 
   save_in_another_tab(tab, is_heard: each(true, false), plan => plan.valley = :otter)
   expect tab.has_text(css("dialog"), "Heron Vale")
   tab.click("Clear the paint")
-  expect tab.value("Valley") == "otter" and strips(tab) == [70]
+  expect tab.value("Valley") == "otter" and painted_strips(tab) == [70]
   tab.type("Valley", "Heron Vale")
-  expect strips(tab).is_empty()
+  expect painted_strips(tab).is_empty()
   tab.click("Undo")
-  expect strips(tab) == [61]
+  expect painted_strips(tab) == [61]
 }
 
 test "Start over's question counts a stroke in progress, and what another tab paints meanwhile" {
   set_time_limit(120s)
   tab = open_with("Grass strip")
-  point_at(tab, 61)
-  tab.pointer_down()
-  point_at(tab, 63)
+  hold_stroke(tab, [61, 63])
   tab.press_in("Start over", "enter")
   tab.pointer_up()
   expect tab.has_text(css("dialog"), " 0.12 ha ")
   save_in_another_tab(tab, plan => plan.paintings[:heron][70] = :strip)
   expect tab.has_text(css("dialog"), " 0.16 ha ")
   tab.click("Clear the paint")
-  expect strips(tab).is_empty() and tab.count(css("dialog")) == 0
+  expect painted_strips(tab).is_empty() and tab.count(css("dialog")) == 0
   tab.click("Undo")
-  expect strips(tab) == [61, 62, 63, 70]
+  expect painted_strips(tab) == [61, 62, 63, 70]
 }
 
 type Save =
@@ -187,11 +172,7 @@ fn save_here(tab: BrowserTab, save: Save) {
     :redo => tab.click("Redo")
     :start_over => clear_valley(tab)
     :storm => tab.click("Shower 12 mm")
-    :rates => {
-      tab.click("Rates")
-      tab.type("Field soaks", "9")
-      tab.click("Apply")
-    }
+    :rates => set_rates(tab, [("Field soaks", 9)])
     :valley => tab.type("Valley", "Otter Dale")
   }
 }

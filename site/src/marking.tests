@@ -2,8 +2,9 @@
 import json
 import test_tabs { BrowserTab, css, open_blank_tab }
 import ./helpers {
-  block, cell_at, clear_valley, drawn, farm_land, farmed_plan, first_farm, first_valley, mark_block,
-  open_farm, open_plan, open_with, point_at, stroke, surface,
+  block, cell_at, clear_valley, drawn, farm_land, farmed_plan, first_farm, first_valley,
+  hold_stroke, mark_block, open_farm, open_plan, open_saved, open_with, painted_strips, point_at,
+  save_in_another_tab, stroke, surface,
 }
 import ./plan { Plan }
 import ./rules/farms { Farm }
@@ -70,13 +71,13 @@ test "marking and painting are undone in order, and neither changes the other" {
     ([], [61, 62]),
   ]
   for state in reverse states {
-    expect (drawn(tab, ".cover-strip"), farm_land(tab, :two)) == state
+    expect (painted_strips(tab), farm_land(tab, :two)) == state
     tab.press("ctrl+z")
   }
 
   for state in states[1..] {
     tab.press("ctrl+shift+z")
-    expect (drawn(tab, ".cover-strip"), farm_land(tab, :two)) == state
+    expect (painted_strips(tab), farm_land(tab, :two)) == state
   }
 }
 
@@ -85,11 +86,10 @@ test "a stroke that marks and then paints is one step, and Escape cancels all of
   tab = open_farm()
   tab.type("Farm", "Farm 2")
   tab.click("Mark")
-  point_at(tab, 61)
-  tab.pointer_down()
+  hold_stroke(tab, [61])
   tab.press("5")
   point_at(tab, 62)
-  expect farm_land(tab, :two) == [61] and drawn(tab, ".cover-strip") == [61, 62]
+  expect farm_land(tab, :two) == [61] and painted_strips(tab) == [61, 62]
   if each(true, false) {
     tab.press("escape")
     tab.pointer_up()
@@ -98,7 +98,7 @@ test "a stroke that marks and then paints is one step, and Escape cancels all of
     tab.click("Undo")
   }
 
-  expect farm_land(tab, :two).is_empty() and drawn(tab, ".cover-strip").is_empty()
+  expect farm_land(tab, :two).is_empty() and painted_strips(tab).is_empty()
   expect tab.is_disabled("Undo")
 }
 
@@ -109,7 +109,7 @@ test "any tab's change of valley goes back to the whole valley, where Mark does 
   if each(true, false) {
     tab.type("Valley", "Otter Dale")
   } else {
-    tab.store(:local, "watershed", json.encode(Plan { ..farmed_plan(), valley: :otter }))
+    save_in_another_tab(tab, plan => plan.valley = :otter)
   }
 
   expect tab.value("Farm") == "" and tab.is_disabled("Mark") and tab.is_disabled("Unmark")
@@ -137,21 +137,15 @@ test "two tabs share their farms but not their choice, and Undo leaves what the 
 
 test "a tab that slept through a valley's first marks doesn't wipe them out" {
   tab = open_with("Grass strip")
-  tab.store(:local, "watershed", json.encode(farmed_plan()), is_heard: false)
+  save_in_another_tab(tab, is_heard: false, plan => plan.markings = farmed_plan().markings)
   if each(true, false) { stroke(tab, [61]) } else { mark_block(tab, "Farm 2", (1, 1), (1, 1)) }
   expect farm_land(tab, :one) == first_farm
 }
 
 test "work that was saved before there were farms still opens" {
   covers = json.encode(first_valley.basin.plant(first_valley.start, [61], :strip))
-  tab = open_blank_tab()
-  tab.store(
-    :local,
-    "watershed",
-    `{"valley":"heron","storm":"shower","paintings":[["heron",` + covers + `]]}`,
-  )
-  tab.visit("/")
-  expect drawn(tab, ".cover-strip") == [61] and tab.count(css(".alert")) == 0
+  tab = open_saved(`{"valley":"heron","storm":"shower","paintings":[["heron",` + covers + `]]}`)
+  expect painted_strips(tab) == [61] and tab.count(css(".alert")) == 0
   expect tab.attribute("Shower 12 mm", "aria-pressed") == "true"
   expect Farm.all.all(farm => farm_land(tab, farm).is_empty())
 }

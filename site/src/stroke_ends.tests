@@ -1,16 +1,12 @@
 // A stroke never outlasts its button, and what it had drawn is kept.
 import test_tabs { BrowserTab, css }
-import ./helpers { cell_at, farm_land, headline, open_farm, open_wide, point_at, stroke, surface }
+import ./helpers {
+  cell_at, farm_land, headline, hold_stroke, open_farm, open_wide, point_at, saved_text, stroke,
+  surface,
+}
 import ./rules/grid { Cell }
 
 with test_tabs
-
-// The button is still down when this returns.
-fn begin_stroke(tab: BrowserTab) {
-  point_at(tab, cell_at(10, 10))
-  tab.pointer_down()
-  point_at(tab, cell_at(14, 10))
-}
 
 // The page hears the mouse in the middle of the map, with no button down.
 fn pass_over(tab: BrowserTab) { tab.fire_event(surface, "pointermove") }
@@ -18,7 +14,7 @@ fn pass_over(tab: BrowserTab) { tab.fire_event(surface, "pointermove") }
 test "a stroke whose release the page misses paints no further, and is one step" {
   set_time_limit(120s)
   tab = open_wide()
-  begin_stroke(tab)
+  hold_stroke(tab, [cell_at(10, 10), cell_at(14, 10)])
   if each(true, false) {
     tab.hide()
     tab.show()
@@ -35,7 +31,7 @@ test "a stroke whose release the page misses paints no further, and is one step"
 test "a stroke is there after a look at another tab and a reload" {
   set_time_limit(120s)
   tab = open_wide()
-  begin_stroke(tab)
+  hold_stroke(tab, [cell_at(10, 10), cell_at(14, 10)])
   tab.hide()
   tab.show()
   tab.reload()
@@ -59,7 +55,7 @@ fn give_sign(tab: BrowserTab, sign: Sign) {
 }
 
 fn shown_and_saved(tab: BrowserTab) -> (Text, List<Cell>, Text?) {
-  (headline(tab), farm_land(tab, :one), tab.stored(:local, "watershed"))
+  (headline(tab), farm_land(tab, :one), saved_text(tab))
 }
 
 test "with any tool, any sign that a stroke is over does just what letting go does" {
@@ -78,9 +74,7 @@ test "with any tool, any sign that a stroke is over does just what letting go do
     expect let_go != before
     tab.press("ctrl+z")
 
-    point_at(tab, from)
-    tab.pointer_down()
-    point_at(tab, to)
+    hold_stroke(tab, [from, to])
     give_sign(tab, sign)
     expect shown_and_saved(tab) == let_go
     point_at(tab, cell_at(50, 15))

@@ -2,7 +2,9 @@
 import json
 import random
 import test_tabs { BrowserTab }
-import ./helpers { cell_at, drawn, farm_land, headline, open_with, point_at, stroke, surface }
+import ./helpers {
+  cell_at, drawn, farm_land, headline, hold_stroke, open_with, save_in_another_tab, stroke, surface,
+}
 import ./plan { Plan }
 import ./rules/grid
 import ./rules/land
@@ -146,18 +148,11 @@ test "whatever two tabs paint, mark, undo and redo, both show what the model doe
   }
 }
 
-// Another tab saves this, and this one isn't told, as when it's asleep.
-fn save_unheard(tab: BrowserTab, change: fn(edit Plan)) {
-  var plan = json.decode<Plan>(tab.stored(:local, "watershed") else panic("it's saved"))
-  change(edit plan)
-  tab.store(:local, "watershed", json.encode(plan), is_heard: false)
-}
-
 test "a wetland that this tab slept through stays, whatever it does on waking" {
   set_time_limit(120s)
   tab = open_with("Wetland")
   for tool in ["Wetland", "Erase"] { use_tool(tab, tool) }
-  save_unheard(tab, plan => plan.paintings[:heron][spot] = :wetland)
+  save_in_another_tab(tab, is_heard: false, plan => plan.paintings[:heron][spot] = :wetland)
   match each("nothing", "a storm", "the same paint", "another valley") {
     "a storm" => tab.click("Shower 12 mm")
     "the same paint" => use_tool(tab, "Wetland", cells: pair)
@@ -174,9 +169,7 @@ test "a wetland that this tab slept through stays, whatever it does on waking" {
 test "so does one that's painted under a stroke before it ends" {
   set_time_limit(120s)
   (first, second) = (open_with("Wetland"), open_with("Wetland"))
-  point_at(first, pair[0])
-  first.pointer_down()
-  point_at(first, pair[1])
+  hold_stroke(first, pair)
   stroke(second, [spot])
   first.pointer_up()
   first.click("Undo")
@@ -189,7 +182,7 @@ test "so does one that's put back in a valley that isn't open" {
   stroke(tab, pair)
   tab.type("Valley", "Otter Dale")
   for cover in [land.Cover.forest, land.Cover.wetland] {
-    save_unheard(tab, plan => plan.paintings[:heron][spot] = cover)
+    save_in_another_tab(tab, is_heard: false, plan => plan.paintings[:heron][spot] = cover)
     tab.click(if cover == :forest { "Shower 12 mm" } else { "Cloudburst 100 mm" })
   }
 

@@ -1,6 +1,8 @@
-import json
 import test_tabs { css, open_blank_tab, open_tab, role }
-import ./helpers { cell_at, clear_valley, drawn, open_with, stroke }
+import ./helpers {
+  cell_at, clear_valley, drawn, open_plan, open_saved, open_with, painted_strips,
+  save_in_another_tab, set_rates, stroke,
+}
 import ./valley/valley { map_grid }
 
 with test_tabs
@@ -9,12 +11,10 @@ test "the paint, the storm and the rates outlast a reload" {
   tab = open_with("Grass strip")
   stroke(tab, [61, 62])
   tab.click("Shower 12 mm")
-  tab.click("Rates")
-  tab.type("Wetland holds", "250")
-  tab.click("Apply")
+  set_rates(tab, [("Wetland holds", 250)])
   figures = tab.texts(css(".gauges td"))
   tab.reload()
-  expect drawn(tab, ".cover-strip") == [61, 62] and tab.texts(css(".gauges td")) == figures
+  expect painted_strips(tab) == [61, 62] and tab.texts(css(".gauges td")) == figures
   tab.click("Rates")
   expect tab.value("Wetland holds") == "250"
 }
@@ -25,11 +25,11 @@ test "each valley keeps its own paint, and neither Undo nor an outline crosses t
   tab.click("Trace Mill Brook")
   ponds = drawn(tab, ".ponds")
   tab.type("Valley", "Otter Dale")
-  expect drawn(tab, ".ponds") != ponds and drawn(tab, ".cover-strip").is_empty()
+  expect drawn(tab, ".ponds") != ponds and painted_strips(tab).is_empty()
   expect tab.is_disabled("Undo") and tab.count(css(".catchment")) == 0
   stroke(tab, [70])
   tab.type("Valley", "Heron Vale")
-  expect drawn(tab, ".cover-strip") == [61]
+  expect painted_strips(tab) == [61]
 }
 
 test "starting over can still be undone after a look at another valley" {
@@ -40,7 +40,7 @@ test "starting over can still be undone after a look at another valley" {
   tab.type("Valley", "Heron Vale")
   expect tab.is_enabled("Undo")
   tab.click("Undo")
-  expect drawn(tab, ".cover-strip") == [61]
+  expect painted_strips(tab) == [61]
 }
 
 test "Start over asks first, so a slip and a reload lose nothing" {
@@ -70,27 +70,23 @@ test "two tabs paint the same map, and one can't undo the other's work" {
   (first, second) = (open_with("Grass strip"), open_with("Grass strip"))
   stroke(first, [61])
   stroke(second, [70])
-  expect drawn(first, ".cover-strip") == [61, 70]
+  expect painted_strips(first) == [61, 70]
   first.click("Undo")
-  expect drawn(second, ".cover-strip") == [70] and first.is_disabled("Undo")
+  expect painted_strips(second) == [70] and first.is_disabled("Undo")
 }
 
 test "a tab that slept through another's painting doesn't wipe it out" {
   tab = open_with("Grass strip")
   stroke(tab, [61])
-  var plan = json.decode<Plan>(tab.stored(:local, "watershed") else panic("it's saved"))
-  plan.paintings[:heron][70] = :strip
   tab.hide()
-  tab.store(:local, "watershed", json.encode(plan), is_heard: false)
+  save_in_another_tab(tab, is_heard: false, plan => plan.paintings[:heron][70] = :strip)
   tab.show()
   stroke(tab, [80])
-  expect drawn(tab, ".cover-strip") == [61, 70, 80]
+  expect painted_strips(tab) == [61, 70, 80]
 }
 
 test "a saved map of the wrong size is reported, and the page still works" {
-  tab = open_blank_tab()
-  tab.store(:local, "watershed", `{"paintings":[["heron",["forest"]]]}`)
-  tab.visit("/")
+  tab = open_saved(`{"paintings":[["heron",["forest"]]]}`)
   expect tab.has_text(role(:alert), "couldn't be read")
   tab.click("Plant the best place")
   expect tab.is_enabled("Start over") and tab.count(css(".alert")) == 0
@@ -98,14 +94,11 @@ test "a saved map of the wrong size is reported, and the page still works" {
 
 test "whatever a saved map has under its ponds, only its land counts as repainted" {
   name = each(ValleyName.all)
-  tab = open_blank_tab()
   var plan = Plan { valley: name }
   plan.paintings[name] = List.filled(2400, Cover.strip)
-  tab.store(:local, "watershed", json.encode(plan))
-  tab.visit("/")
+  tab = open_plan(plan)
   sites = Valley.numbered(name.number).basin.sites
-  expect drawn(tab, ".cover-strip")
-    == map_grid.cells().filter(cell => not sites[cell].place.is_pond())
+  expect painted_strips(tab) == map_grid.cells().filter(cell => not sites[cell].place.is_pond())
   clear_valley(tab)
   expect tab.texts(css(".headline .big"))[2] == "0.00 ha" and tab.is_disabled("Start over")
 }

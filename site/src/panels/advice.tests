@@ -1,8 +1,8 @@
 import test_tabs { css, open_tab }
 import ../figures { area_text, share_text }
 import ../helpers {
-  bar_length, block, cell_at, drawn, first_farm, mark_block, open_farm, open_with, outcome, pinned,
-  point_at, stroke,
+  bar_length, block, cell_at, drawn, first_farm, hold_stroke, mark_block, open_farm, open_with,
+  outcome, pinned, set_rates, strip_plot, stroke,
 }
 import ../rules/grid { Cell }
 import ../rules/land { Cover, CoverRates, Rates }
@@ -25,7 +25,7 @@ test "the advice and its bars are for the storm that's chosen" with test_tabs {
   expect tab.texts(css(".choices b"))[0] == amount_text(best_wetland, :soil)
 
   tab.click("Strips")
-  kept = [1, 5].map(rank => kept_in_cloudburst(drawn(tab, ".plot[data-rank='{rank}']"), :strip))
+  kept = [1, 5].map(rank => kept_in_cloudburst(strip_plot(tab, rank), :strip))
   expect tab.texts(css(".choices b"))[0] == amount_text(kept[0], :soil)
   expect bar_length(tab, ".choices li:first-child .bar") == 100.0
   expect bar_length(tab, ".choices li:last-child .bar") == F64(100 * kept[1] / kept[0])
@@ -48,10 +48,7 @@ test "the advice follows the valley, the paint, the storm, the rates and the aim
   tab.type("Valley", "Teal Mere")
   stroke(tab, [wetland])
   tab.click("Steady rain 25 mm")
-  tab.click("Rates")
-  tab.type("Wetland holds", "900")
-  tab.type("Grass strip holds", "70")
-  tab.click("Apply")
+  set_rates(tab, [("Wetland holds", 900), ("Grass strip holds", 70)])
   tab.click("Keep back water")
 
   spots = contrasting_spots(
@@ -113,8 +110,7 @@ test "advice holds still while a farm is being marked" with test_tabs {
   tab.click(each("Wetlands", "Strips"))
   advice = tab.texts(css("[role='tabpanel']"))
   tab.click("Unmark")
-  point_at(tab, cell_at(45, 17))
-  tab.pointer_down()
+  hold_stroke(tab, [cell_at(45, 17)])
   expect tab.texts(css(".farm .area")) == ["129 cells, 5.16 ha"]
   expect tab.texts(css("[role='tabpanel']")) == advice
   tab.pointer_up()

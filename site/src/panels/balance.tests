@@ -1,14 +1,9 @@
-import json
 import test_tabs { css, open_blank_tab }
-import ../helpers { bar_length, open_with, outcome, stroke }
+import ../helpers { bar_length, number_in, open_plan, open_with, outcome, stroke }
 import ../plan { Plan, ValleyName }
 import ../rules/land { CoverRates, Rates }
 import ../rules/routing { route }
 import ../valley/valley { Valley }
-
-fn number_in(text: Str) -> Int {
-  text.cut(' ').0.replace(",", "").to_int() else panic("it starts with a number")
-}
 
 test "the figures add up to the rain, and to the soil that was washed off" with test_tabs {
   tab = open_with("Wetland")
@@ -45,9 +40,7 @@ test "the accounts are exact in every valley, at the harshest rates" with test_t
   wetland = CoverRates { ..bare, holds: 2000, traps: 100 }
   rates = Rates { forest: bare, field: bare, pavement: bare, wetland, pond_room: 0, pond_traps: 99 }
   plan = Plan { valley: each(ValleyName.all), storm: :cloudburst, rates }
-  tab = open_blank_tab()
-  tab.store(:local, "watershed", json.encode(plan))
-  tab.visit("/")
+  tab = open_plan(plan)
   tab.click("All the rain")
   valley = Valley.numbered(plan.valley.number)
   rules = route(valley.basin, valley.start, rates, :cloudburst).totals

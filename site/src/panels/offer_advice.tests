@@ -1,7 +1,8 @@
 import test_tabs { BrowserTab, css, open_tab }
 import ../helpers {
-  cell_at, drawn, exactly_leaving, first_farm, first_valley, mark_block, open_farm, open_plan,
-  outcome, pinned, point_at, stroke, way_onward,
+  ask_for_offer, cell_at, drawn, exactly_leaving, first_farm, first_valley, hold_stroke, mark_block,
+  open_farm, open_plan, outcome, painted_strips, pinned, saved_text, set_rates, strip_plot, stroke,
+  way_onward,
 }
 import ../plan { Plan, ValleyName }
 import ../rules/land { Cover, CoverRates, Rates }
@@ -14,12 +15,6 @@ import ../valley/valley { Valley }
 with test_tabs
 
 const box = "Leave no slivers"
-
-fn ask_for(tab: BrowserTab, cells: Int, planting: Str) {
-  tab.click("Offer")
-  tab.type("What to plant", planting)
-  tab.type("Land to spare", "Spare {cells_text(cells)}")
-}
 
 // The column and row of each numbered cell on the map, in the order of their numbers.
 fn picks(tab: BrowserTab) -> List<(Int, Int)> {
@@ -62,10 +57,10 @@ test "the offer starts at five cells of wetland, and a double click plants it on
 test "the offer follows what's planted and what's to be kept back, and breaks a tie at the top left" {
   set_time_limit(120s)
   tab = open_farm()
-  ask_for(tab, 5, "Grass strip")
+  ask_for_offer(tab, 5, "Grass strip")
   expect picks(tab) == [(45, 13), (45, 9), (45, 14), (45, 8), (45, 17)]
   expect verdict(tab) == "Grass strip on 5 cells, 0.20 ha, would keep back 2,286 kg of soil."
-  ask_for(tab, 3, "Wetland")
+  ask_for_offer(tab, 3, "Wetland")
   tab.click("Keep back water")
   expect picks(tab) == [(48, 6), (45, 13), (45, 14)]
   expect verdict(tab) == "Wetland on 3 cells, 0.12 ha, would keep back 457 m³ of water."
@@ -97,18 +92,18 @@ test "the offer stops early when the fields run out, and works for the whole val
   set_time_limit(120s)
   tab = open_farm()
   mark_block(tab, "Farm 2", (42, 44), (10, 11))
-  ask_for(tab, 25, "Grass strip")
+  ask_for_offer(tab, 25, "Grass strip")
   expect picks(tab) == [(44, 11), (43, 10), (44, 10), (43, 11)]
   expect verdict(tab) == "Grass strip on 4 cells, 0.16 ha, would keep back 1,536 kg of soil."
   expect tab.texts(css(".stopped")) == ["It stops early, since no other field would help."]
 
   tab.type("Farm", "Whole valley")
-  ask_for(tab, 22, "Grass strip")
+  ask_for_offer(tab, 22, "Grass strip")
   expect picks(tab)[..3] == [(5, 11), (6, 21), (19, 19)]
   expect verdict(tab) == "Grass strip on 22 cells, 0.88 ha, would keep back 11,447 kg of soil."
 
   tab.click("Strips")
-  strips = [1, 2, 3, 4, 5].flat_map(rank => drawn(tab, ".plot[data-rank='{rank}']"))
+  strips = [1, 2, 3, 4, 5].flat_map(rank => strip_plot(tab, rank))
   kept = 39_014_200 - outcome(cells: strips, cover: :strip).totals.leaving.soil
   expect strips.size == 22 and amount_text(kept, :soil) == "8,926 kg"
 }
@@ -119,8 +114,7 @@ test "the offer holds still while the farm is painted or marked" {
   tab.click("Offer")
   tab.click(each("Forest", "Unmark"))
   was = (picks(tab), verdict(tab))
-  point_at(tab, cell_at(45, 17))
-  tab.pointer_down()
+  hold_stroke(tab, [cell_at(45, 17)])
   expect (picks(tab), verdict(tab)) == was
   tab.pointer_up()
   expect not picks(tab).has((45, 17))
@@ -129,7 +123,7 @@ test "the offer holds still while the farm is painted or marked" {
 test "no label hides any of 25 picks, and pressing one pins it" {
   set_time_limit(120s)
   tab = open_farm()
-  ask_for(tab, 25, "Wetland")
+  ask_for_offer(tab, 25, "Wetland")
   expect tab.texts(css(".pin text")).join(" ") == "A B C D 1 2 3 4 5"
   tab.click(css(".picks li:last-child button"))
   (column, row) = picks(tab)[24]
@@ -168,7 +162,7 @@ test "the largest offer in the harshest storm can be planted, and keeps back jus
 
   tab = open_plan(plan)
   was = exactly_leaving(tab, measure)
-  ask_for(tab, 25, planting.cover.label)
+  ask_for_offer(tab, 25, planting.cover.label)
   tab.click("Keep back {measure.name}")
   if takes_slivers { tab.click(box) }
   expect verdict(tab).contains(" 25 cells, 1.00 ha, would keep back {amount_text(total, measure)} ")
@@ -178,19 +172,13 @@ test "the largest offer in the harshest storm can be planted, and keeps back jus
 }
 
 fn ask_without_slivers(tab: BrowserTab, cells: Int, planting: Str) {
-  ask_for(tab, cells, planting)
+  ask_for_offer(tab, cells, planting)
   tab.click(box)
 }
 
 fn listed(tab: BrowserTab) -> List<Text> { tab.texts(css(".picks li")) }
 
 fn listed_slivers(tab: BrowserTab) -> List<Text> { listed(tab).filter(it => it.contains("sliver")) }
-
-fn set_rate(tab: BrowserTab, name: Str, rate: Int) {
-  tab.click("Rates")
-  tab.type(name, "{rate}")
-  tab.click("Apply")
-}
 
 const first_six: List<(Int, Int)> = [(45, 13), (45, 9), (45, 14), (45, 8), (45, 17), (45, 16)]
 
@@ -206,7 +194,7 @@ test "with the box ticked a sliver is the next pick, and is planted and undone w
 
   tab.click(box)
   tab.click("Plant the offer")
-  expect drawn(tab, ".cover-strip") == [8, 9, 13, 14, 15, 16, 17].map(row => cell_at(45, row))
+  expect painted_strips(tab) == [8, 9, 13, 14, 15, 16, 17].map(row => cell_at(45, row))
   expect exactly_leaving(tab, :soil) == 36_255_133
 
   // The keys still work from the box, as they wouldn't from a text field.
@@ -236,7 +224,7 @@ test "forest isn't a sliver, and earlier paint doesn't make one" {
 
   tab.click("Grass strip")
   stroke(tab, [cell_at(45, 15)])
-  ask_for(tab, 2, "Grass strip")
+  ask_for_offer(tab, 2, "Grass strip")
   expect picks(tab) == [(45, 13), (45, 9)] and listed_slivers(tab) == []
   expect verdict(tab) == "Grass strip on 2 cells, 0.08 ha, would keep back 1,381 kg of soil."
 }
@@ -260,7 +248,7 @@ test "a sliver that does harm has a minus sign" {
   set_time_limit(120s)
   tab = open_farm()
   mark_block(tab, "Farm 2", (27, 29), (15, 15))
-  set_rate(tab, "Grass strip erodes", 50_000)
+  set_rates(tab, [("Grass strip erodes", 50_000)])
   ask_without_slivers(tab, 5, "Grass strip")
   expect picks(tab) == [(29, 15), (27, 15), (28, 15)]
   expect listed(tab) == ["1 +106 kg", "2 +31 kg", "3 −20 kg sliver"]
@@ -272,7 +260,7 @@ test "an offer whose total is below zero would add that much, and planting it do
   set_time_limit(120s)
   tab = open_farm()
   mark_block(tab, "Farm 2", (28, 30), (15, 15))
-  set_rate(tab, "Wetland erodes", 50_000)
+  set_rates(tab, [("Wetland erodes", 50_000)])
   tab.click("Cloudburst 100 mm")
   was = exactly_leaving(tab, :soil)
   ask_without_slivers(tab, 5, "Wetland")
@@ -286,8 +274,8 @@ test "a gap of two fields is left, and the box isn't saved or shared" {
   set_time_limit(120s)
   tab = open_farm()
   tab.type("Farm", "Whole valley")
-  saved = tab.stored(:local, "watershed")
-  ask_for(tab, 12, "Wetland")
+  saved = saved_text(tab)
+  ask_for_offer(tab, 12, "Wetland")
   for is_ticked in [false, true] {
     if is_ticked { tab.click(box) }
     expect tab.is_checked(box) == is_ticked
@@ -298,7 +286,7 @@ test "a gap of two fields is left, and the box isn't saved or shared" {
 
   other = open_tab("/")
   other.click("Offer")
-  expect not other.is_checked(box) and tab.stored(:local, "watershed") == saved
+  expect not other.is_checked(box) and saved_text(tab) == saved
   tab.reload()
   tab.click("Offer")
   expect not tab.is_checked(box)
@@ -307,17 +295,17 @@ test "a gap of two fields is left, and the box isn't saved or shared" {
 test "slivers never take more land than was spared, and the panel says how many that leaves" {
   set_time_limit(120s)
   tab = open_farm()
-  ask_for(tab, 6, "Grass strip")
+  ask_for_offer(tab, 6, "Grass strip")
   expect picks(tab) == first_six and tab.count(css(".left")) == 0
   tab.click(box)
   expect picks(tab) == first_six
   expect tab.texts(css(".left")) == ["It leaves 1 sliver, since no more land is spared."]
-  ask_for(tab, 13, "Grass strip")
+  ask_for_offer(tab, 13, "Grass strip")
   expect tab.texts(css(".left")) == ["It leaves 2 slivers, since no more land is spared."]
-  ask_for(tab, 14, "Grass strip")
+  ask_for_offer(tab, 14, "Grass strip")
   expect picks(tab)[12..] == [(45, 11), (45, 10)]
   expect tab.texts(css(".left")) == ["It leaves 1 sliver, since no more land is spared."]
-  ask_for(tab, 15, "Grass strip")
+  ask_for_offer(tab, 15, "Grass strip")
   expect tab.count(css(".left")) == 0
 }
 
@@ -336,7 +324,7 @@ test "a sliver that's a neighbor's or nobody's is left, and the panel says so" {
 test "the handout shows whether the box is ticked, and which cell is a sliver" {
   set_time_limit(120s)
   tab = open_farm()
-  ask_for(tab, 7, "Grass strip")
+  ask_for_offer(tab, 7, "Grass strip")
   is_ticked = each(false, true)
   if is_ticked { tab.click(box) }
   tab.set_printing(true)

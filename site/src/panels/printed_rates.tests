@@ -1,5 +1,5 @@
 import test_tabs { BrowserTab, css, open_tab }
-import ../helpers { open_plan }
+import ../helpers { open_plan, overflowing, set_rates }
 import ../plan { Plan }
 import ../rules/land { Cover, CoverRates }
 
@@ -16,10 +16,7 @@ test "the handout says that the rates are the usual ones, or lists those that ar
   set_time_limit(120s)
   tab = open_tab("/")
   expect printed_rates(tab) == ["Usual rates"] and not tab.is_visible("Usual rates")
-  tab.click("Rates")
-  tab.type("Field erodes", "6000")
-  tab.type("Room left in ponds (%)", "25")
-  tab.click("Apply")
+  set_rates(tab, [("Field erodes", 6000), ("Room left in ponds (%)", 25)])
   expect printed_rates(tab) == [
     "Edited rates, listed below",
     "Field erodes: 6,000 g per m³ (usually 3,000)",
@@ -90,9 +87,7 @@ test "with all 27 rates edited, no line is cut off or covered, on narrow paper o
     others = tab.bounding_boxes(css(".masthead, .map, .sheet"))
     frame = tab.bounding_box(css(".printed-rates"))
     expect lines.size == 27
-    expect not ["html", ".printed-rates", ".printed-rates li"].any(
-      part => tab.overflows_horizontally(css(part))
-    )
+    expect overflowing(tab, ["html", ".printed-rates", ".printed-rates li"]) == []
     for line in lines {
       expect line.y >= frame.y and line.y + line.height <= frame.y + frame.height
       expect (lines + others).count(box => box.overlaps(line)) == 1

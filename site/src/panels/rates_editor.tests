@@ -1,7 +1,5 @@
-import json
 import test_tabs { BrowserTab, css, open_tab }
-import ../helpers { outcome }
-import ../plan { Plan }
+import ../helpers { outcome, saved_plan }
 
 with test_tabs
 
@@ -44,7 +42,7 @@ test "each cover's row is saved as that cover's rates" {
   }
 
   tab.click("Apply")
-  rates = json.decode<Plan>(tab.stored(:local, "watershed") else panic("it's saved")).rates
+  rates = saved_plan(tab).rates
   expect [rates.forest, rates.field, rates.pavement, rates.wetland, rates.strip].map(it => it.soaks)
     == [31, 32, 33, 34, 35]
 }

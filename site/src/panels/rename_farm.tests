@@ -1,7 +1,5 @@
-import json
 import test_tabs { BrowserTab, css, open_tab }
-import ../helpers { farmed_plan, open_farm, rename }
-import ../plan { Plan }
+import ../helpers { open_farm, rename, save_in_another_tab }
 
 with test_tabs
 
@@ -49,12 +47,7 @@ test "the name goes to the farm that was asked about, though another tab has cha
   tab = open_farm()
   tab.click("Rename")
   tab.type("Name", "Alder")
-  tab.store(
-    :local,
-    "watershed",
-    json.encode(Plan { ..farmed_plan(), valley: :otter }),
-    is_heard: each(true, false),
-  )
+  save_in_another_tab(tab, is_heard: each(true, false), plan => plan.valley = :otter)
   tab.click("Save the name")
   expect tab.value("Valley") == "otter" and names(tab)[1] == "Farm 1"
   tab.type("Valley", "Heron Vale")

@@ -1,8 +1,8 @@
 import test_tabs { css, open_tab }
 import ../figures { amount_text }
 import ../helpers {
-  cell_at, drawn, exactly_leaving, first_valley, open_plan, open_with, outcome, pinned, stroke,
-  way_onward,
+  cell_at, drawn, exactly_leaving, first_valley, open_plan, open_with, outcome, painted_strips,
+  pinned, strip_plot, stroke, way_onward,
 }
 import ../plan { Plan, ValleyName }
 import ../rules/land { Cover, CoverRates, Rates }
@@ -20,7 +20,7 @@ test "each strip on the map keeps back what its row says, and they're in order" 
   tab.click("Strips")
   tab.click("Keep back {measure.name}")
   leaving = outcome().totals.leaving.of(measure)
-  plots = List.filled_by(5, at => drawn(tab, "[data-rank='{at + 1}'].plot"))
+  plots = List.filled_by(5, at => strip_plot(tab, at + 1))
   kept =
     plots.map(cells => leaving - outcome(cells: cells, cover: :strip).totals.leaving.of(measure))
   for at, plot in plots { expect plot.has(pinned(tab, "{at + 1}")) }
@@ -43,7 +43,7 @@ test "the page lists the first five of the ranking, from Heron Vale's best strip
     :thunderstorm,
     :soil,
   )
-  expect List.filled_by(tab.count(css(".plot")), at => drawn(tab, "[data-rank='{at + 1}'].plot"))
+  expect List.filled_by(tab.count(css(".plot")), at => strip_plot(tab, at + 1))
     == ranking[..5].map(strip => strip.cells.sorted())
 
   // This figure was recorded, and not worked out.
@@ -53,14 +53,14 @@ test "the page lists the first five of the ranking, from Heron Vale's best strip
 test "planting a strip paints just its plot, even on a double click, and ranks the rest again" {
   tab = open_tab("/")
   tab.click("Strips")
-  plot = drawn(tab, "[data-rank='2'].plot")
+  plot = strip_plot(tab, 2)
   tab.click("Show the land that feeds strip 2")
   land = drawn(tab, ".catchment")
   expect plot.all(cell => land.has(cell))
   tab.double_click("Plant strip 2")
-  expect drawn(tab, ".cover-strip") == plot and drawn(tab, "[data-rank='2'].plot") != plot
+  expect painted_strips(tab) == plot and strip_plot(tab, 2) != plot
   tab.click("Undo")
-  expect drawn(tab, "[data-rank='2'].plot") == plot
+  expect strip_plot(tab, 2) == plot
 }
 
 test "Otter Dale's first strip is the five cells of bank that keep back the most" {
@@ -74,7 +74,7 @@ test "Otter Dale's first strip is the five cells of bank that keep back the most
   tab.type("Valley", "Otter Dale")
   tab.click("Strips")
   expect tab.texts(css(".choices b"))[0] == amount_text(soil[0] - soil[1], :soil)
-  expect drawn(tab, "[data-rank='1'].plot") == bank
+  expect strip_plot(tab, 1) == bank
 }
 
 test "Show outlines what each of Heron Vale's strips filters, and its row gives that area" {
@@ -106,8 +106,7 @@ test "a strip with a gap in it leaves out the gap, and the hillside that drains 
   gap = cell_at(44, 12)
   stroke(tab, [gap])
   tab.click("Strips")
-  expect drawn(tab, "[data-rank='1'].plot")
-    == [cell_at(43, 10), cell_at(44, 11), cell_at(45, 13), cell_at(45, 14)]
+  expect strip_plot(tab, 1) == [cell_at(43, 10), cell_at(44, 11), cell_at(45, 13), cell_at(45, 14)]
   expect tab.texts(css(".choices b"))[0] == "2,400 kg"
   tab.click("Show the land that feeds strip 1")
   land = drawn(tab, ".catchment")
@@ -132,7 +131,7 @@ test "any strip's outline is just the land whose runoff first meets water at tha
     tab.click("Strips")
     tab.click("Keep back {measure.name}")
     for rank in 1..=5 {
-      plot = drawn(tab, "[data-rank='{rank}'].plot")
+      plot = strip_plot(tab, rank)
       land = map_grid.cells().filter(cell => first_water[cell] is some(bank) and plot.has(bank))
       tab.click("Show the land that feeds strip {rank}")
       expect drawn(tab, ".catchment") == land
