@@ -1,8 +1,7 @@
 import random
-import test_tabs { BrowserTab }
+import test_tabs
 import ./helpers {
-  cell_at, clear_valley, drawn, first_valley, hold_stroke, open_with, painted_strips, point_at,
-  stroke, surface,
+  cell_at, drawn, first_valley, hold_stroke, open_with, painted_strips, point_at, stroke, surface,
 }
 
 with test_tabs
@@ -26,17 +25,6 @@ test "the cursor shows the cells that a press will paint, and moving alone paint
   stroke(tab, [62])
   point_at(tab, 70)
   expect painted_strips(tab) == covered
-}
-
-test "a stroke that's canceled by a key stays canceled while the button is down" {
-  tab = open_with("Grass strip")
-  stroke(tab, [200])
-  hold_stroke(tab, [61, 62])
-  expect painted_strips(tab) == [61, 62, 200]
-  tab.press(each("escape", "ctrl+z"))
-  point_at(tab, 66)
-  tab.pointer_up()
-  expect painted_strips(tab) == [200]
 }
 
 test "a stroke that leaves the map and comes back doesn't cut across it" {
@@ -87,18 +75,6 @@ test "wherever a stroke goes, it paints just the cells that it passes over" {
   }
 }
 
-test "a second finger is ignored, and an interrupted touch paints nothing" {
-  tab = open_with("Grass strip")
-  tab.finger_down(surface, 1.5, 1.5)
-  tab.finger_down(surface, 30.5, 30.5, finger: 2)
-  tab.finger_move(surface, 35.5, 30.5, finger: 2)
-  tab.finger_up(finger: 2)
-  tab.finger_move(surface, 5.5, 1.5)
-  expect painted_strips(tab) == [61, 62, 63, 64, 65]
-  tab.cancel_touch()
-  expect painted_strips(tab).is_empty() and tab.is_disabled("Undo")
-}
-
 test "a pond can't be painted, and trying leaves nothing to undo" {
   tab = open_with("Grass strip")
   stroke(tab, [drawn(tab, ".ponds")[0]])
@@ -113,15 +89,6 @@ test "erasing puts back the starting cover" {
   tab.click("Erase")
   stroke(tab, [wood])
   expect drawn(tab, ".cover-forest").has(wood) and tab.is_disabled("Start over")
-}
-
-test "starting over can be undone" {
-  tab = open_with("Grass strip")
-  stroke(tab, [61])
-  clear_valley(tab)
-  expect painted_strips(tab).is_empty()
-  tab.click("Undo")
-  expect painted_strips(tab) == [61]
 }
 
 test "the map can be painted with the keys alone" {

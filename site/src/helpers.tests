@@ -217,3 +217,29 @@ pub fn number_in(figure: Str) -> Int {
 pub fn overflowing(tab: BrowserTab, selectors: [Str]) -> List<Str> {
   selectors.filter(selector => tab.overflows_horizontally(css(selector)))
 }
+
+// What can happen in this tab or another, in the middle of something else.
+pub type Interruption =
+  | storm
+  | valley
+  | redo
+  | their_storm
+  | their_rates
+  | their_valley
+  | their_paint
+
+// Each needs no pointer, and ends in the valley that it began in. Their paint is a wetland.
+pub fn interrupt(tab: BrowserTab, interruption: Interruption) {
+  match interruption {
+    :storm => tab.press_in("Shower 12 mm", "enter")
+    :valley => for name in ["Otter Dale", "Heron Vale"] { tab.type("Valley", name) }
+    :redo => tab.press("ctrl+shift+z")
+    :their_storm => save_in_another_tab(tab, plan => plan.storm = :cloudburst)
+    :their_rates => save_in_another_tab(tab, plan => plan.rates.pond_room += 1)
+    :their_valley => {
+      save_in_another_tab(tab, plan => plan.valley = :otter)
+      save_in_another_tab(tab, plan => plan.valley = :heron)
+    }
+    :their_paint => save_in_another_tab(tab, plan => plan.paintings[:heron][70] = :wetland)
+  }
+}

@@ -1,14 +1,10 @@
 // Choosing a farm, and marking its land.
-import json
-import test_tabs { BrowserTab, css, open_blank_tab }
+import test_tabs { BrowserTab, css }
 import ./helpers {
-  block, cell_at, clear_valley, drawn, farm_land, farmed_plan, first_farm, first_valley,
-  hold_stroke, mark_block, open_farm, open_plan, open_saved, open_with, painted_strips, point_at,
-  save_in_another_tab, stroke, surface,
+  block, cell_at, clear_valley, drawn, farm_land, first_farm, first_valley, hold_stroke, mark_block,
+  open_farm, open_with, painted_strips, point_at, save_in_another_tab, stroke, surface,
 }
-import ./plan { Plan }
 import ./rules/farms { Farm }
-import ./valley/valley { map_grid }
 
 with test_tabs
 
@@ -119,40 +115,4 @@ test "any tab's change of valley goes back to the whole valley, where Mark does 
   expect tab.attribute("Grass strip", "aria-pressed") == "true"
   tab.type("Valley", "Heron Vale")
   expect tab.value("Farm") == "" and farm_land(tab, :one) == first_farm
-}
-
-test "two tabs share their farms but not their choice, and Undo leaves what the other marked" {
-  set_time_limit(120s)
-  (first, second) = (open_with("Trace"), open_with("Trace"))
-  mark_block(first, "Farm 2", (10, 11), (22, 22))
-  expect second.value("Farm") == "" and farm_land(second, :two) == block((10, 11), (22, 22))
-  mark_block(second, "Farm 3", (11, 11), (22, 22))
-  first.click("Undo")
-  for tab in [first, second] {
-    expect farm_land(tab, :two).is_empty() and farm_land(tab, :three) == [cell_at(11, 22)]
-  }
-
-  expect first.value("Farm") == "two" and second.value("Farm") == "three"
-}
-
-test "a tab that slept through a valley's first marks doesn't wipe them out" {
-  tab = open_with("Grass strip")
-  save_in_another_tab(tab, is_heard: false, plan => plan.markings = farmed_plan().markings)
-  if each(true, false) { stroke(tab, [61]) } else { mark_block(tab, "Farm 2", (1, 1), (1, 1)) }
-  expect farm_land(tab, :one) == first_farm
-}
-
-test "work that was saved before there were farms still opens" {
-  covers = json.encode(first_valley.basin.plant(first_valley.start, [61], :strip))
-  tab = open_saved(`{"valley":"heron","storm":"shower","paintings":[["heron",` + covers + `]]}`)
-  expect painted_strips(tab) == [61] and tab.count(css(".alert")) == 0
-  expect tab.attribute("Shower 12 mm", "aria-pressed") == "true"
-  expect Farm.all.all(farm => farm_land(tab, farm).is_empty())
-}
-
-test "whatever a saved map says of its ponds, they're nobody's" {
-  var plan = Plan {}
-  plan.markings[:heron] = List<Farm?>.filled(2400, Farm.six)
-  expect farm_land(open_plan(plan), :six)
-    == map_grid.cells().filter(cell => not first_valley.basin.drainage.is_pond(cell))
 }

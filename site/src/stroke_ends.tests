@@ -1,8 +1,8 @@
-// A stroke never outlasts its button, and what it had drawn is kept.
+// How a stroke ends. It never outlasts its button, and what it drew is kept unless it's canceled.
 import test_tabs { BrowserTab, css }
 import ./helpers {
-  cell_at, farm_land, headline, hold_stroke, open_farm, open_wide, point_at, saved_text, stroke,
-  surface,
+  Interruption, cell_at, drawn, farm_land, headline, hold_stroke, interrupt, mark_block, open_farm,
+  open_wide, open_with, painted_strips, point_at, saved_plan, saved_text, stroke, surface,
 }
 import ./rules/grid { Cell }
 
@@ -83,4 +83,59 @@ test "with any tool, any sign that a stroke is over does just what letting go do
     tab.press("ctrl+z")
     expect shown_and_saved(tab) == before
   }
+}
+
+test "whatever comes in the middle of a stroke, what it has painted is kept as one step" {
+  set_time_limit(120s)
+  interruption = each(Interruption.all)
+  tab = open_with("Pavement")
+  stroke(tab, [200])
+  tab.click("Undo")
+  tab.click("Grass strip")
+  hold_stroke(tab, [61, 63])
+  interrupt(tab, interruption)
+  tab.pointer_up()
+  expect painted_strips(tab) == [61, 62, 63]
+  expect saved_plan(tab).paintings.keys() == [:heron]
+  tab.click("Undo")
+  expect painted_strips(tab).is_empty()
+  expect drawn(tab, ".cover-wetland").has(70) == (interruption == :their_paint)
+}
+
+test "whatever comes in the middle of marking, that's kept as one step too" {
+  set_time_limit(120s)
+  interruption = each(Interruption.all)
+  tab = open_with("Grass strip")
+  stroke(tab, [200])
+  mark_block(tab, "Farm 2", (1, 1), (1, 1))
+  hold_stroke(tab, [62, 64])
+  interrupt(tab, interruption)
+  tab.pointer_up()
+  expect farm_land(tab, :two) == [61, 62, 63, 64] and saved_plan(tab).markings.keys() == [:heron]
+  tab.click("Undo")
+  expect farm_land(tab, :two) == [61] and painted_strips(tab) == [200]
+  expect drawn(tab, ".cover-wetland").has(70) == (interruption == :their_paint)
+}
+
+test "a stroke that's canceled by a key stays canceled while the button is down" {
+  tab = open_with("Grass strip")
+  stroke(tab, [200])
+  hold_stroke(tab, [61, 62])
+  expect painted_strips(tab) == [61, 62, 200]
+  tab.press(each("escape", "ctrl+z"))
+  point_at(tab, 66)
+  tab.pointer_up()
+  expect painted_strips(tab) == [200]
+}
+
+test "a second finger is ignored, and an interrupted touch paints nothing" {
+  tab = open_with("Grass strip")
+  tab.finger_down(surface, 1.5, 1.5)
+  tab.finger_down(surface, 30.5, 30.5, finger: 2)
+  tab.finger_move(surface, 35.5, 30.5, finger: 2)
+  tab.finger_up(finger: 2)
+  tab.finger_move(surface, 5.5, 1.5)
+  expect painted_strips(tab) == [61, 62, 63, 64, 65]
+  tab.cancel_touch()
+  expect painted_strips(tab).is_empty() and tab.is_disabled("Undo")
 }

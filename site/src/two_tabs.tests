@@ -1,21 +1,67 @@
-// Undo and Redo leave whatever another tab has painted or marked since.
-import json
+// Tabs share their work. Saving, Undo and Redo in one leave whatever another has done.
 import random
 import test_tabs { BrowserTab }
 import ./helpers {
-  cell_at, drawn, farm_land, headline, hold_stroke, open_with, save_in_another_tab, stroke, surface,
+  Interruption, block, cell_at, clear_valley, drawn, farm_land, farmed_plan, first_farm, headline,
+  hold_stroke, interrupt, mark_block, open_with, painted_strips, rename, save_in_another_tab,
+  saved_plan, set_rates, stroke, surface,
 }
-import ./plan { Plan }
-import ./rules/grid
-import ./rules/land
+import ./rules/farms { Farm }
+import ./rules/grid { Cell }
+import ./rules/land { Cover }
 
 with test_tabs
 
 const spot = cell_at(11, 19)
 
-fn use_tool(tab: BrowserTab, tool: Str, cells: [grid.Cell] = [spot]) {
+fn use_tool(tab: BrowserTab, tool: Str, cells: [Cell] = [spot]) {
   tab.click(tool)
   stroke(tab, cells)
+}
+
+test "two tabs paint the same map, and one can't undo the other's work" {
+  set_time_limit(120s)
+  (first, second) = (open_with("Grass strip"), open_with("Grass strip"))
+  stroke(first, [61])
+  stroke(second, [70])
+  expect painted_strips(first) == [61, 70]
+  first.click("Undo")
+  expect painted_strips(second) == [70] and first.is_disabled("Undo")
+}
+
+test "two tabs share their farms but not their choice, and Undo leaves what the other marked" {
+  set_time_limit(120s)
+  (first, second) = (open_with("Trace"), open_with("Trace"))
+  mark_block(first, "Farm 2", (10, 11), (22, 22))
+  expect second.value("Farm") == "" and farm_land(second, :two) == block((10, 11), (22, 22))
+  mark_block(second, "Farm 3", (11, 11), (22, 22))
+  first.click("Undo")
+  for tab in [first, second] {
+    expect farm_land(tab, :two).is_empty() and farm_land(tab, :three) == [cell_at(11, 22)]
+  }
+
+  expect first.value("Farm") == "two" and second.value("Farm") == "three"
+}
+
+test "whatever comes between, Undo and Redo go through just this tab's own steps" {
+  set_time_limit(120s)
+  interruption = each(Interruption.all)
+  tab = open_with("Grass strip")
+  stroke(tab, [61])
+  stroke(tab, [63])
+  clear_valley(tab)
+  interrupt(tab, interruption)
+  presses: List<(Text, List<Cell>)> = [
+    ("ctrl+z", [61, 63]),
+    ("ctrl+z", [61]),
+    ("ctrl+z", []),
+    ("ctrl+shift+z", [61]),
+  ]
+  for (key, expected) in presses {
+    tab.press(key)
+    expect painted_strips(tab) == expected
+    expect drawn(tab, ".cover-wetland").has(70) == (interruption == :their_paint)
+  }
 }
 
 test "Undo and Redo leave another tab's wetland, where this one had painted and erased the same" {
@@ -79,7 +125,7 @@ test "Undo leaves a cell that another tab has painted and then put back" {
 data ModelTab { done: List<Map<Size, Bool>> = [], undone: List<Map<Size, Bool>> = [] }
 data Model { facts: List<Bool>, tabs: List<ModelTab> }
 
-const pair: List<grid.Cell> = [spot, spot + 1]
+const pair: List<Cell> = [spot, spot + 1]
 
 fn Model.set(edit self, tab: Size, step: Map<Size, Bool>) {
   edit other = @tabs[1 - tab]
@@ -181,7 +227,7 @@ test "so does one that's put back in a valley that isn't open" {
   tab = open_with("Wetland")
   stroke(tab, pair)
   tab.type("Valley", "Otter Dale")
-  for cover in [land.Cover.forest, land.Cover.wetland] {
+  for cover in [Cover.forest, Cover.wetland] {
     save_in_another_tab(tab, is_heard: false, plan => plan.paintings[:heron][spot] = cover)
     tab.click(if cover == :forest { "Shower 12 mm" } else { "Cloudburst 100 mm" })
   }
@@ -189,4 +235,72 @@ test "so does one that's put back in a valley that isn't open" {
   tab.type("Valley", "Heron Vale")
   tab.click("Undo")
   expect facts_shown(tab) == [true, false, false, false]
+}
+
+test "a tab that slept through another's painting doesn't wipe it out" {
+  tab = open_with("Grass strip")
+  stroke(tab, [61])
+  tab.hide()
+  save_in_another_tab(tab, is_heard: false, plan => plan.paintings[:heron][70] = :strip)
+  tab.show()
+  stroke(tab, [80])
+  expect painted_strips(tab) == [61, 70, 80]
+}
+
+test "a tab that slept through a valley's first marks doesn't wipe them out" {
+  tab = open_with("Grass strip")
+  save_in_another_tab(tab, is_heard: false, plan => plan.markings = farmed_plan().markings)
+  if each(true, false) { stroke(tab, [61]) } else { mark_block(tab, "Farm 2", (1, 1), (1, 1)) }
+  expect farm_land(tab, :one) == first_farm
+}
+
+type Save =
+  | stroke
+  | plant
+  | offer
+  | mark
+  | rename
+  | undo
+  | redo
+  | start_over
+  | storm
+  | rates
+  | valley
+
+fn save_here(tab: BrowserTab, save: Save) {
+  match save {
+    :stroke => stroke(tab, [63])
+    :plant => tab.click("Plant the best place")
+    :offer => for button in ["Offer", "Plant the offer"] { tab.click(button) }
+    :mark => mark_block(tab, "Farm 2", (5, 5), (5, 5))
+    :rename => rename(tab, "Alder Farm")
+    :undo => tab.click("Undo")
+    :redo => tab.click("Redo")
+    :start_over => clear_valley(tab)
+    :storm => tab.click("Shower 12 mm")
+    :rates => set_rates(tab, [("Field soaks", 9)])
+    :valley => tab.type("Valley", "Otter Dale")
+  }
+}
+
+test "every way of saving makes its own change, and keeps what it hadn't heard of" {
+  set_time_limit(120s)
+  tab = open_with("Grass strip")
+  stroke(tab, [61])
+  for at, save in Save.all {
+    save_in_another_tab(tab, is_heard: false, plan => {
+      plan.paintings[:heron][70 + at] = :strip
+      plan.markings.get_or_insert(:heron, List<Farm?>.filled(2400, none))[70 + at] = Farm.six
+      plan.farm_names[(:heron, :six)] = "Theirs {at}"
+      plan.rates.field.sheds = at
+      plan.rates.pond_room = at
+    })
+
+    was = saved_plan(tab)
+    save_here(tab, save)
+    now = saved_plan(tab)
+    expect now != was and now.paintings[:heron][70 + at] == :strip
+    expect now.markings[:heron][70 + at] == Farm.six and now.name_of(:heron, :six) == "Theirs {at}"
+    expect now.rates.field.sheds == at and now.rates.pond_room == at
+  }
 }

@@ -1,7 +1,9 @@
-import test_tabs { css, open_blank_tab, open_tab, role }
+// Saving work, and opening it again.
+import json
+import test_tabs { css, open_tab, role }
 import ./helpers {
-  cell_at, clear_valley, drawn, open_plan, open_saved, open_with, painted_strips,
-  save_in_another_tab, set_rates, stroke,
+  clear_valley, drawn, farm_land, first_valley, open_plan, open_saved, open_with, painted_strips,
+  set_rates, stroke,
 }
 import ./valley/valley { map_grid }
 
@@ -32,59 +34,6 @@ test "each valley keeps its own paint, and neither Undo nor an outline crosses t
   expect painted_strips(tab) == [61]
 }
 
-test "starting over can still be undone after a look at another valley" {
-  tab = open_with("Grass strip")
-  stroke(tab, [61])
-  clear_valley(tab)
-  tab.type("Valley", "Otter Dale")
-  tab.type("Valley", "Heron Vale")
-  expect tab.is_enabled("Undo")
-  tab.click("Undo")
-  expect painted_strips(tab) == [61]
-}
-
-test "Start over asks first, so a slip and a reload lose nothing" {
-  set_time_limit(120s)
-  tab = open_with("Wetland")
-  cell = cell_at(11, 19)
-  stroke(tab, [cell])
-  tab.click("Start over")
-  tab.reload()
-  expect drawn(tab, ".cover-wetland").has(cell)
-
-  tab.click("Start over")
-  expect tab.has_text(css("dialog"), "Heron Vale") and tab.has_text(css("dialog"), " 0.04 ha ")
-  tab.click("Cancel")
-  tab.reload()
-  expect drawn(tab, ".cover-wetland").has(cell)
-
-  tab.click("Start over")
-  tab.click("Clear the paint")
-  expect not drawn(tab, ".cover-wetland").has(cell)
-  tab.click("Undo")
-  expect drawn(tab, ".cover-wetland").has(cell) and tab.is_disabled("Undo")
-}
-
-test "two tabs paint the same map, and one can't undo the other's work" {
-  set_time_limit(120s)
-  (first, second) = (open_with("Grass strip"), open_with("Grass strip"))
-  stroke(first, [61])
-  stroke(second, [70])
-  expect painted_strips(first) == [61, 70]
-  first.click("Undo")
-  expect painted_strips(second) == [70] and first.is_disabled("Undo")
-}
-
-test "a tab that slept through another's painting doesn't wipe it out" {
-  tab = open_with("Grass strip")
-  stroke(tab, [61])
-  tab.hide()
-  save_in_another_tab(tab, is_heard: false, plan => plan.paintings[:heron][70] = :strip)
-  tab.show()
-  stroke(tab, [80])
-  expect painted_strips(tab) == [61, 70, 80]
-}
-
 test "a saved map of the wrong size is reported, and the page still works" {
   tab = open_saved(`{"paintings":[["heron",["forest"]]]}`)
   expect tab.has_text(role(:alert), "couldn't be read")
@@ -109,4 +58,19 @@ test "painting goes on when the browser can't save" {
   tab.click("Plant the best place")
   tab.click("Plant the worst place")
   expect tab.texts(css(".headline .big"))[2] == "0.08 ha"
+}
+
+test "work that was saved before there were farms still opens" {
+  painting = json.encode(first_valley.basin.plant(first_valley.start, [61], :strip))
+  tab = open_saved(`{"valley":"heron","storm":"shower","paintings":[["heron",` + painting + `]]}`)
+  expect painted_strips(tab) == [61] and tab.count(css(".alert")) == 0
+  expect tab.attribute("Shower 12 mm", "aria-pressed") == "true"
+  expect Farm.all.all(farm => farm_land(tab, farm).is_empty())
+}
+
+test "whatever a saved map says of its ponds, they're nobody's" {
+  var plan = Plan {}
+  plan.markings[:heron] = List<Farm?>.filled(2400, Farm.six)
+  expect farm_land(open_plan(plan), :six)
+    == map_grid.cells().filter(cell => not first_valley.basin.drainage.is_pond(cell))
 }

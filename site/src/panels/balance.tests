@@ -1,4 +1,4 @@
-import test_tabs { css, open_blank_tab }
+import test_tabs { css }
 import ../helpers { bar_length, number_in, open_plan, open_with, outcome, stroke }
 import ../plan { Plan, ValleyName }
 import ../rules/land { CoverRates, Rates }

@@ -1,8 +1,8 @@
 import test_tabs { css, open_tab }
 import ../figures { amount_text }
 import ../helpers {
-  cell_at, drawn, exactly_leaving, first_valley, open_plan, open_with, outcome, painted_strips,
-  pinned, strip_plot, stroke, way_onward,
+  Interruption, cell_at, drawn, exactly_leaving, first_valley, interrupt, open_plan, open_with,
+  outcome, painted_strips, pinned, strip_plot, stroke, way_onward,
 }
 import ../plan { Plan, ValleyName }
 import ../rules/land { Cover, CoverRates, Rates }
@@ -178,4 +178,20 @@ test "at the harshest rates, each listed strip can be planted, and keeps back ju
 
 fn harshest(rates: CoverRates) -> CoverRates {
   CoverRates { ..rates, soaks: 0, sheds: 100, erodes: 50_000 }
+}
+
+test "whatever comes after Show, a strip's outline stays on its land until the valley changes" {
+  set_time_limit(120s)
+  interruption = each(Interruption.all)
+  tab = open_with("Trace")
+  tab.click("Strips")
+  tab.click("Show the land that feeds strip 1")
+  land = drawn(tab, ".catchment")
+  tab.click("Plant strip 1")
+  interrupt(tab, interruption)
+  if interruption is :valley | :their_valley {
+    expect tab.count(css(".catchment")) == 0
+  } else {
+    expect drawn(tab, ".catchment") == land
+  }
 }

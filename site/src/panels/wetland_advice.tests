@@ -1,4 +1,4 @@
-import test_tabs { BrowserTab, css, open_tab }
+import test_tabs { css, open_tab }
 import ../figures { amount_text }
 import ../helpers { drawn, outcome, pinned }
 
