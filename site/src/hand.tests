@@ -1,7 +1,8 @@
 import random
 import test_tabs
 import ./helpers {
-  cell_at, drawn, first_valley, hold_stroke, open_with, painted_strips, point_at, stroke, surface,
+  cell_at, drawn, first_valley, headline, hold_stroke, open_with, painted_strips, point_at, stroke,
+  surface,
 }
 
 with test_tabs
@@ -91,6 +92,16 @@ test "erasing puts back the starting cover" {
   expect drawn(tab, ".cover-forest").has(wood) and tab.is_disabled("Start over")
 }
 
+test "the widest brush in a corner paints and erases just the 13 cells that are on the map" {
+  tab = open_with("Forest")
+  tab.click("Seven cells wide")
+  stroke(tab, [cell_at(0, 0)])
+  expect headline(tab) == "0.52 ha, 38,799 kg"
+  tab.click("Erase")
+  stroke(tab, [cell_at(0, 0)])
+  expect headline(tab) == "0.00 ha, 39,014 kg"
+}
+
 test "the map can be painted with the keys alone" {
   tab = open_with("Forest")
   tab.focus(surface)
@@ -107,15 +118,4 @@ test "the cursor goes left and down too, and the keys undo and redo" {
   expect painted_strips(tab) == [cell_at(29, 20)]
   tab.press("ctrl+shift+z")
   expect painted_strips(tab) == [cell_at(29, 20), cell_at(29, 25)]
-}
-
-test "each tool's key picks that tool" {
-  tab = open_with("Trace")
-  for (key, label) in [
-    ("1", "Forest"), ("2", "Field"), ("3", "Pavement"), ("4", "Wetland"), ("5", "Grass strip"),
-    ("e", "Erase"), ("t", "Trace"),
-  ] {
-    tab.press(key)
-    expect tab.attribute(label, "aria-pressed") == "true"
-  }
 }

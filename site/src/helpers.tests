@@ -116,6 +116,9 @@ pub fn open_wide() -> BrowserTab {
   tab
 }
 
+// The soil and the water that leave.
+pub fn leaving_shown(tab: BrowserTab) -> Text { tab.texts(css(".headline .big"))[..2].join(", ") }
+
 // The area that's repainted, and the soil that leaves.
 pub fn headline(tab: BrowserTab) -> Text {
   figures = tab.texts(css(".headline .big"))

@@ -120,6 +120,32 @@ test "Undo leaves a cell that another tab has painted and then put back" {
   expect headline(first) == "0.04 ha, 36,920 kg"
 }
 
+test "undoing an offer leaves the one cell of it that another tab has painted" {
+  set_time_limit(120s)
+  (first, second) = (open_with("Offer"), open_with("Forest"))
+  mark_block(first, "Farm 1", (45, 54), (5, 17))
+  first.click("Plant the offer")
+  expect headline(first) == "0.20 ha, 33,087 kg"
+  stroke(second, [cell_at(45, 15)])
+  expect headline(second) == "0.20 ha, 33,856 kg"
+  first.click("Undo")
+  expect headline(first) == "0.04 ha, 38,967 kg"
+  first.click("Redo")
+  expect headline(first) == "0.20 ha, 33,856 kg"
+}
+
+test "undoing Start over leaves a cell that another tab has painted since" {
+  set_time_limit(120s)
+  (first, second) = (open_with("Wetland"), open_with("Forest"))
+  stroke(first, [spot, cell_at(12, 19)])
+  clear_valley(first)
+  stroke(second, [spot])
+  for expected in ["0.08 ha, 38,953 kg", "0.04 ha, 38,994 kg"] {
+    first.click("Undo")
+    expect headline(first) == expected
+  }
+}
+
 // A slow model of the rule, on two fields side by side. It has four facts, which are whether each
 // is wetland and then whether each is Farm 2's. A step has those that it changed, as it left them.
 data ModelTab { done: List<Map<Size, Bool>> = [], undone: List<Map<Size, Bool>> = [] }

@@ -1,8 +1,5 @@
 import test_tabs { BrowserTab, css }
-import ../helpers {
-  cell_at, clear_valley, drawn, exactly_leaving, farm_land, first_farm, mark_block, open_farm,
-  rename, stroke,
-}
+import ../helpers { cell_at, clear_valley, drawn, exactly_leaving, farm_land, first_farm, mark_block, open_farm, rename, stroke }
 
 with test_tabs
 

@@ -1,9 +1,5 @@
 import test_tabs { BrowserTab, css, open_tab }
-import ../helpers {
-  ask_for_offer, cell_at, drawn, exactly_leaving, first_farm, first_valley, hold_stroke, mark_block,
-  open_farm, open_plan, outcome, painted_strips, pinned, saved_text, set_rates, strip_plot, stroke,
-  way_onward,
-}
+import ../helpers { ask_for_offer, cell_at, drawn, exactly_leaving, first_farm, first_valley, hold_stroke, mark_block, open_farm, open_plan, outcome, painted_strips, pinned, saved_text, set_rates, strip_plot, stroke, way_onward }
 import ../plan { Plan, ValleyName }
 import ../rules/land { Cover, CoverRates, Rates }
 import ../rules/offer { Terms, make_offer }

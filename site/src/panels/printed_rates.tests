@@ -26,6 +26,8 @@ test "the handout says that the rates are the usual ones, or lists those that ar
   tab.click("Use the usual rates")
   tab.click("Apply")
   expect printed_rates(tab) == ["Usual rates"]
+  set_rates(tab, [("Wetland holds", 2000)])
+  expect printed_rates(tab)[1..] == ["Wetland holds: 2,000 mm (usually 400)"]
 }
 
 // All 27 rates, each with its unit.

@@ -1,5 +1,5 @@
 import test_tabs { BrowserTab, css, open_tab }
-import ../helpers { outcome, saved_plan }
+import ../helpers { cell_at, leaving_shown, open_with, outcome, saved_plan, stroke }
 
 with test_tabs
 
@@ -75,6 +75,25 @@ test "a bad entry stops the form, and closing it changes nothing" {
   expect shows_results_of(tab, Rates {})
   tab.click("Rates")
   expect tab.value("Field soaks") == "8"
+}
+
+test "the columns give each rate's unit, and a rate can be at its limit but not over it" {
+  set_time_limit(120s)
+  tab = open_with("Wetland")
+  stroke(tab, [cell_at(11, 19)])
+  tab.click("Rates")
+  expect tab.texts(css("dialog th"))
+    == ["Cover", "Soaks up (mm)", "Sheds (%)", "Erodes (g per m³)", "Holds (mm)", "Traps (%)"]
+  for (holds, erodes, is_refused) in [
+    (2001, 3000, true), (2000, 50_001, true), (2000, 3000, false),
+  ] {
+    tab.type("Wetland holds", "{holds}")
+    tab.type("Field erodes", "{erodes}")
+    tab.click("Apply")
+    expect tab.is_visible("How each cover treats rain") == is_refused
+  }
+
+  expect leaving_shown(tab) == "36,418 kg, 14,000 m³"
 }
 
 test "the usual rates replace both good and bad entries" {

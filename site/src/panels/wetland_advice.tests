@@ -1,6 +1,6 @@
 import test_tabs { css, open_tab }
 import ../figures { amount_text }
-import ../helpers { drawn, outcome, pinned }
+import ../helpers { cell_at, drawn, headline, leaving_shown, outcome, pinned }
 
 expect verdict(50, 0, "soil").ends_with("it keeps none.")
 expect verdict(50, 25, "soil").contains(" 2 times as much soil ")
@@ -23,4 +23,18 @@ test "Show outlines the area that the row gives, and Plant paints the pin's cell
   expect tab.is_visible("best, fed by {area_text(drawn(tab, ".catchment").size)}")
   tab.click("Plant the best place")
   expect drawn(tab, ".cover-wetland") == (marsh + [best]).sorted() and pinned(tab, "★") != best
+}
+
+test "in Curlew Glen, a double click plants the best place once, as one step" with test_tabs {
+  set_time_limit(120s)
+  tab = open_tab("/")
+  tab.type("Valley", "Curlew Glen")
+  tab.click("Steady rain 25 mm")
+  expect leaving_shown(tab) == "15,910 kg, 5,175 m³"
+  expect tab.texts(css(".choices b")) == ["1,704 kg", "27 kg", "0 kg"]
+  expect pinned(tab, "★") == cell_at(44, 27)
+  tab.double_click("Plant the best place")
+  expect headline(tab) == "0.04 ha, 14,206 kg" and leaving_shown(tab) == "14,206 kg, 5,018 m³"
+  tab.click("Undo")
+  expect headline(tab) == "0.00 ha, 15,910 kg" and tab.is_disabled("Undo")
 }
