@@ -6,14 +6,14 @@ import widgets/tabs
 import widgets/tooltips { Tooltips }
 import ./commands { press_shortcut }
 import ./double_press { drop_double_presses }
+import ./handout { CoverKey, PrintedRates, RatesNote }
 import ./map/map { ValleyMap }
-import ./map/shading { CoverKey, Legend }
+import ./map/shading { Legend }
 import ./panels/balance { Balance }
 import ./panels/farm_figures { FarmFigures }
 import ./panels/help { Help }
 import ./panels/inspector { Inspector }
 import ./panels/offer_advice { OfferAdvice }
-import ./panels/printed_rates { PrintedRates, RatesNote }
 import ./panels/rates_editor { RatesEditor }
 import ./panels/strip_advice { StripAdvice }
 import ./panels/summary { Gauges, Headline }

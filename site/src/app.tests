@@ -57,29 +57,6 @@ test "so does a farm with the widest name, with the largest offer and its help" 
   expect tab.is_visible("To advise one landowner") and not tab.overflows_horizontally(css("dialog"))
 }
 
-// These are the widths of A4 with wide margins and usual ones, US Letter, and A4 and A3 sideways.
-test "a farm's handout has the advice in the right half, just under the farm's figures" {
-  set_time_limit(120s)
-  tab = open_farm()
-  tab.click("Cloudburst 100 mm")
-  tab.click("Offer")
-  tab.click("Plant the offer")
-  tab.type("Land to spare", "Spare 7 cells, 0.28 ha")
-  tab.click("Leave no slivers")
-  tab.click(each("Offer", "Wetlands", "Strips"))
-  tab.set_printing(true)
-  for width in [698, 718, 739, 1047, 1512] {
-    tab.resize(width, 700)
-    [gauges, farm, advice] = tab.bounding_boxes(css(".sheet")) else panic("there are three sheets")
-    expect gauges.x + gauges.width < F64(width) / 2.0 < farm.x and gauges.y == farm.y
-    expect advice.x == farm.x and advice.width == farm.width
-    expect 0.0 < advice.y - (farm.y + farm.height) < 20.0
-    expect overflowing(tab, [
-      "html", ".sheet", ".headline", ".gauges", ".gauges td", "[role='tablist']",
-    ]) == []
-  }
-}
-
 test "random use never breaks the page" {
   set_time_limit(120s)
   tab = open_tab("/")

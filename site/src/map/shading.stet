@@ -1,6 +1,5 @@
 // Shades the map by one of the results, and says what the shades mean.
 import ../figures { amount_text }
-import ../rules/land { Cover }
 import ../rules/runoff { Flow, Measure }
 import ../valley/valley { map_grid }
 import ../viewing { Layer }
@@ -67,21 +66,6 @@ pub view LayerPicker() {
       </button>
     }
   </div>
-}
-
-// This is only printed, since on screen the tools' swatches are the key.
-pub view CoverKey() {
-  <ul class="keys covers" aria-label="Key to the covers">
-    for cover in Cover.all {
-      <li><Swatch class="cover-{cover.name}"/>{cover.label}</li>
-    }
-    <li><Swatch class="ponds"/>"Pond"</li>
-  </ul>
-}
-
-// Two cells by two, drawn with the map's own styles and textures.
-view Swatch(...rect) {
-  <svg viewBox="0 0 2 2" aria-hidden="true"><rect width="2" height="2" .../></svg>
 }
 
 pub view Legend() {

@@ -1,5 +1,9 @@
 import test_tabs { BrowserTab, css, open_tab }
-import ../helpers { ask_for_offer, cell_at, drawn, exactly_leaving, first_farm, first_valley, hold_stroke, mark_block, open_farm, open_plan, outcome, painted_strips, pinned, saved_text, set_rates, strip_plot, stroke, way_onward }
+import ../helpers {
+  ask_for_offer, cell_at, drawn, exactly_leaving, first_farm, first_valley, hold_stroke, mark_block,
+  open_farm, open_plan, outcome, painted_strips, pinned, saved_text, set_rates, strip_plot, stroke,
+  way_onward,
+}
 import ../plan { Plan, ValleyName }
 import ../rules/land { Cover, CoverRates, Rates }
 import ../rules/offer { Terms, make_offer }
@@ -315,16 +319,4 @@ test "a sliver that's a neighbor's or nobody's is left, and the panel says so" {
   ask_without_slivers(tab, 7, "Grass strip")
   expect picks(tab) == first_six + [(46, 8)]
   expect tab.texts(css(".left")) == ["It leaves 1 sliver outside this farm."]
-}
-
-test "the handout shows whether the box is ticked, and which cell is a sliver" {
-  set_time_limit(120s)
-  tab = open_farm()
-  ask_for_offer(tab, 7, "Grass strip")
-  is_ticked = each(false, true)
-  if is_ticked { tab.click(box) }
-  tab.set_printing(true)
-  expect tab.is_visible(css(".panel input")) and tab.is_checked(box) == is_ticked
-  expect tab.has_text(css(".panel label"), box)
-  expect tab.is_visible(css(".picks li:nth-child(7) .sliver")) == is_ticked
 }

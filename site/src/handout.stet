@@ -1,7 +1,23 @@
-// The rates behind a handout's figures. They show only on paper.
-import ../rules/land { Rates }
-import ../rules/rate_names { RateName, edited_rates }
-import ../workspace
+// The parts of the page that show only on paper: the key to the covers, and the rates behind the
+// figures. styles/handout.css lays out the rest.
+import ./rules/land { Cover, Rates }
+import ./rules/rate_names { RateName, edited_rates }
+import ./workspace
+
+// On screen, the tools' swatches are the key.
+pub view CoverKey() {
+  <ul class="keys covers" aria-label="Key to the covers">
+    for cover in Cover.all {
+      <li><Swatch class="cover-{cover.name}"/>{cover.label}</li>
+    }
+    <li><Swatch class="ponds"/>"Pond"</li>
+  </ul>
+}
+
+// Two cells by two, drawn with the map's own styles and textures.
+view Swatch(...rect) {
+  <svg viewBox="0 0 2 2" aria-hidden="true"><rect width="2" height="2" .../></svg>
+}
 
 live edited = edited_rates(workspace.rates)
 
