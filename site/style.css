@@ -5,6 +5,7 @@
 @import "./styles/shading.css";
 @import "./styles/dialogs.css";
 @import "./styles/narrow.css";
+@import "./styles/handout.css";
 
 @palette { color: #16697a; gray: warm }
 

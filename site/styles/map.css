@@ -43,9 +43,7 @@
 .ponds { fill: #58a9ea; stroke: #2a78b8; stroke-width: 0.1 }
 
 .surface { cursor: crosshair; touch-action: none; user-select: none; outline: none }
-@media screen {
-  .map:has(.surface:focus-visible) { outline: 2px solid var(--ring); outline-offset: 2px }
-}
+.map:has(.surface:focus-visible) { outline: 2px solid var(--ring); outline-offset: 2px }
 .cursor { fill: rgb(255 255 255 / 0.3); stroke: #1b2426; stroke-width: 0.1; pointer-events: none }
 
 .pin { pointer-events: none; fill: var(--pin); stroke: white; stroke-width: 0.12 }
