@@ -21,6 +21,12 @@ pub const commands: List<Command<Action>> = [
   Command { id: :cancel, label: "Cancel a stroke or a trace", keys: "escape" },
 ]
 
+// The key that picks a tool, as the keyboard shows it.
+pub fn key_for(tool: Tool) -> Text {
+  command = commands.first_where(it => it.id == :pick(tool)) else panic("every tool has a key")
+  command.keys.upper_ascii()
+}
+
 var listener = shortcuts.Listener()
 
 pub fn press_shortcut(event: KeyEvent) {

@@ -39,12 +39,7 @@ pub view PrintedRates() {
 }
 
 fn describe(name: RateName, rates: Rates) -> Text {
-  (label, unit): (Text, Str) = match name {
-    :land(cover, treatment) => ("{cover.label} {treatment.label}", treatment.unit)
-    :pond_room => ("Room left in ponds", "%")
-    :pond_traps => ("Soil that a full pond traps", "%")
-  }
-
+  (label, unit) = (name.label(), name.unit())
   (value, usual) = (name.value_in(rates).with_commas(), name.value_in(Rates {}).with_commas())
   if unit == "%" {
     "{label}: {value}% (usually {usual}%)"

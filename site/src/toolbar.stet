@@ -1,6 +1,7 @@
 // The controls round the map.
 import icons { Icon }
 import widgets/dialog
+import ./commands { key_for }
 import ./figures { area_text }
 import ./hand { Tool }
 import ./map/shading { LayerPicker }
@@ -16,21 +17,17 @@ pub view Toolbar() {
   <div class="toolbar">
     <div class="tools" role="group" aria-label="Tool">
       for cover in Cover.all {
-        <ToolButton
-          tool={:paint(cover)}
-          data-tip={advice_on(cover)}
-          data-tip-keys="{Int(cover) + 1}"
-        >
+        <ToolButton tool={:paint(cover)} data-tip={advice_on(cover)}>
           <svg class="swatch" viewBox="0 0 1 1" aria-hidden="true">
             <rect class="cover-{cover.name}" width="1" height="1"/>
           </svg>
           {cover.label}
         </ToolButton>
       }
-      <ToolButton tool={:erase} data-tip="Puts back what was there at the start" data-tip-keys="E">
+      <ToolButton tool={:erase} data-tip="Puts back what was there at the start">
         <Icon name={icons.eraser}/>"Erase"
       </ToolButton>
-      <ToolButton tool={:trace} data-tip="Outlines the land that feeds a cell" data-tip-keys="T">
+      <ToolButton tool={:trace} data-tip="Outlines the land that feeds a cell">
         <Icon name={icons.waypoints}/>"Trace"
       </ToolButton>
     </div>
@@ -60,6 +57,7 @@ table advice_on(cover: Cover) -> Literal {
 view ToolButton(tool: Tool, children: view(), ...button) {
   <button
     aria-pressed={tool == hand.tool}
+    data-tip-keys={key_for(tool)}
     disabled={not hand.can_use(tool)}
     on.click={hand.pick_tool(tool)}
     ...
@@ -78,10 +76,10 @@ pub view FarmBar() {
         <option value={farm.name}>{workspace.name_of(farm)}</option>
       }
     </select>
-    <ToolButton tool={:mark} data-tip="Gives cells to this farm" data-tip-keys="M">
+    <ToolButton tool={:mark} data-tip="Gives cells to this farm">
       <Icon name={icons.square_plus}/>"Mark"
     </ToolButton>
-    <ToolButton tool={:unmark} data-tip="Frees this farm's cells" data-tip-keys="U">
+    <ToolButton tool={:unmark} data-tip="Frees this farm's cells">
       <Icon name={icons.square_minus}/>"Unmark"
     </ToolButton>
     if viewing.farm is none {

@@ -57,13 +57,13 @@ pub view Choice(mark: Str, name: Str, detail: Str, kept: Int, most: Int, on.show
     <button class="small ghost" aria-label="Show the land that feeds {name}" on.click={on.show()}>
       "Show"
     </button>
-    // Planting puts another place in this row, which a double click would plant too.
-    <button
-      class="small"
-      aria-label="Plant {name}"
-      on.click={if event.click_count <= 1 { on.plant() }}
-    >
-      "Plant"
-    </button>
+    <PlantButton class="small" aria-label="Plant {name}" on.plant={on.plant()}/>
   </li>
+}
+
+// Planting brings up new advice under the same button, which a double click would plant too.
+pub view PlantButton(on.plant, ...button) {
+  <button on.click={if event.click_count <= 1 { on.plant() }} ...>
+    "Plant"
+  </button>
 }

@@ -5,7 +5,7 @@ import ../rules/offer { Planting, most_spared }
 import ../rules/slivers { slivers_between }
 import ../viewing
 import ../workspace
-import ./advice { AimPicker, NoAdvice, Scope }
+import ./advice { AimPicker, NoAdvice, PlantButton, Scope }
 
 pub view OfferAdvice() {
   live cells = viewing.offer.map(pick => pick.cell)
@@ -23,13 +23,10 @@ pub view OfferAdvice() {
     <p class="verdict">
       "{@planted} on {cells_text(@cells.size)}, would {@effect} {amount_text(@total.abs(), viewing.aim)} of {viewing.aim.name}."
     </p>
-    // Planting brings up the next offer, which a double click would plant too.
-    <button
+    <PlantButton
       aria-label="Plant the offer"
-      on.click={if event.click_count <= 1 { workspace.plant(@cells, viewing.planting.cover) }}
-    >
-      "Plant"
-    </button>
+      on.plant={workspace.plant(@cells, viewing.planting.cover)}
+    />
   </div>
   if @cells.size < viewing.spared {
     <p class="stopped">"It stops early, since no other field would help."</p>

@@ -4,6 +4,7 @@ import extra/data_table
 import widgets/dialog { AlertDialog }
 import ../figures { amount_text }
 import ../rules/land { Cover, CoverRates, Rates }
+import ../rules/rate_names { RateName, Treatment }
 import ../rules/runoff { filter_liters, usual_slope }
 import ../workspace
 
@@ -39,11 +40,11 @@ pub view RatesEditor(on.close) {
       </small>
       <div class="columns">
         <label>
-          "Room left in ponds (%)"
+          {pond_heading(:pond_room)}
           <input inputmode="numeric" required value={edit @draft.pond_room}/>
         </label>
         <label>
-          "Soil that a full pond traps (%)"
+          {pond_heading(:pond_traps)}
           <input inputmode="numeric" required value={edit @draft.pond_traps}/>
         </label>
       </div>
@@ -59,39 +60,42 @@ pub view RatesEditor(on.close) {
 }
 
 view CoverTable(edit rates: Rates) {
-  live columns = [
-    data_table.column("cover", "Cover", sortable: false),
-    data_table.column("soaks", "Soaks up (mm)", has_data: false),
-    data_table.column("sheds", "Sheds (%)", has_data: false),
-    data_table.column("erodes", "Erodes (g per m³)", has_data: false),
-    data_table.column("holds", "Holds (mm)", has_data: false),
-    data_table.column("traps", "Traps (%)", has_data: false),
-  ]
+  live columns = [data_table.column("cover", "Cover", sortable: false)] + Treatment.all.map(
+    it => data_table.column(it.name, heading(it.label, it.unit), has_data: false)
+  )
   live table =
     data_table.table(Cover.all.map(cover => Row { cover }), row => row.cover.name, @columns)
 
   <data_table.Table table={@table} label="Rates for each cover">
     view cell(row, field) {
-      match row.cover {
-        :forest => <RateField cover={row.cover} field={field} rates={edit @rates.forest}/>
-        :field => <RateField cover={row.cover} field={field} rates={edit @rates.field}/>
-        :pavement => <RateField cover={row.cover} field={field} rates={edit @rates.pavement}/>
-        :wetland => <RateField cover={row.cover} field={field} rates={edit @rates.wetland}/>
-        :strip => <RateField cover={row.cover} field={field} rates={edit @rates.strip}/>
+      cover = row.cover
+      if Treatment.from_name(field) is some(treatment) {
+        match cover {
+          :forest => <RateField cover={cover} treatment={treatment} rates={edit @rates.forest}/>
+          :field => <RateField cover={cover} treatment={treatment} rates={edit @rates.field}/>
+          :pavement => <RateField cover={cover} treatment={treatment} rates={edit @rates.pavement}/>
+          :wetland => <RateField cover={cover} treatment={treatment} rates={edit @rates.wetland}/>
+          :strip => <RateField cover={cover} treatment={treatment} rates={edit @rates.strip}/>
+        }
+      } else {
+        <b><span class="key fill-{cover.name}"></span>{cover.label}</b>
       }
     }
   </data_table.Table>
 }
 
-view RateField(cover: Cover, field: Str, edit rates: CoverRates) {
-  live label = "{cover.label} {field}"
+view RateField(cover: Cover, treatment: Treatment, edit rates: CoverRates) {
+  live label = "{cover.label} {treatment.name}"
 
-  match field {
-    "soaks" => <input aria-label={@label} inputmode="numeric" required value={edit @rates.soaks}/>
-    "sheds" => <input aria-label={@label} inputmode="numeric" required value={edit @rates.sheds}/>
-    "erodes" => <input aria-label={@label} inputmode="numeric" required value={edit @rates.erodes}/>
-    "holds" => <input aria-label={@label} inputmode="numeric" required value={edit @rates.holds}/>
-    "traps" => <input aria-label={@label} inputmode="numeric" required value={edit @rates.traps}/>
-    else => <b><span class="key fill-{cover.name}"></span>{cover.label}</b>
+  match treatment {
+    :soaks => <input aria-label={@label} inputmode="numeric" required value={edit @rates.soaks}/>
+    :sheds => <input aria-label={@label} inputmode="numeric" required value={edit @rates.sheds}/>
+    :erodes => <input aria-label={@label} inputmode="numeric" required value={edit @rates.erodes}/>
+    :holds => <input aria-label={@label} inputmode="numeric" required value={edit @rates.holds}/>
+    :traps => <input aria-label={@label} inputmode="numeric" required value={edit @rates.traps}/>
   }
 }
+
+fn heading(label: Str, unit: Str) -> Text { "{label[..1].upper_ascii()}{label[1..]} ({unit})" }
+
+fn pond_heading(name: RateName) -> Text { heading(name.label(), name.unit()) }

@@ -1,4 +1,4 @@
-// Names each of the rates, so that those which were edited can be listed.
+// Each rate's name and unit, for the rates editor and the handout.
 import ./land { Cover, Rates }
 
 pub table Treatment | label: Str | unit: Str {
@@ -10,6 +10,21 @@ pub table Treatment | label: Str | unit: Str {
 }
 
 pub type RateName = land(Cover, Treatment) | pond_room | pond_traps
+
+pub fn RateName.label(self) -> Text {
+  match self {
+    :land(cover, treatment) => "{cover.label} {treatment.label}"
+    :pond_room => "Room left in ponds"
+    :pond_traps => "Soil that a full pond traps"
+  }
+}
+
+pub fn RateName.unit(self) -> Text {
+  match self {
+    :land(_, treatment) => treatment.unit
+    :pond_room | :pond_traps => "%"
+  }
+}
 
 pub fn RateName.value_in(self, rates: Rates) -> Int {
   match self {
