@@ -1,24 +1,22 @@
 // The page's layout.
-import icons { Icon }
 import site
 import widgets/dialog
 import widgets/tabs
 import widgets/tooltips { Tooltips }
 import ./commands { press_shortcut }
 import ./double_press { drop_double_presses }
-import ./handout { CoverKey, PrintedRates, RatesNote }
+import ./handout { CoverKey, PrintedRates }
 import ./map/map { ValleyMap }
 import ./map/shading { Legend }
+import ./masthead { Masthead }
 import ./panels/balance { Balance }
 import ./panels/farm_figures { FarmFigures }
-import ./panels/help { Help }
 import ./panels/inspector { Inspector }
 import ./panels/offer_advice { OfferAdvice }
-import ./panels/rates_editor { RatesEditor }
 import ./panels/strip_advice { StripAdvice }
 import ./panels/summary { Gauges, Headline }
 import ./panels/wetland_advice { WetlandAdvice }
-import ./toolbar { FarmBar, HistoryButtons, StormPicker, Toolbar, ValleyPicker, ViewBar }
+import ./toolbar { FarmBar, Toolbar, ViewBar }
 import ./viewing { Panel }
 import ./workspace
 
@@ -57,34 +55,6 @@ view Page() {
     <Tooltips/>
     <dialog.ConfirmDialog/>
   </div>
-}
-
-view Masthead() {
-  var is_editing_rates = false
-  var is_reading_help = false
-
-  <header class="masthead">
-    <h1>"Paint the Watershed"</h1>
-    <ValleyPicker/>
-    <StormPicker/>
-    <RatesNote/>
-    <div class="actions">
-      <HistoryButtons/>
-      <button class="ghost" on.click={@is_editing_rates = true}>
-        <Icon name={icons.sliders_horizontal}/>"Rates"
-      </button>
-      <button
-        class="ghost icon"
-        aria-label="Help"
-        data-tip="Help"
-        on.click={@is_reading_help = true}
-      >
-        <Icon name={icons.info}/>
-      </button>
-    </div>
-  </header>
-  if @is_editing_rates { <RatesEditor on.close={@is_editing_rates = false}/> }
-  if @is_reading_help { <Help on.close={@is_reading_help = false}/> }
 }
 
 view Panels() {

@@ -1,15 +1,12 @@
-// The controls round the map.
+// The controls above and below the map.
 import icons { Icon }
-import widgets/dialog
 import ./commands { key_for }
-import ./figures { area_text }
 import ./hand { Tool }
 import ./map/shading { LayerPicker }
 import ./panels/rename_farm { RenameFarm }
-import ./plan { ValleyName }
 import ./rules/brush { Brush }
 import ./rules/farms { Farm }
-import ./rules/land { Cover, Storm }
+import ./rules/land { Cover }
 import ./viewing
 import ./workspace
 
@@ -104,76 +101,4 @@ pub view ViewBar() {
       </button>
     </div>
   </div>
-}
-
-pub view ValleyPicker() {
-  <select
-    aria-label="Valley"
-    value={workspace.valley_name}
-    on.change={workspace.open_valley(value)}
-  >
-    for valley in ValleyName.all { <option value={valley.name}>{valley.label}</option> }
-  </select>
-}
-
-pub view StormPicker() {
-  <div class="segmented storms" role="group" aria-label="Storm">
-    for storm in Storm.all {
-      <button aria-pressed={storm == workspace.storm} on.click={workspace.choose_storm(storm)}>
-        "{storm.label} " <small>"{storm.depth} mm"</small>
-      </button>
-    }
-  </div>
-}
-
-pub view HistoryButtons() {
-  <button
-    class="ghost icon"
-    aria-label="Undo"
-    data-tip="Undo"
-    disabled={not workspace.can_undo}
-    on.click={workspace.undo()}
-  >
-    <Icon name={icons.undo_2}/>
-  </button>
-  <button
-    class="ghost icon"
-    aria-label="Redo"
-    data-tip="Redo"
-    disabled={not workspace.can_redo}
-    on.click={workspace.redo()}
-  >
-    <Icon name={icons.redo_2}/>
-  </button>
-  <StartOver/>
-}
-
-view StartOver() {
-  var asked_about: ValleyName? = none
-  live repainted = @asked_about.map(name => workspace.repainted_in(name))
-
-  // If another tab paints meanwhile, this asks again with the new area.
-  task ask {
-    run while @asked_about is some(name) and @repainted is some(cells)
-
-    is_sure = await dialog.confirm(
-      "Start {name.label} over?",
-      detail: "This clears the {area_text(cells)} that's repainted there. Undo can bring it back, until the page is reloaded.",
-      accept: "Clear the paint",
-      is_destructive: true,
-    )
-    if is_sure { workspace.start_over(name) }
-    @asked_about = none
-  }
-
-  <button
-    class="ghost"
-    disabled={workspace.covers == workspace.valley.start}
-    on.click={
-      workspace.keep_draft()
-      @asked_about = workspace.valley_name
-    }
-  >
-    "Start over"
-  </button>
 }

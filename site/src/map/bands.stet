@@ -1,6 +1,6 @@
 // Sorts amounts into a few bands, for a shaded layer and its legend.
 
-pub const band_count = 5
+const band_count = 5
 
 // Where each band begins. Those are the largest round numbers that `most` reaches.
 pub fn band_floors(most: Int) -> List<Int> {

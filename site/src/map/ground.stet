@@ -1,4 +1,4 @@
-// The layers of the map that show the land: its covers, and the shading of its hills.
+// The layers of the map that show the land: its covers, and the light on its hills.
 import browser
 import ../rules/drainage { Drainage }
 import ../rules/grid { Cell }
@@ -74,7 +74,7 @@ view Textures() {
 
 // The canvas has one pixel for each cell, which the browser smooths as it stretches them.
 pub view Hills() {
-  task shade {
+  task light_hills {
     restart on workspace.valley.basin.drainage.levels
 
     await next_draw()
@@ -82,7 +82,7 @@ pub view Hills() {
     pen = canvas.get_context("2d") else return
     pen.clear_rect(0, 0, map_grid.columns, map_grid.rows)
     for cell in map_grid.cells() {
-      pen.fill_style = shading(workspace.valley.basin.drainage, cell)
+      pen.fill_style = light_on(workspace.valley.basin.drainage, cell)
       pen.fill_rect(map_grid.column_of(cell), map_grid.row_of(cell), 1, 1)
     }
   }
@@ -91,7 +91,7 @@ pub view Hills() {
 }
 
 // The light comes from the northwest, as it does on most maps.
-fn shading(drainage: Drainage, cell: Cell) -> Text {
+fn light_on(drainage: Drainage, cell: Cell) -> Text {
   (column, row) = (map_grid.column_of(cell), map_grid.row_of(cell))
   northwest = map_grid.cell_at(column - 1, row - 1) else cell
   southeast = map_grid.cell_at(column + 1, row + 1) else cell

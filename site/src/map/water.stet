@@ -48,7 +48,7 @@ pub fn point_below(drainage: Drainage, cell: Cell) -> Point {
 }
 
 // A cell's water as it bends through the cell below. Such curves join up into smooth streams.
-pub fn curve_below(drainage: Drainage, cell: Cell) -> Text {
+fn curve_below(drainage: Drainage, cell: Cell) -> Text {
   bend = point_below(drainage, cell)
   start = Point.center_of(map_grid, cell).toward(bend, 0.5)
   end = bend.toward(point_below(drainage, drainage.next[cell] else cell), 0.5)

@@ -1,8 +1,7 @@
 // Where all of the rain and soil went. The figures aren't rounded, so anyone can add them up.
 import ../figures { share_text }
 import ../workspace
-
-pub data Share { key name: Literal, label: Text, amount: Int }
+import ./share_bar { Share, ShareBar }
 
 pub view Balance() {
   live totals = workspace.now.totals
@@ -46,15 +45,4 @@ view Account(title: Str, unit: Str, total: Int, shares: List<Share>) {
       }
     </dl>
   </section>
-}
-
-pub view ShareBar(shares: [Share], total: Int) {
-  <div class="shares" aria-hidden="true">
-    for share in shares {
-      <span
-        class="fill-{share.name}"
-        style.width="{100.0 * F64(share.amount) / F64(total)}%"
-      ></span>
-    }
-  </div>
 }

@@ -2,7 +2,7 @@
 import ../figures { amount_text, cells_text }
 import ../rules/farms { Farm, Kept, kept_by_paint, land_of, shed_on }
 import ../workspace
-import ./inspector { Line }
+import ./load_line { LoadLine }
 
 pub view FarmFigures(farm: Farm) {
   live is_own = land_of(workspace.owners, farm)
@@ -17,8 +17,8 @@ pub view FarmFigures(farm: Farm) {
       <b class="area">{cells_text(@is_own.count(it => it))}</b>
     </header>
     <dl class="facts ledger">
-      <Line label="Its cells shed" load={shed_on(@is_own, workspace.now.flows)}/>
-      <Line label="At the start" load={shed_on(@is_own, workspace.was.flows)}/>
+      <LoadLine label="Its cells shed" load={shed_on(@is_own, workspace.now.flows)}/>
+      <LoadLine label="At the start" load={shed_on(@is_own, workspace.was.flows)}/>
     </dl>
     <p>
       <b class="kept">"Its paint {effect_text(@kept)}."</b>

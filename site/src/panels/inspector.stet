@@ -1,13 +1,13 @@
 // The outlined land, and what the cell or the pond that it feeds does with what arrives.
-import ../figures { amount_text, area_text, share_text }
+import ../figures { area_text, share_text }
 import ../hand
 import ../rules/grid { Cell }
 import ../rules/land { Cover }
 import ../rules/ledger { Ledger }
-import ../rules/runoff { Load }
 import ../viewing
 import ../workspace
-import ./balance { Share, ShareBar }
+import ./load_line { LoadLine }
+import ./share_bar { Share, ShareBar }
 
 pub view Inspector() {
   if viewing.traced is some(traced) and viewing.catchment is some(catchment) {
@@ -77,21 +77,13 @@ view Figures(cell: Cell) {
   live was = Ledger.at(workspace.valley.basin.drainage, workspace.was.flows, cell)
 
   <dl class="facts ledger">
-    <Line label="Arrives from uphill" load={@now.arriving}/>
-    <Line label="Shed here" load={@now.shed}/>
-    <Line label="Held here" load={@now.held}/>
-    <Line label="Passed on" load={@now.out}/>
-    <Line label="Passed on at the start" load={@was.out}/>
+    <LoadLine label="Arrives from uphill" load={@now.arriving}/>
+    <LoadLine label="Shed here" load={@now.shed}/>
+    <LoadLine label="Held here" load={@now.held}/>
+    <LoadLine label="Passed on" load={@now.out}/>
+    <LoadLine label="Passed on at the start" load={@was.out}/>
   </dl>
   if workspace.valley.basin.sites[cell].place.is_pond() {
     <small>"These figures are for the whole pond."</small>
   }
-}
-
-pub view Line(label: Str, load: Load) {
-  <div>
-    <dt>{label}</dt>
-    <dd class="soil">{amount_text(load.soil, :soil)}</dd>
-    <dd class="water">{amount_text(load.water, :water)}</dd>
-  </div>
 }

@@ -1,4 +1,5 @@
 import test_tabs { css, open_tab }
+import ../figures { amount_text }
 import ../helpers {
   cell_at, drawn, first_valley, open_plan, open_with, outcome, point_at, stroke, way_onward,
 }

@@ -36,7 +36,7 @@ view Change(was: Int, now: Int) {
   </span>
 }
 
-pub view Comparison(measure: Measure, was: Load, now: Load) {
+view Comparison(measure: Measure, was: Load, now: Load) {
   <span class="comparison">
     <span>
       <b>{amount_text(now.of(measure), measure)}</b>

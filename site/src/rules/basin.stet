@@ -5,7 +5,7 @@ import ./land { Cover }
 import ./runoff { Amount, Place, Site, cell_meters, cell_square_meters }
 
 // Erosion stops growing at this slope, in percent.
-pub const steepest_slope = 20
+const steepest_slope = 20
 
 pub type Basin { pub readonly drainage: Drainage, pub readonly sites: List<Site> }
   claim @sites.size == @drainage.next.size
