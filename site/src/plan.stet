@@ -2,7 +2,8 @@
 import json { Json }
 import ./rules/farms { Farm }
 import ./rules/land { Cover, Rates, Storm }
-import ./valley/valley { map_grid }
+import ./rules/steps { Snapshot, Step }
+import ./valley/valley { Valley, map_grid }
 
 pub table ValleyName | label: Str    | number: Int {
   heron              | "Heron Vale"  | 2
@@ -13,9 +14,9 @@ pub table ValleyName | label: Str    | number: Int {
 
 pub ValleyName is Json
 
+// A Snapshot's covers and owners, as they're saved. The plans in people's browsers have these under
+// the names `paintings` and `markings`, so this file keeps to those.
 pub type Painting = List<Cover> where it.size == map_grid.columns * map_grid.rows
-
-// The farm that each cell belongs to, if any.
 pub type Marking = List<Farm?> where it.size == map_grid.columns * map_grid.rows
 
 pub type FarmName = Text where it.char_count() <= 30, "Use up to 30 characters."
@@ -36,5 +37,34 @@ pub fn Plan.name_of(self, valley: ValleyName, farm: Farm) -> FarmName {
     name
   } else {
     farm.first_name
+  }
+}
+
+// What's saved may have been edited by hand, so this drops any cover or owner that it gives a pond.
+pub fn Plan.map_of(self, name: ValleyName, valley: Valley) -> Snapshot {
+  (basin, size) = (valley.basin, valley.start.size)
+  painting = @paintings.get(name) else valley.start
+  owners = if @markings.get(name) is some(marking) {
+    List.filled_by(size, cell => if basin.sites[cell].place.is_pond() {
+      none
+    } else {
+      marking[cell]
+    })
+  } else {
+    List<Farm?>.filled(size, none)
+  }
+
+  Snapshot { covers: basin.repaint(valley.start, List.filled(size, true), painting), owners }
+}
+
+// A valley has no painting or marking until the first step that changes it, which begins from the
+// starting map.
+pub fn Plan.apply(edit self, name: ValleyName, step: Step) {
+  if not step.covers.is_empty() {
+    @paintings[name] = step.covers.made_on(@paintings.get(name) else step.covers.before)
+  }
+
+  if not step.owners.is_empty() {
+    @markings[name] = step.owners.made_on(@markings.get(name) else step.owners.before)
   }
 }

@@ -55,7 +55,7 @@ task leave_valley {
 }
 
 // Advice is about the finished map, so that it holds still during a stroke.
-pub live is_advised = land_of(workspace.finished_owners, @farm)
+pub live is_advised = land_of(workspace.finished_map.owners, @farm)
 
 live strip_ranking = rank_strips(
   workspace.valley.basin, workspace.finished_covers, @is_advised, workspace.rates, workspace.storm,

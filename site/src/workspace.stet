@@ -5,7 +5,7 @@ import ./rules/farms { Farm }
 import ./rules/grid { Cell }
 import ./rules/land { Cover, Rates, Storm }
 import ./rules/routing { route }
-import ./rules/steps { Change, Snapshot, Step, Steps }
+import ./rules/steps { Snapshot, Step, Steps }
 import ./valley/valley { Valley, map_grid }
 
 // Another tab may have saved since this one last heard, so each change is made to the plan that
@@ -25,10 +25,11 @@ data Draft { valley: ValleyName, step: Step }
 var draft: Draft? = none
 var steps = Map<ValleyName, Steps>()
 
-pub live finished_covers = saved_covers(@valley_name, @valley)
-pub live covers = @draft.map(it => it.step.paint.made_on(@finished_covers)) else @finished_covers
-pub live finished_owners = saved_owners(@valley_name, @valley)
-pub live owners = @draft.map(it => it.step.marks.made_on(@finished_owners)) else @finished_owners
+pub live finished_map = @saved.value.map_of(@valley_name, @valley)
+live map = @draft.map(it => it.step.made_on(@finished_map)) else @finished_map
+pub live finished_covers = @finished_map.covers
+pub live covers = @map.covers
+pub live owners = @map.owners
 pub live now = route(@valley.basin, @covers, @rates, @storm)
 pub live finished = route(@valley.basin, @finished_covers, @rates, @storm)
 pub live was = route(@valley.basin, @valley.start, @rates, @storm)
@@ -61,34 +62,39 @@ pub fn rename(in_valley: ValleyName, farm: Farm, name: FarmName) {
 }
 
 pub fn draft_paint(is_chosen: [Bool], paint: [Cover]) {
-  draft_to(@valley.basin.repaint(@covers, is_chosen, paint), @owners)
+  draft_to(Snapshot { ..@map, covers: @valley.basin.repaint(@covers, is_chosen, paint) })
 }
 
 pub fn draft_mark(is_chosen: [Bool], farm: Farm) {
-  draft_to(@covers, farm.mark(@valley.basin, @owners, is_chosen))
+  draft_to(Snapshot { ..@map, owners: farm.mark(@valley.basin, @owners, is_chosen) })
 }
 
 pub fn draft_unmark(is_chosen: [Bool], farm: Farm) {
-  draft_to(@covers, farm.unmark(@owners, is_chosen))
+  draft_to(Snapshot { ..@map, owners: farm.unmark(@owners, is_chosen) })
 }
 
 pub fn drop_draft() { @draft = none }
 
 pub fn keep_draft() {
-  if @draft.take() is some(draft) { make(draft.valley, draft.step) }
+  if @draft.take() is some(draft) { record(draft.valley, draft.step) }
 }
 
 pub fn plant(cells: [Cell], cover: Cover) {
-  make(@valley_name, step_to(@valley.basin.plant(@finished_covers, cells, cover), @finished_owners))
+  planted = Snapshot {
+    ..@finished_map,
+    covers: @valley.basin.plant(@finished_covers, cells, cover),
+  }
+
+  record(@valley_name, Step.between(@finished_map, planted))
 }
 
 // These two are told the valley, since another tab may open a different one while Start over asks.
 pub fn repainted_in(name: ValleyName) -> Int {
-  paint = clearing(name).paint
-  map_grid.cells().count(cell => paint.before[cell] != paint.after[cell])
+  change = clearing(name).covers
+  map_grid.cells().count(cell => change.before[cell] != change.after[cell])
 }
 
-pub fn start_over(name: ValleyName) { make(name, clearing(name)) }
+pub fn start_over(name: ValleyName) { record(name, clearing(name)) }
 
 pub fn undo() { take_step(@valley_name, (edit own) => own.undo()) }
 
@@ -96,77 +102,36 @@ pub fn redo() { take_step(@valley_name, (edit own) => own.redo()) }
 
 // It may have painted in any valley. It may have opened another too, so a stroke ends here.
 fn hear_other_tab() {
-  for name in @steps.keys() { @steps[name].hear(snapshot(name)) }
+  for name in @steps.keys() { @steps[name].hear(map_of(name)) }
   keep_draft()
 }
 
-fn snapshot(name: ValleyName) -> Snapshot {
-  if name == @valley_name {
-    return Snapshot { covers: @finished_covers, owners: @finished_owners }
-  }
-
-  named = Valley.numbered(name.number)
-  Snapshot { covers: saved_covers(name, named), owners: saved_owners(name, named) }
-}
-
-// What's saved may have been edited by hand, so it's painted on as a stroke is, which spares ponds.
-fn saved_covers(name: ValleyName, named: Valley) -> List<Cover> {
-  painting = @saved.value.paintings.get(name) else named.start
-  named.basin.repaint(named.start, List.filled(named.start.size, true), painting)
-}
-
-fn saved_owners(name: ValleyName, named: Valley) -> List<Farm?> {
-  marking = @saved.value.markings.get(name) else return List<Farm?>.filled(named.start.size, none)
-  List.filled_by(marking.size, cell => {
-    if named.basin.sites[cell].place.is_pond() { none } else { marking[cell] }
-  })
-}
-
-fn clearing(name: ValleyName) -> Step {
-  named = Valley.numbered(name.number)
-  marking = saved_owners(name, named)
-  Step {
-    paint: Change { before: saved_covers(name, named), after: named.start },
-    marks: Change { before: marking, after: marking },
-  }
-}
-
-fn draft_to(take painting: List<Cover>, take marking: List<Farm?>) {
-  @draft = Draft { valley: @valley_name, step: step_to(painting, marking) }
-}
-
-fn step_to(take painting: List<Cover>, take marking: List<Farm?>) -> Step {
-  Step {
-    paint: Change { before: @finished_covers, after: painting },
-    marks: Change { before: @finished_owners, after: marking },
-  }
-}
-
-fn make(name: ValleyName, step: Step) {
-  if step.paint.is_empty() and step.marks.is_empty() { return }
+fn record(name: ValleyName, step: Step) {
+  if step.is_empty() { return }
   take_step(name, (edit own) => own.record(step))
 }
 
 // This catches up first, since a tab that was asleep hasn't heard what another has saved.
 fn take_step(name: ValleyName, choose: fn(edit Steps) -> Step?) {
   @saved.read_again()
-  found = snapshot(name)
+  found = map_of(name)
   edit own = @steps.get_or_insert(name, Steps(found))
   own.hear(found)
-  if choose(edit own) is some(step) { store(name, step) }
+  if choose(edit own) is some(step) { @saved.change(it => it.apply(name, step)) }
 }
 
-// A valley has no painting or marking saved until the first step that changes it, which begins from
-// the starting map.
-fn store(name: ValleyName, step: Step) {
-  (paint, marks) = (step.paint, step.marks)
-  @saved.change(it => {
-    if not paint.is_empty() {
-      it.paintings[name] = paint.made_on(it.paintings.get(name) else paint.before)
-    }
+// Making a valley is slow, so the open one's map is used as it's already been worked out.
+fn map_of(name: ValleyName) -> Snapshot {
+  if name == @valley_name { return @finished_map }
+  @saved.value.map_of(name, Valley.numbered(name.number))
+}
 
-    if not marks.is_empty() {
-      it.markings[name] = marks.made_on(it.markings.get(name) else marks.before)
-    }
-  })
+fn clearing(name: ValleyName) -> Step {
+  named = Valley.numbered(name.number)
+  found = @saved.value.map_of(name, named)
+  Step.between(found, Snapshot { ..found, covers: named.start })
+}
+
+fn draft_to(take drafted: Snapshot) {
+  @draft = Draft { valley: @valley_name, step: Step.between(@finished_map, drafted) }
 }

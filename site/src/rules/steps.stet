@@ -1,4 +1,4 @@
-// Changes to a map's paint and farms, which can be made or taken back while other changes stay.
+// Changes to a map's covers and owners, which can be made or taken back while other changes stay.
 import ./farms { Farm }
 import ./land { Cover }
 
@@ -53,23 +53,38 @@ spec fn Change.is_rest_of<T: Equal>(self, whole: Change<T>, was: [T], now: [T]) 
   }
 }
 
-// One stroke can change both, since a key can pick another tool in the middle of it.
-pub data Step { paint: Change<Cover>, marks: Change<Farm?> }
-
-fn Step.reversed(self) -> Step { Step { paint: @paint.reversed(), marks: @marks.reversed() } }
-
-// A valley's paint and farms at one moment.
+// A valley's map at one moment: each cell's cover, and the farm that owns it, if any.
 pub data Snapshot { covers: List<Cover>, owners: List<Farm?> }
 
+// One stroke can change both, since a key can pick another tool in the middle of it.
+pub data Step { covers: Change<Cover>, owners: Change<Farm?> }
+
+pub fn Step.between(take from: Snapshot, take to: Snapshot) -> Step {
+  Step {
+    covers: Change { before: from.covers, after: to.covers },
+    owners: Change { before: from.owners, after: to.owners },
+  }
+}
+
+pub fn Step.made_on(self, map: Snapshot) -> Snapshot {
+  Snapshot { covers: @covers.made_on(map.covers), owners: @owners.made_on(map.owners) }
+}
+
+pub fn Step.is_empty(self) -> Bool { @covers.is_empty() and @owners.is_empty() }
+
+fn Step.reversed(self) -> Step {
+  Step { covers: @covers.reversed(), owners: @owners.reversed() }
+}
+
 fn Step.fits(self, map: Snapshot) -> Bool {
-  @paint.before.size == map.covers.size and @marks.before.size == map.owners.size
+  @covers.before.size == map.covers.size and @owners.before.size == map.owners.size
 }
 
 spec fn Step.leads(self, from: Snapshot, to: Snapshot) -> Bool {
-  @paint.before == from.covers
-    and @paint.after == to.covers
-    and @marks.before == from.owners
-    and @marks.after == to.owners
+  @covers.before == from.covers
+    and @covers.after == to.covers
+    and @owners.before == from.owners
+    and @owners.after == to.owners
 }
 
 // One tab's steps in one valley, oldest first. Undo goes back through the first `done` of them, and
@@ -85,19 +100,19 @@ pub fn Steps.can_undo(self) -> Bool { @done > 0 }
 pub fn Steps.can_redo(self) -> Bool { @done < @all.size }
 
 // Whatever differs from the map that was last seen is another tab's work. The steps so far give up
-// those covers and farms for good.
+// those covers and owners for good.
 pub fn Steps.hear(edit self, found: Snapshot) {
   require found.covers.size == @seen.covers.size and found.owners.size == @seen.owners.size
   claim @seen == found and @done == old @done and @all.size == old @all.size
   claim every at, step in @all {
-    step.paint.is_rest_of((old @all)[at].paint, old @seen.covers, found.covers)
-      and step.marks.is_rest_of((old @all)[at].marks, old @seen.owners, found.owners)
+    step.covers.is_rest_of((old @all)[at].covers, old @seen.covers, found.covers)
+      and step.owners.is_rest_of((old @all)[at].owners, old @seen.owners, found.owners)
   }
 
   if found == @seen { return }
   @all = @all.map(step => Step {
-    paint: step.paint.sparing(@seen.covers, found.covers),
-    marks: step.marks.sparing(@seen.owners, found.owners),
+    covers: step.covers.sparing(@seen.covers, found.covers),
+    owners: step.owners.sparing(@seen.owners, found.owners),
   })
 
   @seen = found
@@ -107,14 +122,14 @@ pub fn Steps.hear(edit self, found: Snapshot) {
 pub fn Steps.record(edit self, step: Step) -> Step {
   require step.fits(@seen)
   claim result.leads(old @seen, @seen)
-  claim @seen.covers == step.paint.made_on(old @seen.covers)
-  claim @seen.owners == step.marks.made_on(old @seen.owners)
+  claim @seen.covers == step.covers.made_on(old @seen.covers)
+  claim @seen.owners == step.owners.made_on(old @seen.owners)
 
   // The steps before it get back nothing that they've given up.
   claim @done == @all.size and @done == min(old @done + 1, max_steps) and @all.last() == result
   claim every back in 1..@done { @all[@done - 1 - back] == (old @all)[old @done - back] }
 
-  made = @make(step)
+  made = @apply(step)
   @all.truncate(@done)
   if @all.size == max_steps { _ = @all.remove(0) }
   @all.push(made)
@@ -127,13 +142,13 @@ pub fn Steps.undo(edit self) -> Step? {
   claim if result is some(made) {
     @done == old @done - 1
       and made.leads(old @seen, @seen)
-      and @seen.covers == @all[@done].paint.reversed().made_on(old @seen.covers)
-      and @seen.owners == @all[@done].marks.reversed().made_on(old @seen.owners)
+      and @seen.covers == @all[@done].covers.reversed().made_on(old @seen.covers)
+      and @seen.owners == @all[@done].owners.reversed().made_on(old @seen.owners)
   }
 
   if not @can_undo() { return none }
   @done -= 1
-  @make(@all[@done].reversed())
+  @apply(@all[@done].reversed())
 }
 
 pub fn Steps.redo(edit self) -> Step? {
@@ -141,26 +156,22 @@ pub fn Steps.redo(edit self) -> Step? {
   claim if result is some(made) {
     @done == old @done + 1
       and made.leads(old @seen, @seen)
-      and @seen.covers == @all[old @done].paint.made_on(old @seen.covers)
-      and @seen.owners == @all[old @done].marks.made_on(old @seen.owners)
+      and @seen.covers == @all[old @done].covers.made_on(old @seen.covers)
+      and @seen.owners == @all[old @done].owners.made_on(old @seen.owners)
   }
 
   if not @can_redo() { return none }
   @done += 1
-  @make(@all[@done - 1])
+  @apply(@all[@done - 1])
 }
 
 // Returns just what the step changed. That's less than it meant to, if another tab got there first.
-fn Steps.make(edit self, take step: Step) -> Step {
+fn Steps.apply(edit self, take step: Step) -> Step {
   require step.fits(@seen)
 
-  made = Step {
-    paint: Change { before: @seen.covers, after: step.paint.made_on(@seen.covers) },
-    marks: Change { before: @seen.owners, after: step.marks.made_on(@seen.owners) },
-  }
-
-  @seen = Snapshot { covers: made.paint.after, owners: made.marks.after }
-  made
+  was = @seen
+  @seen = step.made_on(was)
+  Step.between(was, @seen)
 }
 
 spec fn Steps.having_heard(self, found: Snapshot) -> Steps {
@@ -180,13 +191,13 @@ spec fn Steps.having_pressed(self, is_undo: Bool) -> Steps {
 // The map after any presses of Undo, which are true, and of Redo.
 spec fn Steps.map_after(self, presses: [Bool]) -> Snapshot {
   claim every cell: Size {
-    if (every step in @all { step.paint.before.get(cell) == step.paint.after.get(cell) }) {
+    if (every step in @all { step.covers.before.get(cell) == step.covers.after.get(cell) }) {
       result.covers.get(cell) == @seen.covers.get(cell)
     }
   }
 
   claim every cell: Size {
-    if (every step in @all { step.marks.before.get(cell) == step.marks.after.get(cell) }) {
+    if (every step in @all { step.owners.before.get(cell) == step.owners.after.get(cell) }) {
       result.owners.get(cell) == @seen.owners.get(cell)
     }
   }
@@ -196,7 +207,7 @@ spec fn Steps.map_after(self, presses: [Bool]) -> Snapshot {
 }
 
 // Another tab changes the map to `theirs` and then to `later`, which may put it all back. No
-// presses of Undo and Redo then touch a cover or a farm that it changed.
+// presses of Undo and Redo then touch a cover or an owner that it changed.
 pub proof fn their_work_stays(
   steps: Steps,
   theirs: Snapshot,
