@@ -1,8 +1,9 @@
 // The keyboard's shortcuts.
 import widgets/shortcuts { Command }
+import ./draft
 import ./hand { Tool }
+import ./history
 import ./viewing
-import ./workspace
 
 pub type Action = pick(Tool) | undo | redo | cancel
 
@@ -33,8 +34,8 @@ pub fn press_shortcut(event: KeyEvent) {
   chosen = @listener.press(event, commands) else return
   match chosen {
     :pick(tool) => hand.pick_tool(tool)
-    :undo => if workspace.is_drafting { workspace.drop_draft() } else { workspace.undo() }
-    :redo => workspace.redo()
-    :cancel => if workspace.is_drafting { workspace.drop_draft() } else { viewing.trace_from(none) }
+    :undo => if draft.has_stroke { draft.cancel() } else { history.undo() }
+    :redo => history.redo()
+    :cancel => if draft.has_stroke { draft.cancel() } else { viewing.trace_from(none) }
   }
 }

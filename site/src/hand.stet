@@ -1,5 +1,6 @@
 // The tool that's held, and what the pointer and the keys do with it on the map.
 import browser
+import ./draft
 import ./rules/brush { Brush }
 import ./rules/grid { Cell }
 import ./rules/land { Cover }
@@ -56,7 +57,7 @@ pub fn move(event: PointerEvent) {
   if is_bystander(event) { return }
   point = point_under(event)
   @cursor = point.cell(map_grid)
-  if workspace.is_drafting and point != @tip { use_tool(point) }
+  if draft.has_stroke and point != @tip { use_tool(point) }
 }
 
 // The page may never hear that the button was let go, so any sign of that ends a stroke, anywhere
@@ -69,16 +70,16 @@ pub fn watch_for_release() {
     event => if event.buttons & main_button == 0 { release(event) },
     capture: true,
   )
-  window.on_blur(_ => workspace.keep_draft())
-  document.on_visibilitychange(_ => workspace.keep_draft())
+  window.on_blur(_ => draft.keep())
+  document.on_visibilitychange(_ => draft.keep())
 }
 
 fn release(event: browser.PointerEvent) {
-  if event.pointer_id == @painter { workspace.keep_draft() }
+  if event.pointer_id == @painter { draft.keep() }
 }
 
 pub fn interrupt(event: PointerEvent) {
-  if not is_bystander(event) { workspace.drop_draft() }
+  if not is_bystander(event) { draft.cancel() }
 }
 
 pub fn leave(event: PointerEvent) {
@@ -86,7 +87,7 @@ pub fn leave(event: PointerEvent) {
 }
 
 pub fn press_key(event: KeyEvent) {
-  if workspace.is_drafting or event.alt or event.ctrl or event.meta { return }
+  if draft.has_stroke or event.alt or event.ctrl or event.meta { return }
   stride = if event.shift { 5 } else { 1 }
   match event.key {
     "ArrowLeft" => step(-stride, 0)
@@ -95,7 +96,7 @@ pub fn press_key(event: KeyEvent) {
     "ArrowDown" => step(0, stride)
     "Enter" | " " => if @cursor is some(cell) {
       begin_stroke(cell)
-      workspace.keep_draft()
+      draft.keep()
     }
     else => return
   }
@@ -120,15 +121,15 @@ fn begin_stroke(cell: Cell) {
 fn use_tool(to: Point) {
   swept = @brush.sweep(map_grid, replace(edit @tip, to), to)
   match @tool {
-    :paint(cover) => workspace.draft_paint(swept, List.filled(swept.size, cover))
-    :erase => workspace.draft_paint(swept, workspace.valley.start)
+    :paint(cover) => draft.paint(swept, List.filled(swept.size, cover))
+    :erase => draft.paint(swept, workspace.valley.start)
     :trace => if to.cell(map_grid) is some(cell) { viewing.inspect(cell) }
-    :mark => if viewing.farm is some(farm) { workspace.draft_mark(swept, farm) }
-    :unmark => if viewing.farm is some(farm) { workspace.draft_unmark(swept, farm) }
+    :mark => if viewing.farm is some(farm) { draft.mark(swept, farm) }
+    :unmark => if viewing.farm is some(farm) { draft.unmark(swept, farm) }
   }
 }
 
-fn is_bystander(event: PointerEvent) -> Bool { workspace.is_drafting and event.id != @painter }
+fn is_bystander(event: PointerEvent) -> Bool { draft.has_stroke and event.id != @painter }
 
 fn point_under(event: PointerEvent) -> Point {
   scale = F64(map_grid.columns) / event.width

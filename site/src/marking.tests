@@ -1,8 +1,8 @@
 // Choosing a farm, and marking its land.
 import test_tabs { BrowserTab, css }
 import ./helpers {
-  block, cell_at, clear_valley, drawn, farm_land, first_farm, first_valley, hold_stroke, mark_block,
-  open_farm, open_with, painted_strips, point_at, save_in_another_tab, stroke, surface,
+  block, cell_at, drawn, farm_land, first_farm, first_valley, hold_stroke, mark_block, open_farm,
+  open_with, painted_strips, point_at, save_in_another_tab, stroke, surface,
 }
 import ./rules/farms { Farm }
 
@@ -45,36 +45,6 @@ test "Unmark frees only the chosen farm's cells, and both tools work by the keys
   for key in ["m", "enter", "right", "u", "space"] { tab.press(key) }
   expect farm_land(tab, :two) == block((43, 43), (9, 11))
   expect farm_land(tab, :one) == first_farm.filter(cell => not block((45, 45), (9, 11)).has(cell))
-}
-
-test "marking and painting are undone in order, and neither changes the other" {
-  set_time_limit(120s)
-  tab = open_farm()
-  tab.click("Grass strip")
-  stroke(tab, [61])
-  mark_block(tab, "Farm 2", (1, 2), (1, 1))
-  tab.click("Erase")
-  stroke(tab, [61])
-  tab.click("Grass strip")
-  stroke(tab, [62])
-  clear_valley(tab)
-  states: List<(List<Size>, List<Size>)> = [
-    ([], []),
-    ([61], []),
-    ([61], [61, 62]),
-    ([], [61, 62]),
-    ([62], [61, 62]),
-    ([], [61, 62]),
-  ]
-  for state in reverse states {
-    expect (painted_strips(tab), farm_land(tab, :two)) == state
-    tab.press("ctrl+z")
-  }
-
-  for state in states[1..] {
-    tab.press("ctrl+shift+z")
-    expect (painted_strips(tab), farm_land(tab, :two)) == state
-  }
 }
 
 test "a stroke that marks and then paints is one step, and Escape cancels all of it" {

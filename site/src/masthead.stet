@@ -1,6 +1,7 @@
 // The bar at the top of the page.
 import icons { Icon }
 import ./handout { RatesNote }
+import ./history
 import ./panels/help { Help }
 import ./panels/rates_editor { RatesEditor }
 import ./plan { ValleyName }
@@ -62,8 +63,8 @@ view HistoryButtons() {
     class="ghost icon"
     aria-label="Undo"
     data-tip="Undo"
-    disabled={not workspace.can_undo}
-    on.click={workspace.undo()}
+    disabled={not history.can_undo}
+    on.click={history.undo()}
   >
     <Icon name={icons.undo_2}/>
   </button>
@@ -71,8 +72,8 @@ view HistoryButtons() {
     class="ghost icon"
     aria-label="Redo"
     data-tip="Redo"
-    disabled={not workspace.can_redo}
-    on.click={workspace.redo()}
+    disabled={not history.can_redo}
+    on.click={history.redo()}
   >
     <Icon name={icons.redo_2}/>
   </button>

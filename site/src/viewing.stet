@@ -54,27 +54,25 @@ task leave_valley {
   @farm = none
 }
 
-// Advice is about the finished map, so that it holds still during a stroke.
-pub live is_advised = land_of(workspace.finished_map.owners, @farm)
+// Advice is about the saved map, so that it holds still during a stroke.
+pub live is_advised = land_of(workspace.map.owners, @farm)
 
 live strip_ranking = rank_strips(
-  workspace.valley.basin, workspace.finished_covers, @is_advised, workspace.rates, workspace.storm,
-  @aim,
+  workspace.valley.basin, workspace.covers, @is_advised, workspace.rates, workspace.storm, @aim,
 )
 
 pub live best_strips = copy @strip_ranking[..min(@strip_ranking.size, strips_listed)]
 
-pub live gains = wetland_gains(
-  workspace.valley.basin, workspace.finished_covers, workspace.rates, workspace.storm, @aim,
-)
+pub live gains =
+  wetland_gains(workspace.valley.basin, workspace.covers, workspace.rates, workspace.storm, @aim)
 
 pub live wetland_spots =
-  contrasting_spots(workspace.valley.basin, workspace.finished_covers, @is_advised, @gains)
+  contrasting_spots(workspace.valley.basin, workspace.covers, @is_advised, @gains)
 
 // This is slow, so nothing may read it unless its panel is open.
 pub live offer = make_offer(
   workspace.valley.basin,
-  workspace.finished_covers,
+  workspace.covers,
   Terms {
     is_own: @is_advised,
     planting: @planting,

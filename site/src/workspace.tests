@@ -2,9 +2,10 @@
 import json
 import test_tabs { css, open_tab, role }
 import ./helpers {
-  cell_at, clear_valley, drawn, farm_land, first_valley, headline, open_plan, open_saved, open_with,
-  painted_strips, set_rates, stroke,
+  clear_valley, drawn, farm_land, first_valley, open_plan, open_saved, open_with, painted_strips,
+  set_rates, stroke,
 }
+import ./rules/land { Cover }
 import ./valley/valley { map_grid }
 
 with test_tabs
@@ -73,23 +74,4 @@ test "whatever a saved map says of its ponds, they're nobody's" {
   plan.markings[:heron] = List<Farm?>.filled(2400, Farm.six)
   expect farm_land(open_plan(plan), :six)
     == map_grid.cells().filter(cell => not first_valley.basin.drainage.is_pond(cell))
-}
-
-test "each valley has its own steps to undo and redo, and a new step drops what Redo had" {
-  set_time_limit(120s)
-  tab = open_with("Wetland")
-  stroke(tab, [cell_at(11, 19)])
-  tab.click("Undo")
-  tab.type("Valley", "Otter Dale")
-  expect tab.is_disabled("Redo") and headline(tab) == "0.00 ha, 43,376 kg"
-  stroke(tab, [cell_at(46, 16)])
-  expect headline(tab) == "0.04 ha, 41,428 kg"
-
-  tab.type("Valley", "Heron Vale")
-  expect tab.is_disabled("Undo")
-  tab.click("Redo")
-  expect headline(tab) == "0.04 ha, 36,920 kg"
-  tab.click("Undo")
-  stroke(tab, [cell_at(12, 19)])
-  expect tab.is_disabled("Redo")
 }

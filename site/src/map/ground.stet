@@ -1,5 +1,6 @@
 // The layers of the map that show the land: its covers, and the light on its hills.
 import browser
+import ../draft
 import ../rules/drainage { Drainage }
 import ../rules/grid { Cell }
 import ../rules/land { Cover }
@@ -30,7 +31,7 @@ pub view Land() {
 }
 
 view Patches(cover: Cover) {
-  live is_covered = workspace.covers.map(it => it == cover)
+  live is_covered = draft.covers.map(it => it == cover)
 
   <path class="cover-{cover.name}" d={outline(map_grid, @is_covered)}/>
 }

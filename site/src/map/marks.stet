@@ -1,4 +1,5 @@
 // The labels and outlines that stand on top of the map.
+import ../draft
 import ../rules/farms { Farm }
 import ../rules/grid { Cell }
 import ../rules/point { Point }
@@ -91,7 +92,7 @@ pub view OfferPlots() {
 
 // The chosen farm is drawn last, over a pale line that sets it off from any cover.
 pub view Boundaries() {
-  live edges = Farm.all.map(farm => outline(map_grid, workspace.owners.map(it => it == farm)))
+  live edges = Farm.all.map(farm => outline(map_grid, draft.owners.map(it => it == farm)))
 
   for farm in Farm.all.filter(it => it != viewing.farm) {
     <path class="boundary faint" data-farm={farm.name} d={@edges[Int(farm)]}/>

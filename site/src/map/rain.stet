@@ -2,6 +2,8 @@
 import browser
 import math { tau }
 import random
+import ../draft
+import ../results
 import ../rules/point { Point }
 import ../rules/runoff { Measure }
 import ../valley/valley { map_grid }
@@ -25,7 +27,7 @@ pub view Rain() {
 fn play(canvas: HTMLCanvasElement) {
   pen = canvas.get_context("2d") else return
   pen.scale(pixels_per_cell, pixels_per_cell)
-  var downpour = Downpour(workspace.valley.basin, workspace.covers, workspace.now.flows)
+  var downpour = Downpour(workspace.valley.basin, draft.covers, results.now.flows)
   var elapsed = 0.0, last_frame = await Window.next_frame()
   while elapsed < rain_seconds or not downpour.is_over() {
     frame = await Window.next_frame()
@@ -34,7 +36,7 @@ fn play(canvas: HTMLCanvasElement) {
     seconds = min(frame - last_frame, 100.0) / 1000.0
     last_frame = frame
     elapsed += seconds
-    downpour.advance(seconds, workspace.valley.basin, workspace.covers, workspace.now.flows)
+    downpour.advance(seconds, workspace.valley.basin, draft.covers, results.now.flows)
     pen.clear_rect(0, 0, map_grid.columns, map_grid.rows)
     draw_sky(pen, elapsed)
     for measure in [Measure.water, Measure.soil] { draw_drops(pen, downpour, measure) }

@@ -1,5 +1,7 @@
 // Shades the map by one of the results, and says what the shades mean.
+import ../draft
 import ../figures { amount_text }
+import ../results
 import ../rules/runoff { Flow, Measure }
 import ../valley/valley { map_grid }
 import ../viewing { Layer }
@@ -24,8 +26,8 @@ live shading: Shading? = match viewing.layer {
 
 // The bands cover the starting map too, so that the legend doesn't shift as the land improves.
 fn by_added(title: Str, measure: Measure) -> Shading {
-  amounts = added(workspace.now.flows, measure)
-  floors = band_floors((added(workspace.was.flows, measure) + amounts).max() else 0)
+  amounts = added(results.now.flows, measure)
+  floors = band_floors((added(results.was.flows, measure) + amounts).max() else 0)
   Shading { title, measure, amounts, floors }
 }
 
@@ -51,10 +53,9 @@ pub view Shades() {
     </g>
   }
   if viewing.layer == :changes {
-    is_affected =
-      map_grid.cells().map(cell => workspace.now.flows[cell] != workspace.was.flows[cell])
+    is_affected = map_grid.cells().map(cell => results.now.flows[cell] != results.was.flows[cell])
     <path class="affected" d={outline(map_grid, is_affected)}/>
-    <path class="repainted" d={outline(map_grid, workspace.is_repainted)}/>
+    <path class="repainted" d={outline(map_grid, draft.is_repainted)}/>
   }
 }
 

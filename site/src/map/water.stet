@@ -1,4 +1,5 @@
 // The water on the map. A stream is wider the more it carries, and has a brown core for its soil.
+import ../results
 import ../rules/basin { Basin }
 import ../rules/drainage { Drainage }
 import ../rules/grid { Cell }
@@ -18,7 +19,7 @@ pub view Water() {
     map_grid.cells().filter(cell => @basin.sites[cell].place is :streamside | :pond_outlet(_))
   live ponds = outline(map_grid, @basin.sites.map(site => site.place.is_pond()))
 
-  for weight, path in rills(@basin, workspace.now.flows, @curves) key weight {
+  for weight, path in rills(@basin, results.now.flows, @curves) key weight {
     <path class="rill rill-{weight}" d={path}/>
   }
   for measure in [Measure.water, Measure.soil] {
@@ -27,7 +28,7 @@ pub view Water() {
         class="stream {measure.name}"
         data-cell={cell}
         d={@curves[cell]}
-        stroke-width={width_of(workspace.now.flows[cell].out, measure).to_fixed(2)}
+        stroke-width={width_of(results.now.flows[cell].out, measure).to_fixed(2)}
       />
     }
   }

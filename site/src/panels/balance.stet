@@ -1,10 +1,10 @@
 // Where all of the rain and soil went. The figures aren't rounded, so anyone can add them up.
 import ../figures { share_text }
-import ../workspace
+import ../results
 import ./share_bar { Share, ShareBar }
 
 pub view Balance() {
-  live totals = workspace.now.totals
+  live totals = results.now.totals
 
   <Account
     title="Rain that fell"

@@ -1,13 +1,15 @@
 // The chosen farm's own figures. They're outside the panels, so that any handout has them.
+import ../draft
 import ../figures { amount_text, cells_text }
+import ../results
 import ../rules/farms { Farm, Kept, kept_by_paint, land_of, shed_on }
 import ../workspace
 import ./load_line { LoadLine }
 
 pub view FarmFigures(farm: Farm) {
-  live is_own = land_of(workspace.owners, farm)
+  live is_own = land_of(draft.owners, farm)
   live kept = kept_by_paint(
-    workspace.valley.basin, workspace.covers, workspace.valley.start, @is_own, workspace.rates,
+    workspace.valley.basin, draft.covers, workspace.valley.start, @is_own, workspace.rates,
     workspace.storm,
   )
 
@@ -17,8 +19,8 @@ pub view FarmFigures(farm: Farm) {
       <b class="area">{cells_text(@is_own.count(it => it))}</b>
     </header>
     <dl class="facts ledger">
-      <LoadLine label="Its cells shed" load={shed_on(@is_own, workspace.now.flows)}/>
-      <LoadLine label="At the start" load={shed_on(@is_own, workspace.was.flows)}/>
+      <LoadLine label="Its cells shed" load={shed_on(@is_own, results.now.flows)}/>
+      <LoadLine label="At the start" load={shed_on(@is_own, results.was.flows)}/>
     </dl>
     <p>
       <b class="kept">"Its paint {effect_text(@kept)}."</b>

@@ -1,6 +1,8 @@
 // The outlined land, and what the cell or the pond that it feeds does with what arrives.
+import ../draft
 import ../figures { area_text, share_text }
 import ../hand
+import ../results
 import ../rules/grid { Cell }
 import ../rules/land { Cover }
 import ../rules/ledger { Ledger }
@@ -35,8 +37,8 @@ fn describe(cell: Cell) -> Text {
   site = workspace.valley.basin.sites[cell]
   meters = workspace.valley.basin.drainage.levels[cell] / 1000
   match site.place {
-    :hillside => "{workspace.covers[cell].label} on a hillside, {meters} m up"
-    :streamside => "{workspace.covers[cell].label} along a stream, {meters} m up"
+    :hillside => "{draft.covers[cell].label} on a hillside, {meters} m up"
+    :streamside => "{draft.covers[cell].label} along a stream, {meters} m up"
     :pond | :pond_outlet(_) => "Pond, {meters} m up"
   }
 }
@@ -65,7 +67,7 @@ fn shares_of(is_inside: [Bool]) -> List<Share> {
   var shares = Cover.all.map(cover => Share { name: cover.name, label: cover.label, amount: 0 })
   shares.push(Share { name: "water", label: "Pond", amount: 0 })
   for cell, site in workspace.valley.basin.sites {
-    at = if site.place.is_pond() { Cover.all.size } else { Int(workspace.covers[cell]) }
+    at = if site.place.is_pond() { Cover.all.size } else { Int(draft.covers[cell]) }
     if is_inside[cell] { shares[at].amount += 1 }
   }
 
@@ -73,8 +75,8 @@ fn shares_of(is_inside: [Bool]) -> List<Share> {
 }
 
 view Figures(cell: Cell) {
-  live now = Ledger.at(workspace.valley.basin.drainage, workspace.now.flows, cell)
-  live was = Ledger.at(workspace.valley.basin.drainage, workspace.was.flows, cell)
+  live now = Ledger.at(workspace.valley.basin.drainage, results.now.flows, cell)
+  live was = Ledger.at(workspace.valley.basin.drainage, results.was.flows, cell)
 
   <dl class="facts ledger">
     <LoadLine label="Arrives from uphill" load={@now.arriving}/>

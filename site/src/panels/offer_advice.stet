@@ -1,5 +1,6 @@
 // Where the land that someone can spare should go, and what it would do there.
 import ../figures { amount_text, cells_text }
+import ../history
 import ../rules/grid { Cell }
 import ../rules/offer { Planting, most_spared }
 import ../rules/slivers { slivers_between }
@@ -25,7 +26,7 @@ pub view OfferAdvice() {
     </p>
     <PlantButton
       aria-label="Plant the offer"
-      on.plant={workspace.plant(@cells, viewing.planting.cover)}
+      on.plant={history.plant(@cells, viewing.planting.cover)}
     />
   </div>
   if @cells.size < viewing.spared {
@@ -57,7 +58,7 @@ pub view OfferAdvice() {
 
 // The box promises no slivers, so this owns up to any that the offer couldn't take.
 view SliversLeft(taken: [Cell]) {
-  live left = slivers_between(workspace.valley.basin, workspace.finished_covers, taken)
+  live left = slivers_between(workspace.valley.basin, workspace.covers, taken)
   live own = @left.count(cell => viewing.is_advised[cell])
   live others = @left.size - @own
 

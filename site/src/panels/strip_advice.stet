@@ -1,12 +1,14 @@
 // The best places for a new grass strip.
 import ../figures { area_text, share_text }
+import ../history
+import ../results
 import ../rules/tracing { land_filtered }
 import ../viewing
 import ../workspace
 import ./advice { AimPicker, Choice, NoAdvice, Scope }
 
 pub view StripAdvice() {
-  live leaving = workspace.finished.totals.leaving.of(viewing.aim)
+  live leaving = results.finished.totals.leaving.of(viewing.aim)
 
   <header><h2>"Where would a strip help most?"</h2><AimPicker/></header>
   if viewing.best_strips.first() is some(best) {
@@ -23,7 +25,7 @@ pub view StripAdvice() {
           kept={strip.kept}
           most={best.kept}
           on.show={viewing.trace_from(:strip(strip.cells))}
-          on.plant={workspace.plant(strip.cells, :strip)}
+          on.plant={history.plant(strip.cells, :strip)}
         />
       }
     </ol>

@@ -1,15 +1,17 @@
 // What leaves the valley and passes each gauge, beside the same for the starting map.
 import fields
 import extra/data_table
+import ../draft
 import ../figures { amount_text, area_text, change_text, share_text }
+import ../results
 import ../rules/grid { Cell }
 import ../rules/runoff { Load, Measure }
 import ../viewing
 import ../workspace
 
 pub view Headline() {
-  live (was, now) = (workspace.was.totals.leaving, workspace.now.totals.leaving)
-  live repainted = workspace.is_repainted.count(it => it)
+  live (was, now) = (results.was.totals.leaving, results.now.totals.leaving)
+  live repainted = draft.is_repainted.count(it => it)
 
   <dl class="headline">
     <Leaving label="Soil leaving" measure={:soil} was={@was} now={@now}/>
@@ -17,7 +19,7 @@ pub view Headline() {
     <div>
       <dt>"Repainted"</dt>
       <dd class="big">{area_text(@repainted)}</dd>
-      <dd class="muted">"{share_text(@repainted, workspace.covers.size)} of the map"</dd>
+      <dd class="muted">"{share_text(@repainted, draft.covers.size)} of the map"</dd>
     </div>
   </dl>
 }
@@ -57,8 +59,8 @@ pub view Gauges() {
     letter: gauge.letter,
     name: gauge.name,
     cell: gauge.cell,
-    was: workspace.was.flows[gauge.cell].out,
-    now: workspace.now.flows[gauge.cell].out,
+    was: results.was.flows[gauge.cell].out,
+    now: results.now.flows[gauge.cell].out,
   })
 
   live columns = [
