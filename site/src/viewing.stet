@@ -2,6 +2,7 @@
 import ./rules/farms { Farm, land_of }
 import ./rules/grid { Cell }
 import ./rules/offer { Planting, Spared, Terms, make_offer }
+import ./rules/question { Question }
 import ./rules/runoff { Measure }
 import ./rules/strips { rank_strips }
 import ./rules/tracing { land_feeding, land_filtered }
@@ -54,17 +55,16 @@ task leave_valley {
   @farm = none
 }
 
+live question = Question { rates: workspace.rates, storm: workspace.storm, measure: @aim }
+
 // Advice is about the saved map, so that it holds still during a stroke.
 pub live is_advised = land_of(workspace.map.owners, @farm)
 
-live strip_ranking = rank_strips(
-  workspace.valley.basin, workspace.covers, @is_advised, workspace.rates, workspace.storm, @aim,
-)
+live strip_ranking = rank_strips(workspace.valley.basin, workspace.covers, @is_advised, @question)
 
 pub live best_strips = copy @strip_ranking[..min(@strip_ranking.size, strips_listed)]
 
-pub live gains =
-  wetland_gains(workspace.valley.basin, workspace.covers, workspace.rates, workspace.storm, @aim)
+pub live gains = wetland_gains(workspace.valley.basin, workspace.covers, @question)
 
 pub live wetland_spots =
   contrasting_spots(workspace.valley.basin, workspace.covers, @is_advised, @gains)
@@ -76,9 +76,7 @@ pub live offer = make_offer(
   Terms {
     is_own: @is_advised,
     planting: @planting,
-    rates: workspace.rates,
-    storm: workspace.storm,
-    measure: @aim,
+    question: @question,
     takes_slivers: @takes_slivers,
   },
   @spared,

@@ -1,6 +1,6 @@
 import test_tabs { BrowserTab, css, open_tab }
 import ../helpers { cell_at, drawn, first_valley, open_with, outcome, stroke }
-import ../rules/land { Rates }
+import ../rules/samples { for_water }
 import ../rules/wetlands { wetland_gains }
 
 with test_tabs
@@ -39,7 +39,8 @@ test "a wetland's value is shaded for whichever is to be kept back" {
   tab = open_tab("/")
   tab.click("Wetland value")
   tab.click("Keep back water")
-  gains = wetland_gains(first_valley.basin, first_valley.start, Rates {}, :thunderstorm, :water)
+  gains = wetland_gains(first_valley.basin, first_valley.start, for_water)
+
   expect tab.texts(css(".legend li"))[1..] == ["5.0 m³", "10 m³", "20 m³", "50 m³", "100 m³"]
   expect is_shaded_by(tab, gains, [5000, 10_000, 20_000, 50_000, 100_000])
 }

@@ -6,6 +6,7 @@ import ../helpers {
 }
 import ../rules/grid { Cell }
 import ../rules/land { Cover, CoverRates, Rates }
+import ../rules/question { Question }
 import ../rules/routing { route }
 import ../rules/samples { all_of }
 import ../rules/strips { rank_strips }
@@ -51,17 +52,14 @@ test "the advice follows the valley, the paint, the storm, the rates and the aim
   set_rates(tab, [("Wetland holds", 900), ("Grass strip holds", 70)])
   tab.click("Keep back water")
 
-  spots = contrasting_spots(
-    basin,
-    covers,
-    all_of(basin),
-    wetland_gains(basin, covers, rates, :steady_rain, :water),
-  )
+  question = Question { rates, storm: :steady_rain, measure: :water }
+  spots = contrasting_spots(basin, covers, all_of(basin), wetland_gains(basin, covers, question))
   expect ["★", "=", "×"].map(label => pinned(tab, label)) == spots.map(spot => spot.cell)
   expect tab.texts(css(".choices b")) == spots.map(spot => amount_text(spot.kept, :water))
 
   tab.click("Strips")
-  strips = rank_strips(basin, covers, all_of(basin), rates, :steady_rain, :water)
+  strips = rank_strips(basin, covers, all_of(basin), question)
+
   leaving = route(basin, covers, rates, :steady_rain).totals.leaving.water
   expect tab.texts(css(".choices b")) == strips[..5].map(strip => amount_text(strip.kept, :water))
   expect tab.texts(css(".choices small")) == strips[..5].map(strip => {

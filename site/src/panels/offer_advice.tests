@@ -7,8 +7,9 @@ import ../helpers {
 import ../plan { Plan, ValleyName }
 import ../rules/land { Cover, CoverRates, Rates }
 import ../rules/offer { Terms, make_offer }
+import ../rules/question { Question }
 import ../rules/runoff { Measure }
-import ../rules/samples { all_of }
+import ../rules/samples { all_of, for_water }
 import ../rules/wetlands { wetland_gains }
 import ../valley/valley { Valley }
 
@@ -65,7 +66,8 @@ test "the offer follows what's planted and what's to be kept back, and breaks a 
   expect picks(tab) == [(48, 6), (45, 13), (45, 14)]
   expect verdict(tab) == "Wetland on 3 cells, 0.12 ha, would keep back 457 m³ of water."
 
-  gains = wetland_gains(first_valley.basin, first_valley.start, Rates {}, :thunderstorm, :water)
+  gains = wetland_gains(first_valley.basin, first_valley.start, for_water)
+
   tied = first_farm.filter(cell => first_valley.start[cell] == :field and gains[cell] >= 152_200)
   expect tied.map(cell => gains[cell]) == List.filled(9, 152_200) and tied[0] == cell_at(48, 6)
 }
@@ -151,9 +153,7 @@ test "the largest offer in the harshest storm can be planted, and keeps back jus
   terms = Terms {
     is_own: all_of(basin),
     planting,
-    rates,
-    storm: :cloudburst,
-    measure,
+    question: Question { rates, storm: :cloudburst, measure },
     takes_slivers,
   }
 

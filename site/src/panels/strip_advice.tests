@@ -6,9 +6,10 @@ import ../helpers {
 }
 import ../plan { Plan, ValleyName }
 import ../rules/land { Cover, CoverRates, Rates }
+import ../rules/question { Question }
 import ../rules/routing { route }
 import ../rules/runoff { Measure }
-import ../rules/samples { all_of }
+import ../rules/samples { all_of, for_soil }
 import ../rules/strips { rank_strips }
 import ../valley/valley { Valley, map_grid }
 
@@ -35,14 +36,8 @@ test "each strip on the map keeps back what its row says, and they're in order" 
 test "the page lists the first five of the ranking, from Heron Vale's best strip" {
   tab = open_tab("/")
   tab.click("Strips")
-  ranking = rank_strips(
-    first_valley.basin,
-    first_valley.start,
-    all_of(first_valley.basin),
-    Rates {},
-    :thunderstorm,
-    :soil,
-  )
+  ranking =
+    rank_strips(first_valley.basin, first_valley.start, all_of(first_valley.basin), for_soil)
   expect List.filled_by(tab.count(css(".plot")), at => strip_plot(tab, at + 1))
     == ranking[..5].map(strip => strip.cells.sorted())
 
@@ -160,8 +155,8 @@ test "at the harshest rates, each listed strip can be planted, and keeps back ju
   }
 
   valley = Valley.numbered(name.number)
-  strips =
-    rank_strips(valley.basin, valley.start, all_of(valley.basin), rates, :cloudburst, measure)[..5]
+  question = Question { rates, storm: :cloudburst, measure }
+  strips = rank_strips(valley.basin, valley.start, all_of(valley.basin), question)[..5]
 
   tab = open_plan(Plan { valley: name, storm: :cloudburst, rates })
   was = exactly_leaving(tab, measure)

@@ -2,9 +2,9 @@
 import ./basin { Basin }
 import ./farms { is_own_field, own_fields }
 import ./grid { Cell }
-import ./land { Cover, Rates, Storm }
-import ./routing { kept_by_repainting, route, with_cover }
-import ./runoff { Measure }
+import ./land { Cover }
+import ./question { Question }
+import ./routing { Baseline, is_lower_by, keeps_back, route, with_cover }
 import ./slivers { is_sliver, slivers_between }
 
 pub const most_spared = 25
@@ -21,9 +21,7 @@ pub table Planting | cover: Cover {
 pub data Terms {
   is_own: List<Bool>,
   planting: Planting,
-  rates: Rates,
-  storm: Storm,
-  measure: Measure,
+  question: Question,
   takes_slivers: Bool = false,
 }
 
@@ -46,7 +44,7 @@ pub fn make_offer(basin: Basin, covers: [Cover], terms: Terms, spared: Spared) -
   // Planting all of it lowers what leaves the map by just its total.
   claim every painted: List<Cover> {
     if painted == with_picks(covers, terms, result) {
-      keeps_back(basin, covers, painted, terms, result.sum(pick => pick.kept))
+      is_lower_by(basin, covers, painted, terms.question, result.sum(pick => pick.kept))
     }
   }
 
@@ -70,14 +68,14 @@ pub fn make_offer(basin: Basin, covers: [Cover], terms: Terms, spared: Spared) -
   var picks = List<Pick>(), planted: List<Cover> = copy covers
   while picks.size < spared and next_pick(basin, planted, terms, picks) is some(pick) {
     invariant planted == with_picks(covers, terms, picks)
-    invariant keeps_back(basin, covers, planted, terms, picks.sum(it => it.kept))
+    invariant is_lower_by(basin, covers, planted, terms.question, picks.sum(it => it.kept))
     invariant every at, done in picks { is_next(basin, covers, terms, picks[..at], done) }
 
     spec earlier = picks
     spec was = planted
     planted[pick.cell] = terms.planting.cover
     prove planted == with_cover(was, [pick.cell], terms.planting.cover)
-    prove keeps_back(basin, was, planted, terms, pick.kept)
+    prove is_lower_by(basin, was, planted, terms.question, pick.kept)
     picks.push(pick)
     prove picks.map(it => it.cell) == earlier.map(it => it.cell) + [pick.cell]
   }
@@ -89,47 +87,39 @@ pub fn make_offer(basin: Basin, covers: [Cover], terms: Terms, spared: Spared) -
 fn next_pick(basin: Basin, covers: [Cover], terms: Terms, earlier: [Pick]) -> Pick? {
   require covers.size == basin.sites.size and terms.is_own.size == covers.size
   claim is_sliver_or_best(basin, covers, terms, earlier, result)
-  claim route(basin, covers, terms.rates, terms.storm) returns _
+  claim route(basin, covers, terms.question.rates, terms.question.storm) returns _
   claim if result is some(pick) {
     is_own_field(basin, covers, terms.is_own, pick.cell)
       and adds(basin, covers, terms, pick.cell, pick.kept)
   }
 
-  Terms { is_own, planting, rates, storm, measure, takes_slivers } = terms
-  if takes_slivers {
-    slivers = slivers_between(basin, covers, earlier.map(pick => pick.cell))
-    if slivers.first_where(it => is_own[it]) is some(cell) {
-      flows = route(basin, covers, rates, storm).flows
-      kept = kept_by_repainting(
-        basin,
-        covers,
-        rates,
-        storm,
-        flows,
-        cell,
-        [cell],
-        planting.cover,
-        measure,
-      )
-      return Pick { cell, kept, is_sliver: true }
-    }
+  baseline = Baseline(basin, covers, terms.question)
+  if due_sliver(basin, covers, terms, earlier) is some(cell) {
+    kept = baseline.kept_by_repainting(cell, [cell], terms.planting.cover)
+    Pick { cell, kept, is_sliver: true }
+  } else {
+    best_pick(baseline, terms)
   }
-
-  best_pick(basin, covers, terms)
 }
 
-fn best_pick(basin: Basin, covers: [Cover], terms: Terms) -> Pick? {
-  require covers.size == basin.sites.size and terms.is_own.size == covers.size
-  claim is_best(basin, covers, terms, result) and not (result?.is_sliver else false)
-  claim route(basin, covers, terms.rates, terms.storm) returns _
+// The first of the farm's slivers, in an offer that takes them.
+fn due_sliver(basin: Basin, covers: [Cover], terms: Terms, earlier: [Pick]) -> Cell? {
+  if not terms.takes_slivers { return none }
+  slivers = slivers_between(basin, covers, earlier.map(pick => pick.cell))
+  slivers.first_where(cell => terms.is_own[cell])
+}
+
+fn best_pick(baseline: Baseline, terms: Terms) -> Pick? {
+  require baseline.question == terms.question and terms.is_own.size == baseline.covers.size
+  claim is_best(baseline.basin, baseline.covers, terms, result)
+    and not (result?.is_sliver else false)
   claim if result is some(pick) {
-    is_own_field(basin, covers, terms.is_own, pick.cell)
-      and adds(basin, covers, terms, pick.cell, pick.kept)
+    is_own_field(baseline.basin, baseline.covers, terms.is_own, pick.cell)
+      and adds(baseline.basin, baseline.covers, terms, pick.cell, pick.kept)
   }
 
-  Terms { is_own, planting, rates, storm, measure, .. } = terms
-  flows = route(basin, covers, rates, storm).flows
-  fields = own_fields(basin, covers, is_own)
+  Baseline { basin, covers, .. } = baseline
+  fields = own_fields(basin, covers, terms.is_own)
   var best: Pick? = none
   for at, cell in fields {
     invariant if best is some(pick) {
@@ -140,9 +130,7 @@ fn best_pick(basin: Basin, covers: [Cover], terms: Terms) -> Pick? {
 
     invariant every done in fields[..at] { is_no_better(basin, covers, terms, done, best) }
 
-    kept =
-      kept_by_repainting(basin, covers, rates, storm, flows, cell, [cell], planting.cover, measure)
-    prove adds(basin, covers, terms, cell, kept)
+    kept = baseline.kept_by_repainting(cell, [cell], terms.planting.cover)
     if kept > (best?.kept else 0) { best = Pick { cell, kept } }
   }
 
@@ -214,27 +202,5 @@ spec fn is_no_better(basin: Basin, covers: [Cover], terms: Terms, cell: Cell, be
 
 // Whether planting this one cell keeps back that much.
 spec fn adds(basin: Basin, covers: [Cover], terms: Terms, cell: Cell, kept: Int) -> Bool {
-  opaque
-
-  every painted: List<Cover> {
-    if painted == with_cover(covers, [cell], terms.planting.cover) {
-      keeps_back(basin, covers, painted, terms, kept)
-    }
-  }
-}
-
-// Whether routing the storm over `painted` lets that much less leave the map.
-spec fn keeps_back(
-  basin: Basin,
-  covers: [Cover],
-  painted: [Cover],
-  terms: Terms,
-  kept: Int,
-) -> Bool {
-  if route(basin, painted, terms.rates, terms.storm) returns now {
-    route(basin, covers, terms.rates, terms.storm) returns _
-      and kept
-        == route(basin, covers, terms.rates, terms.storm).totals.leaving.of(terms.measure)
-          - now.totals.leaving.of(terms.measure)
-  }
+  keeps_back(basin, covers, terms.question, [cell], terms.planting.cover, kept)
 }

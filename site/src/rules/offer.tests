@@ -1,19 +1,21 @@
 import random
-import ./samples { all_of, drainage_of, ramp, random_covers, random_farm, rough_ground }
+import ./land { Rates, Storm }
+import ./runoff { Measure }
+import ./samples { all_of, drainage_of, for_water, ramp, random_covers, random_farm, rough_ground }
 
 // Plants every cell in turn, and routes the whole storm again each time.
 fn slow_offer(basin: Basin, covers: [Cover], terms: Terms, spared: Int) -> List<Pick> {
+  Question { rates, storm, measure } = terms.question
   var picks = List<Pick>(), now: List<Cover> = copy covers
   for _ in 0..spared {
-    was = route(basin, now, terms.rates, terms.storm).totals.leaving.of(terms.measure)
+    was = route(basin, now, rates, storm).totals.leaving.of(measure)
     tried = basin.drainage.grid.cells()
       .filter(
         cell => terms.is_own[cell] and now[cell] == :field and not basin.drainage.is_pond(cell)
       )
       .map(cell => {
-        after =
-          route(basin, basin.plant(now, [cell], terms.planting.cover), terms.rates, terms.storm)
-        Pick { cell, kept: was - after.totals.leaving.of(terms.measure) }
+        after = route(basin, basin.plant(now, [cell], terms.planting.cover), rates, storm)
+        Pick { cell, kept: was - after.totals.leaving.of(measure) }
       })
 
     grid = basin.drainage.grid
@@ -41,12 +43,12 @@ fn slow_offer(basin: Basin, covers: [Cover], terms: Terms, spared: Int) -> List<
   picks
 }
 
-fn for_water(basin: Basin, planting: Planting) -> Terms {
-  Terms { is_own: all_of(basin), planting, rates: Rates {}, storm: :thunderstorm, measure: :water }
+fn water_terms(basin: Basin, planting: Planting) -> Terms {
+  Terms { is_own: all_of(basin), planting, question: for_water }
 }
 
 test "one wetland at the foot of a ramp holds all of its water, so the offer stops there" {
-  expect make_offer(ramp(), List.filled(5, Cover.field), for_water(ramp(), :wetland), 5)
+  expect make_offer(ramp(), List.filled(5, Cover.field), water_terms(ramp(), :wetland), 5)
     == [Pick { cell: 4, kept: 5 * 8400 }]
 }
 
@@ -54,7 +56,8 @@ test "one wetland at the foot of a ramp holds all of its water, so the offer sto
 test "a tie goes to the topmost field, and then the leftmost" {
   basin = Basin.of(drainage_of(3, [0, 9, 0, 9, 9, 9, 0, 9, 0]), 99)
   covers = List.filled_by(9, cell => if cell is 2 | 6 | 8 { Cover.field } else { :wetland })
-  expect make_offer(basin, covers, for_water(basin, :strip), 25).map(pick => pick.cell) == [2, 6, 8]
+  expect make_offer(basin, covers, water_terms(basin, :strip), 25).map(pick => pick.cell)
+    == [2, 6, 8]
 }
 
 // Three cells by three, where each corner is a low point that its neighbors drain to. A wetland
@@ -62,7 +65,7 @@ test "a tie goes to the topmost field, and then the leftmost" {
 fn corner_offer(spared: Spared, neighbors: [Cell] = []) -> List<(Cell, Bool)> {
   basin = Basin.of(drainage_of(3, [0, 9, 1, 9, 9, 9, 2, 9, 3]), 99)
   is_own = List.filled_by(9, cell => not neighbors.has(cell))
-  terms = Terms { ..for_water(basin, :wetland), is_own, takes_slivers: true }
+  terms = Terms { ..water_terms(basin, :wetland), is_own, takes_slivers: true }
   make_offer(basin, List.filled(9, Cover.field), terms, spared).map(it => (it.cell, it.is_sliver))
 }
 
@@ -98,9 +101,7 @@ test "an offer is what trying every field in turn gives" (
   terms = Terms {
     is_own: random_farm(seed, covers.size),
     planting,
-    rates: rates else Rates {},
-    storm,
-    measure,
+    question: Question { rates: rates else Rates {}, storm, measure },
   }
 
   expect make_offer(basin, covers, terms, spared) == slow_offer(basin, covers, terms, spared)
@@ -122,16 +123,15 @@ test "so is one that takes slivers, and planting it keeps back just its total" (
   terms = Terms {
     is_own: covers.map(_ => rng.below(6) > 0),
     planting,
-    rates: rates else Rates {},
-    storm,
-    measure,
+    question: Question { rates: rates else Rates {}, storm, measure },
     takes_slivers: true,
   }
 
   offer = make_offer(basin, covers, terms, spared)
   expect offer == slow_offer(basin, covers, terms, spared)
   planted = basin.plant(covers, offer.map(pick => pick.cell), planting.cover)
-  left =
-    [covers, planted].map(it => route(basin, it, terms.rates, storm).totals.leaving.of(measure))
+  left = [covers, planted].map(
+    it => route(basin, it, terms.question.rates, storm).totals.leaving.of(measure)
+  )
   expect left[0] - left[1] == offer.sum(pick => pick.kept)
 }

@@ -3,6 +3,7 @@ import ./basin { Basin }
 import ./drainage { Drainage }
 import ./grid { Cell }
 import ./land { Cover, Rates, Storm }
+import ./question { Question }
 import ./runoff { Amount, Flow, Inflow, Load, Measure, Site, cell_square_meters, flow_through }
 
 part routing_proof
@@ -89,29 +90,41 @@ fn pass_on(
   }
 }
 
+// A map that a question's storm has been routed over once, so that advice can try many small
+// changes to it quickly.
+pub type Baseline {
+  pub readonly basin: read Basin,
+  pub readonly covers: [Cover],
+  pub readonly question: Question,
+  flows: List<Flow>,
+}
+  claim route(@basin, @covers, @question.rates, @question.storm) returns _
+    and @flows == route(@basin, @covers, @question.rates, @question.storm).flows
+  claim is_routed(@basin, @covers, @question.rates, @question.storm, @flows)
+
+pub fn Baseline.new(basin: Basin, covers: [Cover], question: Question) -> Baseline {
+  flows = route(basin, covers, question.rates, question.storm).flows
+  Baseline { basin, covers, question, flows }
+}
+
 // How much less would leave the map if some cells had another cover. They all lie on the path
 // downstream from `start`. Repainting changes nothing but that path, so only it is worked out
 // again.
-pub fn kept_by_repainting(
-  basin: Basin,
-  covers: [Cover],
-  rates: Rates,
-  storm: Storm,
-  flows: [Flow],
-  start: Cell,
-  cells: [Cell],
-  cover: Cover,
-  measure: Measure,
-) -> Int {
-  proved require start < covers.size and is_routed(basin, covers, rates, storm, flows)
-  proved require every cell in cells { basin.drainage.reaches(start, cell) }
-  spec painted = with_cover(covers, cells, cover)
+pub fn Baseline.kept_by_repainting(self, start: Cell, cells: [Cell], cover: Cover) -> Int {
+  proved require start < @covers.size
+  proved require every cell in cells { @basin.drainage.reaches(start, cell) }
+  claim keeps_back(@basin, @covers, @question, cells, cover, result)
+  spec painted = with_cover(@covers, cells, cover)
   claim every now: List<Flow> {
-    if is_routed(basin, painted, rates, storm, now) {
-      result == passed_off(basin, flows, measure) - passed_off(basin, now, measure)
+    if is_routed(@basin, painted, @question.rates, @question.storm, now) {
+      result
+        == passed_off(@basin, @flows, @question.measure)
+          - passed_off(@basin, now, @question.measure)
     }
   }
 
+  Baseline { basin, covers, flows, .. } = self
+  Question { rates, storm, measure } = @question
   var cell = start
   first_cover = if cells.has(start) { cover } else { covers[start] }
   var out = flow_through(basin.sites[start], first_cover, rates, storm, flows[start].inflow).out
@@ -158,6 +171,42 @@ pub fn kept_by_repainting(
 
 pub spec fn with_cover(covers: [Cover], cells: [Cell], cover: Cover) -> [Cover] {
   List.filled_by(covers.size, cell => if cells.has(cell) { cover } else { covers[cell] })
+}
+
+// Whether giving these cells this cover, and routing the whole storm again, lets that much less
+// leave the map.
+pub spec fn keeps_back(
+  basin: Basin,
+  covers: [Cover],
+  question: Question,
+  cells: [Cell],
+  cover: Cover,
+  kept: Int,
+) -> Bool {
+  opaque
+
+  route(basin, covers, question.rates, question.storm) returns _ and every painted: List<Cover> {
+    if painted == with_cover(covers, cells, cover) {
+      is_lower_by(basin, covers, painted, question, kept)
+    }
+  }
+}
+
+// Whether that much less leaves the map with `painted` than with `covers`.
+pub spec fn is_lower_by(
+  basin: Basin,
+  covers: [Cover],
+  painted: [Cover],
+  question: Question,
+  kept: Int,
+) -> Bool {
+  Question { rates, storm, measure } = question
+  if route(basin, painted, rates, storm) returns now {
+    route(basin, covers, rates, storm) returns _
+      and kept
+        == route(basin, covers, rates, storm).totals.leaving.of(measure)
+          - now.totals.leaving.of(measure)
+  }
 }
 
 spec fn passed_off(basin: Basin, flows: [Flow], measure: Measure) -> Int {

@@ -1,10 +1,11 @@
 // Small landscapes that the rules' tests share.
 import random
-import ./land { Cover }
+import ./land { Cover, Rates }
 import ./basin { Basin }
 import ./drainage { Drainage }
 import ./flood { Terrain }
 import ./grid { Cell, Grid }
+import ./question { Question }
 import ./runoff { Flow, Load }
 
 pub fn drainage_of(columns: Size, heights: [Int]) -> Drainage {
@@ -28,6 +29,10 @@ pub fn random_covers(seed: Int, count: Size) -> List<Cover> {
 
 // The whole of a basin, as the land to advise on.
 pub fn all_of(basin: Basin) -> List<Bool> { List.filled(basin.sites.size, true) }
+
+// The usual rates, in a thunderstorm.
+pub const for_soil = Question { rates: Rates {}, storm: :thunderstorm, measure: :soil }
+pub const for_water = Question { ..for_soil, measure: :water }
 
 // About two cells in three.
 pub fn random_farm(seed: Int, count: Size) -> List<Bool> {

@@ -1,9 +1,9 @@
 // Ranks the places for a new grass strip, by trying one on every stretch of stream.
 import ./basin { Basin }
 import ./grid { Cell }
-import ./land { Cover, Rates, Storm }
-import ./routing { kept_by_repainting, route, with_cover }
-import ./runoff { Measure }
+import ./land { Cover }
+import ./question { Question }
+import ./routing { Baseline, keeps_back }
 
 // Streams are tried in stretches of up to this many cells.
 const stretch_size = 5
@@ -18,9 +18,7 @@ pub fn rank_strips(
   basin: Basin,
   covers: [Cover],
   is_own: [Bool],
-  rates: Rates,
-  storm: Storm,
-  measure: Measure,
+  question: Question,
 ) -> List<Proposal> {
   require is_own.size == covers.size
   claim is_ranked(result)
@@ -33,32 +31,29 @@ pub fn rank_strips(
   }
 
   // Each is all the farm's fields of one stretch, and its figure is what the storm gives.
-  claim every proposal in result {
-    is_sound(basin, covers, is_own, rates, storm, measure, proposal)
-  }
+  claim every proposal in result { is_sound(basin, covers, is_own, question, proposal) }
 
   // Wherever a stretch begins, it's left out only if it wouldn't help, or if it overlaps one that
   // does at least as much. So none beats the first.
   claim every stretch: List<Cell> {
     if is_stretch(basin, stretch) {
-      is_matched(basin, covers, rates, storm, measure, fields_of(stretch, covers, is_own), result)
+      is_matched(basin, covers, question, fields_of(stretch, covers, is_own), result)
     }
   }
 
-  flows = route(basin, covers, rates, storm).flows
+  baseline = Baseline(basin, covers, question)
   candidates = stretches(basin)
   var tried = List<Proposal>()
   for at, stretch in candidates {
     invariant tried.size == at
     invariant every done, proposal in tried {
       proposal.cells == fields_of(candidates[done], covers, is_own)
-        and keeps_back(basin, covers, rates, storm, measure, proposal.cells, proposal.kept)
+        and keeps_back(basin, covers, question, proposal.cells, :strip, proposal.kept)
     }
 
     cells = stretch.filter(cell => covers.get(cell) == Cover.field and is_own.get(cell) == true)
     proof runs_downstream(basin, stretch)
-    kept =
-      kept_by_repainting(basin, covers, rates, storm, flows, stretch[0], cells, :strip, measure)
+    kept = baseline.kept_by_repainting(stretch[0], cells, :strip)
     tried.push(Proposal { cells, kept })
   }
 
@@ -162,13 +157,11 @@ spec fn is_sound(
   basin: Basin,
   covers: [Cover],
   is_own: [Bool],
-  rates: Rates,
-  storm: Storm,
-  measure: Measure,
+  question: Question,
   proposal: Proposal,
 ) -> Bool {
   proposal.kept > 0
-    and keeps_back(basin, covers, rates, storm, measure, proposal.cells, proposal.kept)
+    and keeps_back(basin, covers, question, proposal.cells, :strip, proposal.kept)
     and any stretch: List<Cell> {
       is_stretch(basin, stretch) and proposal.cells == fields_of(stretch, covers, is_own)
     }
@@ -177,14 +170,12 @@ spec fn is_sound(
 spec fn is_matched(
   basin: Basin,
   covers: [Cover],
-  rates: Rates,
-  storm: Storm,
-  measure: Measure,
+  question: Question,
   cells: [Cell],
   proposals: [Proposal],
 ) -> Bool {
   cells.is_empty() or any kept: Int {
-    keeps_back(basin, covers, rates, storm, measure, cells, kept)
+    keeps_back(basin, covers, question, cells, :strip, kept)
       and (kept <= 0 or is_beaten(cells, kept, proposals))
   }
 }
@@ -197,26 +188,4 @@ spec fn is_beaten(cells: [Cell], kept: Int, proposals: [Proposal]) -> Bool {
 
 spec fn fields_of(stretch: [Cell], covers: [Cover], is_own: [Bool]) -> [Cell] {
   stretch.filter(cell => covers.get(cell) == Cover.field and is_own.get(cell) == true)
-}
-
-spec fn keeps_back(
-  basin: Basin,
-  covers: [Cover],
-  rates: Rates,
-  storm: Storm,
-  measure: Measure,
-  cells: [Cell],
-  kept: Int,
-) -> Bool {
-  opaque
-
-  route(basin, covers, rates, storm) returns _ and every painted: List<Cover> {
-    if painted == with_cover(covers, cells, :strip) {
-      if route(basin, painted, rates, storm) returns now {
-        kept
-          == route(basin, covers, rates, storm).totals.leaving.of(measure)
-            - now.totals.leaving.of(measure)
-      }
-    }
-  }
 }

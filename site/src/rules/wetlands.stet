@@ -2,36 +2,17 @@
 import ./basin { Basin }
 import ./farms { is_own_field, own_fields }
 import ./grid { Cell }
-import ./land { Cover, Rates, Storm }
-import ./routing { kept_by_repainting, route }
-import ./runoff { Measure }
+import ./land { Cover }
+import ./question { Question }
+import ./routing { Baseline, keeps_back }
 
 // For each cell, how much less would leave the map if it alone became wetland.
-pub fn wetland_gains(
-  basin: Basin,
-  covers: [Cover],
-  rates: Rates,
-  storm: Storm,
-  measure: Measure,
-) -> List<Int> {
+pub fn wetland_gains(basin: Basin, covers: [Cover], question: Question) -> List<Int> {
   claim result.size == covers.size
-  claim every cell, gain in result {
-    every painted: List<Cover> {
-      if painted == covers.with_item_at(cell, :wetland) {
-        if route(basin, painted, rates, storm) returns now {
-          gain
-            == route(basin, covers, rates, storm).totals.leaving.of(measure)
-              - now.totals.leaving.of(measure)
-        }
-      }
-    }
-  }
+  claim every cell, gain in result { keeps_back(basin, covers, question, [cell], :wetland, gain) }
 
-  flows = route(basin, covers, rates, storm).flows
-  List.filled_by(
-    covers.size,
-    cell => kept_by_repainting(basin, covers, rates, storm, flows, cell, [cell], :wetland, measure),
-  )
+  baseline = Baseline(basin, covers, question)
+  List.filled_by(covers.size, cell => baseline.kept_by_repainting(cell, [cell], :wetland))
 }
 
 pub table Standing | mark: Str {

@@ -1,8 +1,12 @@
-import ./samples { all_of, hollow, ramp, random_covers, rough_ground }
+import ./land { Rates, Storm }
+import ./routing { route }
+import ./runoff { Measure }
+import ./samples { all_of, for_water, hollow, ramp, random_covers, rough_ground }
 
 test "a wetland keeps back the runoff of its own field and all those above it" {
   covers = List.filled(5, Cover.field)
-  gains = wetland_gains(ramp(), covers, Rates {}, :thunderstorm, :water)
+  gains = wetland_gains(ramp(), covers, for_water)
+
   expect gains == [8400, 16_800, 25_200, 33_600, 42_000]
   expect contrasting_spots(ramp(), covers, all_of(ramp()), gains).map(spot => spot.cell)
     == [4, 2, 0]
@@ -18,7 +22,7 @@ test "each gain is what routing the whole storm again gives" (
   basin = Basin.of(rough_ground(seed), 5)
   covers = random_covers(seed, basin.sites.size)
   leaving = route(basin, covers, rates, storm).totals.leaving.of(measure)
-  for cell, gain in wetland_gains(basin, covers, rates, storm, measure) {
+  for cell, gain in wetland_gains(basin, covers, Question { rates, storm, measure }) {
     var painted = copy covers
     painted[cell] = :wetland
     expect gain == leaving - route(basin, painted, rates, storm).totals.leaving.of(measure)
