@@ -6,7 +6,6 @@ import widgets/tooltips { Tooltips }
 import ./commands { press_shortcut }
 import ./double_press { drop_double_presses }
 import ./handout { CoverKey, PrintedRates }
-import ./history
 import ./map/map { ValleyMap }
 import ./map/shading { Legend }
 import ./masthead { Masthead }
@@ -24,7 +23,7 @@ import ./workspace
 const config = site.Config { base: "./" }
 
 // Undo doesn't outlast a reload, so nothing on the page clears a valley without a yes.
-claim before history.start_over { dialog.confirm returned true }
+claim before workspace.start_over { dialog.confirm returned true }
 
 view Page() {
   <div class="app" on.mount={drop_double_presses()} on.keydown={press_shortcut(event)}>

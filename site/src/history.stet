@@ -1,8 +1,6 @@
-// Every change to a valley's map is made here, as a step that this tab can undo and redo.
+// Every change to a valley's map goes through here, as a step that this tab can undo and redo.
 import ./plan { ValleyName }
-import ./rules/grid { Cell }
-import ./rules/land { Cover }
-import ./rules/steps { Snapshot, Step, Steps }
+import ./rules/steps { Step, Steps }
 import ./workspace
 
 var steps = Map<ValleyName, Steps>()
@@ -28,14 +26,6 @@ pub fn redo() {
   catch_up(name)
   if @steps[name].redo() is some(made) { workspace.save_step(name, made) }
 }
-
-pub fn plant(cells: [Cell], cover: Cover) {
-  covers = workspace.valley.basin.plant(workspace.covers, cells, cover)
-  record(workspace.valley_name, Step.between(workspace.map, Snapshot { ..workspace.map, covers }))
-}
-
-// This is told the valley, since another tab may open a different one while Start over asks.
-pub fn start_over(name: ValleyName) { record(name, workspace.clearing(name)) }
 
 pub fn hear_other_tab() {
   for name in @steps.keys() { @steps[name].hear(workspace.map_of(name)) }

@@ -2,14 +2,12 @@
 import widgets/dialog
 import ./draft
 import ./figures { area_text }
-import ./history
 import ./plan { ValleyName }
-import ./valley/valley { map_grid }
 import ./workspace
 
 pub view StartOver() {
   var asked_about: ValleyName? = none
-  live repainted = @asked_about.map(name => repainted_in(name))
+  live repainted = @asked_about.map(name => workspace.repainted_in(name))
 
   // If another tab paints meanwhile, this asks again with the new area.
   task ask {
@@ -21,7 +19,7 @@ pub view StartOver() {
       accept: "Clear the paint",
       is_destructive: true,
     )
-    if is_sure { history.start_over(name) }
+    if is_sure { workspace.start_over(name) }
     @asked_about = none
   }
 
@@ -35,9 +33,4 @@ pub view StartOver() {
   >
     "Start over"
   </button>
-}
-
-fn repainted_in(name: ValleyName) -> Int {
-  change = workspace.clearing(name).covers
-  map_grid.cells().count(cell => change.before[cell] != change.after[cell])
 }

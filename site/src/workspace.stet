@@ -5,9 +5,10 @@ import ./draft
 import ./history
 import ./plan { FarmName, Plan, ValleyName }
 import ./rules/farms { Farm }
-import ./rules/land { Rates, Storm }
+import ./rules/grid { Cell }
+import ./rules/land { Cover, Rates, Storm }
 import ./rules/steps { Snapshot, Step }
-import ./valley/valley { Valley }
+import ./valley/valley { Valley, map_grid }
 
 // Another tab may have saved since this one last heard, so each change is made to the plan that
 // `change` gives it.
@@ -32,13 +33,6 @@ pub fn map_of(name: ValleyName) -> Snapshot {
   @saved.value.map_of(name, Valley.numbered(name.number))
 }
 
-// The step that would put a valley's starting covers back.
-pub fn clearing(name: ValleyName) -> Step {
-  named = Valley.numbered(name.number)
-  found = @saved.value.map_of(name, named)
-  Step.between(found, Snapshot { ..found, covers: named.start })
-}
-
 pub fn name_of(farm: Farm) -> FarmName { @farm_names[Int(farm)] }
 
 pub fn open_valley(name: ValleyName) {
@@ -55,6 +49,26 @@ pub fn edit_rates(was: Rates, now: Rates) {
 // This is told the valley, since another tab may open a different one while the name is typed.
 pub fn rename(in_valley: ValleyName, farm: Farm, name: FarmName) {
   @saved.change(it => it.farm_names[(in_valley, farm)] = name.trim())
+}
+
+pub fn plant(cells: [Cell], cover: Cover) {
+  planted = @valley.basin.plant(@covers, cells, cover)
+  history.record(@valley_name, Step.between(@map, Snapshot { ..@map, covers: planted }))
+}
+
+// These two are told the valley, since another tab may open a different one while Start over asks.
+pub fn repainted_in(name: ValleyName) -> Int {
+  change = clearing(name).covers
+  map_grid.cells().count(cell => change.before[cell] != change.after[cell])
+}
+
+pub fn start_over(name: ValleyName) { history.record(name, clearing(name)) }
+
+// The step that would put a valley's starting covers back.
+fn clearing(name: ValleyName) -> Step {
+  named = Valley.numbered(name.number)
+  found = @saved.value.map_of(name, named)
+  Step.between(found, Snapshot { ..found, covers: named.start })
 }
 
 // This is for history.stet alone, which would take any other change to a map for another tab's.

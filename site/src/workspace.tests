@@ -5,8 +5,6 @@ import ./helpers {
   clear_valley, drawn, farm_land, first_valley, open_plan, open_saved, open_with, painted_strips,
   set_rates, stroke,
 }
-import ./rules/land { Cover }
-import ./valley/valley { map_grid }
 
 with test_tabs
 

@@ -1,6 +1,5 @@
 // Where the land that someone can spare should go, and what it would do there.
 import ../figures { amount_text, cells_text }
-import ../history
 import ../rules/grid { Cell }
 import ../rules/offer { Planting, most_spared }
 import ../rules/slivers { slivers_between }
@@ -26,7 +25,7 @@ pub view OfferAdvice() {
     </p>
     <PlantButton
       aria-label="Plant the offer"
-      on.plant={history.plant(@cells, viewing.planting.cover)}
+      on.plant={workspace.plant(@cells, viewing.planting.cover)}
     />
   </div>
   if @cells.size < viewing.spared {

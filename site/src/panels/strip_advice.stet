@@ -1,6 +1,5 @@
 // The best places for a new grass strip.
 import ../figures { area_text, share_text }
-import ../history
 import ../results
 import ../rules/tracing { land_filtered }
 import ../viewing
@@ -25,7 +24,7 @@ pub view StripAdvice() {
           kept={strip.kept}
           most={best.kept}
           on.show={viewing.trace_from(:strip(strip.cells))}
-          on.plant={history.plant(strip.cells, :strip)}
+          on.plant={workspace.plant(strip.cells, :strip)}
         />
       }
     </ol>

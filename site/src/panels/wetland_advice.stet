@@ -1,6 +1,5 @@
 // The same small wetland in three places, which shows why its position matters.
 import ../figures { area_text }
-import ../history
 import ../rules/runoff { cell_meters }
 import ../viewing
 import ../workspace
@@ -21,7 +20,7 @@ pub view WetlandAdvice() {
           kept={spot.kept}
           most={best.kept}
           on.show={viewing.trace_from(:cell(spot.cell))}
-          on.plant={history.plant([spot.cell], :wetland)}
+          on.plant={workspace.plant([spot.cell], :wetland)}
         />
       }
     </ol>
