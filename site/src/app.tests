@@ -1,5 +1,7 @@
 import test_tabs { BrowserTab, css, open_tab }
-import ./helpers { cell_at, first_valley, open_farm, overflowing, rename, stroke }
+import ./helpers {
+  cell_at, drawn, first_valley, headline, open_farm, open_wide, overflowing, pinned, rename, stroke,
+}
 
 with test_tabs
 
@@ -20,6 +22,30 @@ test "a wetland on a hilltop does little and one on a stream much, as the help s
   tab.click("Undo")
   stroke(tab, [first_valley.gauges[1].cell])
   expect percent_less_soil(tab) > 8.0
+}
+
+test "the example in README.md runs as shown" {
+  set_time_limit(120s)
+  tab = open_wide()
+  expect headline(tab) == "0.00 ha, 39,014 kg"
+  tab.click("Plant the typical place")
+  expect headline(tab) == "0.04 ha, 38,944 kg" and percent_less_soil(tab) == 0.2
+  tab.click("Undo")
+  tab.click("Show the land that feeds the best place")
+  expect tab.is_visible("best, fed by 2.56 ha") and drawn(tab, ".catchment").size == 64
+  tab.click("Plant the best place")
+  expect headline(tab) == "0.04 ha, 36,920 kg" and percent_less_soil(tab) == 5.4
+  for button in ["Undo", "Clear the outline"] { tab.click(button) }
+
+  tab.type("Farm", "Farm 1")
+  for button in ["Mark", "Seven cells wide"] { tab.click(button) }
+  stroke(tab, [pinned(tab, "B")])
+  tab.click("Offer")
+  tab.set_printing(true)
+  expect tab.texts(css(".farm .area, .verdict"))
+    == ["37 cells, 1.48 ha", "Wetland on 5 cells, 0.20 ha, would keep back 6,338 kg of soil."]
+  expect tab.count(css(".pick")) == 5
+  for part in [".covers", ".map .chosen", ".farm", ".verdict"] { expect tab.is_visible(css(part)) }
 }
 
 test "the page fits a phone, a tablet and a laptop" {
